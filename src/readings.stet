@@ -1,0 +1,115 @@
+// Reads the geologists' table of fractures.
+import csv
+import ./lengths { Meters, Millimeters }
+import ./orientation { Bearing, Dip, Orientation }
+import ./section { Section }
+import ./tunnel { Tunnel }
+
+// One fracture, and the point on the lining where it was measured.
+pub data Reading { id: Text, chainage: Millimeters, offset: Millimeters, orientation: Orientation }
+
+const columns: List<Text> = ["id", "chainage", "place", "dip", "dip_direction"]
+
+pub table Mistake | message: Str {
+  bad_id          | "the id is blank or has a control character"
+  repeated_id     | "an earlier reading has the same id"
+  bad_chainage    | "the chainage has to be a number of meters, within a million of 0"
+  beyond_face     | "the chainage is beyond the face, where nothing can have been measured"
+  bad_place       | "the place has to be crown, a side and a height such as L1.5, or a distance"
+  off_lining      | "the place isn't on the walls or the roof"
+  bad_dip         | "the dip has to be from 0 to 90"
+  bad_direction   | "the dip direction has to be from 0 to 360"
+}
+
+pub type InvalidTable = missing_column(Text) | bad_row(line: Int, mistake: Mistake)
+
+pub InvalidTable is Shown {
+  fn text(self) -> Text {
+    match self {
+      :missing_column(name) => "the header has no column named {name}"
+      :bad_row(line, mistake) => "line {line}: {mistake.message}"
+    }
+  }
+}
+
+// Returns a reading for each row of a CSV file, in order.
+pub fn parse(text: Str, tunnel: Tunnel) -> List<Reading> {
+  // Nothing counts as measured in rock that hasn't been dug.
+  claim if succeeds {
+    every reading in result { reading.chainage <= tunnel.face }
+  }
+
+  separator = csv.guess_separator(text)
+  var rows = csv.named_reader(text, separator)
+  rows.rename_columns(name => name.trim().lower_ascii().replace(" ", "_"))
+  for name in columns {
+    if not rows.names.has(name) { fail InvalidTable.missing_column(name) }
+  }
+
+  var readings = List<Reading>(), ids = Set<Text>()
+  while rows.next() {
+    if rows.row.all(cell => cell.is_blank()) { continue }
+    reading = parse_row(rows, separator, tunnel) catch mistake {
+      fail InvalidTable.bad_row(rows.line, mistake)
+    }
+
+    if ids.has(reading.id) { fail InvalidTable.bad_row(rows.line, :repeated_id) }
+    ids.add(reading.id)
+    readings.push(reading)
+  }
+
+  readings
+}
+
+fn parse_row(row: csv.Reader, separator: csv.Separator, tunnel: Tunnel) -> Reading {
+  claim if succeeds { result.chainage <= tunnel.face }
+
+  id = cell(row, "id")
+  if id.is_empty() or id.chars.any(c => c.is_unsafe_to_print() or c < ' ') { fail Mistake.bad_id }
+
+  meters = number(cell(row, "chainage"), separator) else fail Mistake.bad_chainage
+  chainage = lengths.from_meters(Meters.of(meters) else fail Mistake.bad_chainage)
+  if chainage > tunnel.face { fail Mistake.beyond_face }
+  offset = parse_place(cell(row, "place"), separator, tunnel.section)
+
+  dip = number(cell(row, "dip"), separator) else fail Mistake.bad_dip
+  direction = number(cell(row, "dip_direction"), separator) else fail Mistake.bad_direction
+  Reading {
+    id,
+    chainage,
+    offset,
+    orientation: Orientation {
+      dip: Dip.of(dip) else fail Mistake.bad_dip,
+      direction: Bearing.of(direction) else fail Mistake.bad_direction,
+    },
+  }
+}
+
+// A place is "crown", a side and a height above the floor, or an offset from the crown.
+fn parse_place(text: Str, separator: csv.Separator, section: Section) -> Millimeters {
+  place = text.lower_ascii()
+  if place == "crown" { return 0 }
+  for (letter, side) in [("l", -1), ("r", 1)] {
+    if place.strip_prefix(letter) is some(rest) {
+      height = length(rest.trim(), separator) else fail Mistake.bad_place
+      return side * (section.offset_at_height(height) else fail Mistake.off_lining)
+    }
+  }
+
+  offset = length(place, separator) else fail Mistake.bad_place
+  if offset.abs() > section.foot() { fail Mistake.off_lining }
+  offset
+}
+
+fn cell(row: csv.Reader, column: Str) -> Text {
+  (row.get(column) else panic("the header has been checked")).trim()
+}
+
+// Spreadsheets that put semicolons between cells mostly write a decimal comma.
+fn number(text: Str, separator: csv.Separator) -> F64? {
+  if separator == ';' { text.replace(",", ".").to_float() } else { text.to_float() }
+}
+
+fn length(text: Str, separator: csv.Separator) -> Millimeters? {
+  lengths.from_meters(try Meters.of(try number(text, separator)))
+}

@@ -1,0 +1,60 @@
+import ./samples { north_tunnel }
+
+const header = "id,chainage,place,dip,dip_direction\n"
+
+test "a table may come from a spreadsheet in any of the usual forms" {
+  text = each(
+    "id,chainage,place,dip,dip_direction\nK1,120.5,L1.5,62.5,45\n",
+    "\u{feff}Note;Dip Direction;Dip;Place;Chainage;ID\r\nwet;45;62,5;l 1,5;120,5;K1\r\n;;;;;\r\n",
+    "id\tchainage\tplace\tdip\tdip_direction\n\n K1 \t120.5\t-9.354\t62.5\t045",
+  )
+  lie = Orientation { dip: 62.5, direction: 45.0 }
+  expect parse(text, north_tunnel())
+    == [Reading { id: "K1", chainage: 120_500, offset: -9354, orientation: lie }]
+}
+
+test "each kind of place" {
+  (place, offset) = each(("crown", 0), ("R8", 0), ("R3", 7854), ("L0", -10_854), ("+2", 2000))
+  expect parse("{header}a,140,{place},90,360", north_tunnel())[0].offset == offset
+}
+
+test "a reading that makes no sense is refused with its line" {
+  (row, mistake) = each(
+    (" ,120,0,10,10", Mistake.bad_id),
+    ("\"b\nc\",120,0,10,10", Mistake.bad_id),
+    ("a,120,0,10,10", Mistake.repeated_id),
+    ("b,,0,10,10", Mistake.bad_chainage),
+    ("b,-1e30,0,10,10", Mistake.bad_chainage),
+    ("b,\"1,200\",0,10,10", Mistake.bad_chainage),
+    ("b,140.001,0,10,10", Mistake.beyond_face),
+    ("b,120,,10,10", Mistake.bad_place),
+    ("b,120,left,10,10", Mistake.bad_place),
+    ("b,120,L8.1,10,10", Mistake.off_lining),
+    ("b,120,R-1,10,10", Mistake.off_lining),
+    ("b,120,-10.855,10,10", Mistake.off_lining),
+    ("b,120,0,90.1,10", Mistake.bad_dip),
+    ("b,120,0,nan,10", Mistake.bad_dip),
+    ("b,120,0,10,-1", Mistake.bad_direction),
+    ("b,120,0,10,NE", Mistake.bad_direction),
+  )
+  _ = parse("{header}a,100,0,10,10\n{row}\n", north_tunnel()) catch InvalidTable(invalid) {
+    expect invalid == :bad_row(3, mistake)
+    return
+  }
+
+  panic("the row was accepted")
+}
+
+expect parse(header, north_tunnel()).is_empty()
+
+expect parse("id,chainage,place,dip\n", north_tunnel()) fails InvalidTable.missing_column(
+  "dip_direction"
+)
+
+test "a damaged table is read or refused, without a panic" (position: u16, new_byte: u8?) {
+  var bytes = concat([header, "K1,120.5,L1.5,62.5,45\nK2,99,-3,0,360\n"])
+  at = Int(position) % bytes.size
+  if new_byte is some(byte) { bytes[at] = byte } else { bytes.truncate(at) }
+  readings = parse(bytes.utf8_lossy(), north_tunnel()) catch _ { return }
+  expect readings.all(reading => reading.offset.abs() <= 10_854)
+}
