@@ -1,0 +1,122 @@
+// Searches for the orientations around which fractures crowd. This only proposes the middles of
+// families. The families module decides who belongs to them.
+import vectors { vec3 }
+import ./orientation { Pole, likeness, likeness_at }
+
+// The largest angle between a fracture and the middle of its family, in degrees.
+pub type Spread = F64 where 1.0 <= it <= 89.0, "has to be from 1 to 89"
+
+// The fewest fractures that make a family.
+pub type Quorum = Int where it >= 1, "has to be at least 1"
+
+// Centers usually stop moving within ten rounds. This only ends a cycle that rounding might cause.
+const max_rounds = 200
+
+// Returns the mean pole of each crowd, largest crowd first.
+pub fn find_centers(poles: [Pole], spread: Spread, quorum: Quorum) -> List<Pole> {
+  // Ties are broken by position, so neither the order of the readings nor the side from which a
+  // vertical one was recorded may show in this list.
+  ordered = poles.map(upper_side).sorted_by(sort_key)
+  settle(peel_off_crowds(ordered, spread, quorum), ordered, likeness_at(spread), quorum)
+}
+
+// Returns the position of the center that's most like `pole`, unless none is like it enough.
+pub fn nearest_center(pole: Pole, centers: [Pole], least_likeness: Int) -> Size? {
+  at = try centers.find_max_by(center => likeness(pole, center))
+  if likeness(pole, centers[at]) >= least_likeness { at } else { none }
+}
+
+fn sort_key(pole: Pole) -> (Int, Int, Int) { (pole.up, pole.east, pole.north) }
+
+fn upper_side(pole: Pole) -> Pole {
+  if sort_key(pole) < (0, 0, 0) { pole.opposite() } else { pole }
+}
+
+// A place to start looking, and how many of the poles that aren't taken yet are near it.
+type Seed { pole: Pole, neighbors: Int }
+
+// Takes the densest crowd away, again and again, until what's left has none.
+fn peel_off_crowds(poles: [Pole], spread: Spread, quorum: Quorum) -> List<Pole> {
+  least = likeness_at(spread)
+  var seeds = thinned(poles, spread / 8.0)
+    .map(pole => { Seed { pole, neighbors: count_near(pole, poles, least) } })
+  var remaining = copy poles, centers = List<Pole>()
+  while seeds.max_by(seed => seed.neighbors) is some(best) and best.neighbors >= quorum {
+    center = climb(best.pole, remaining, least, quorum)
+    taken = remaining.filter(pole => likeness(pole, center) >= least)
+    remaining.retain(pole => likeness(pole, center) < least)
+    for edit seed in seeds { seed.neighbors -= count_near(seed.pole, taken, least) }
+    centers.push(center)
+  }
+
+  centers
+}
+
+fn count_near(center: Pole, poles: [Pole], least: Int) -> Int {
+  poles.count(pole => likeness(pole, center) >= least)
+}
+
+// Keeps only poles that are this many degrees apart, so that a large survey doesn't have to compare
+// every reading with every other.
+fn thinned(poles: [Pole], degrees: F64) -> List<Pole> {
+  too_alike = likeness_at(degrees)
+  var kept = List<Pole>()
+  for pole in poles {
+    if kept.all(other => likeness(pole, other) < too_alike) { kept.push(pole) }
+  }
+
+  kept
+}
+
+// Moves from a seed to the middle of the crowd around it, as long as that keeps a quorum.
+fn climb(seed: Pole, poles: [Pole], least: Int, quorum: Quorum) -> Pole {
+  var center = seed
+  for _ in 0..max_rounds {
+    moved = mean(poles.filter(pole => likeness(pole, center) >= least), center)
+    if moved == center or count_near(moved, poles, least) < quorum { break }
+    center = moved
+  }
+
+  center
+}
+
+// Lets neighboring crowds trade poles until each center is the mean of those nearest to it, and
+// drops any center that's left without a quorum.
+fn settle(take centers: List<Pole>, poles: [Pole], least: Int, quorum: Quorum) -> List<Pole> {
+  var rounds = 0
+  loop {
+    var crowds = centers.map(center => Crowd { center })
+    for pole in poles {
+      if nearest_center(pole, centers, least) is some(at) { crowds[at].poles.push(pole) }
+    }
+
+    smallest = crowds.find_min_by(crowd => crowd.poles.size) else return centers
+    if crowds[smallest].poles.size < quorum {
+      _ = centers.remove(smallest)
+      continue
+    }
+
+    crowds.sort_by(crowd => -crowd.poles.size)
+    moved = crowds.map(crowd => mean(crowd.poles, crowd.center))
+    if moved == centers or rounds == max_rounds { return centers }
+    centers = moved
+    rounds += 1
+  }
+}
+
+type Crowd { center: Pole, poles: List<Pole> = [] }
+
+// Each pole is first turned to the side that `guide` is on. Otherwise steep planes that slope
+// opposite ways would cancel out, and leave a flat mean.
+fn mean(poles: [Pole], guide: Pole) -> Pole {
+  turned = poles.map(pole => if pole.dot(guide) < 0 { pole.opposite() } else { pole })
+  upper_side(
+    Pole.along(
+      vec3(
+        F64(turned.sum(pole => pole.east)),
+        F64(turned.sum(pole => pole.north)),
+        F64(turned.sum(pole => pole.up)),
+      )
+    )
+  )
+}

@@ -1,0 +1,89 @@
+import random
+import ./orientation { Orientation }
+
+type WholeDip = Int where 0 <= it <= 90
+type WholeBearing = Int where 0 <= it <= 360
+type Plane = (WholeBearing, WholeDip)
+
+fn pole_of(plane: Plane) -> Pole {
+  Orientation { direction: F64(plane.0), dip: F64(plane.1) }.pole()
+}
+
+fn grouped(planes: [Plane], quorum: Quorum = 3) -> Grouping {
+  Grouping.of(planes.map(pole_of), 20.0, quorum)
+}
+
+fn Grouping.means(self) -> List<Text> { @centers.map(center => center.orientation().notation()) }
+fn Grouping.listing(self) -> List<List<Size>> { @groups().map(group => @members(group)) }
+
+test "the largest family comes first, and a stray fracture is ungrouped" {
+  grouping =
+    grouped([(200, 28), (355, 60), (200, 30), (0, 60), (95, 80), (5, 60), (200, 32), (360, 60)])
+  expect grouping.means() == ["000/60", "200/30"]
+  expect grouping.listing() == [[1, 3, 5, 7], [0, 2, 6], [4]]
+}
+
+test "steep fractures that slope opposite ways make one steep family" {
+  one_way = each(0..360)
+  other_way = (one_way + 180) % 360
+  grouping = grouped([(one_way, 84), (other_way, 87), (one_way, 86), (other_way, 87)])
+  expect grouping.means() == ["{one_way.zero_pad(3)}/89"]
+  expect grouping.listing() == [[0, 1, 2, 3], []]
+}
+
+test "gentler fractures that slope opposite ways make two families" {
+  expect grouped([(90, 60), (270, 60), (90, 62), (270, 62)], quorum: 2).means().sorted()
+    == ["090/61", "270/61"]
+}
+
+test "nearly flat fractures are alike, whichever way they slope" {
+  expect grouped([(0, 4), (120, 4), (240, 4)]).listing() == [[0, 1, 2], []]
+}
+
+test "too few fractures make no family" {
+  expect grouped([]).listing() == [[]]
+  expect grouped([(10, 50), (10, 50)]).listing() == [[0, 1]]
+}
+
+// The angle between two planes in degrees, by the spherical law of cosines.
+fn degrees_between(plane: Plane, other: Orientation) -> F64 {
+  (a, b) = (F64(plane.1).to_radians(), other.dip.to_radians())
+  turn = (F64(plane.0) - other.direction).to_radians()
+  min((a.cos() * b.cos() + a.sin() * b.sin() * turn.cos()).abs(), 1.0).acos().to_degrees()
+}
+
+test "each fracture is listed once, and each family is tight and has a quorum" (
+  planes: List<Plane>,
+) {
+  grouping = grouped(planes)
+  expect grouping.listing().flat_map(members => members).sorted()
+    == List.filled_by(planes.size, at => at)
+  for index, center in grouping.centers {
+    members = grouping.members(:family(index))
+    expect members.size >= 3
+    expect members.all(at => degrees_between(planes[at], center.orientation()) < 20.001)
+  }
+}
+
+test "the order of the readings doesn't matter" (planes: List<Plane>) {
+  expect grouped(planes.reversed()).group_of == grouped(planes).group_of.reversed()
+}
+
+test "three scattered families are found among strays" {
+  var rng = random.new(each(0..10)), planes = List<Plane>()
+  for _ in 0..100 {
+    planes.push((rng.between(30, 50), rng.between(25, 45)))
+    planes.push((rng.between(200, 220), rng.between(55, 75)))
+    planes.push((rng.between(110, 130) + 180 * rng.below(2), rng.between(80, 90)))
+  }
+
+  for _ in 0..40 { planes.push((rng.below(360), rng.below(90))) }
+  grouping = grouped(planes, usual_quorum(planes.size))
+  expect grouping.centers.size == 3
+  for at in 0..300 {
+    expect grouping.group_of[at] is :family(_)
+      and grouping.group_of[at] == grouping.group_of[at % 3]
+  }
+}
+
+expect [0, 60, 61, 1000].map(count => usual_quorum(count)) == [3, 3, 4, 50]
