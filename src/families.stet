@@ -5,13 +5,6 @@ import ./orientation { Pole, likeness, likeness_at }
 
 pub type Group = family(Size) | ungrouped
 
-pub fn Group.title(self) -> Text {
-  match self {
-    :family(index) => "Family {index + 1}"
-    :ungrouped => "Ungrouped"
-  }
-}
-
 pub type Grouping {
   pub readonly centers: List<Pole>,    // of each family, largest family first
   pub readonly group_of: List<Group>,  // for each fracture

@@ -5,7 +5,7 @@ import vectors { Vec3, vec3 }
 pub type Dip = F64 where 0.0 <= it <= 90.0
 
 // Degrees clockwise from north.
-pub type Bearing = F64 where 0.0 <= it <= 360.0
+pub type Bearing = F64 where 0.0 <= it <= 360.0, "has to be from 0 to 360"
 
 // A plane as a geologist records it: its steepness, and the direction in which it slopes down.
 pub data Orientation { dip: Dip, direction: Bearing }

@@ -1,0 +1,32 @@
+// All that's known about a tunnel's fractures. The sheets and the report are both made from this.
+import ./clusters { Quorum, Spread }
+import ./families { Group, Grouping }
+import ./readings { Reading }
+import ./tunnel { Tunnel }
+
+pub type Survey {
+  pub readonly tunnel: Tunnel,
+  pub readonly readings: List<Reading>,
+  pub readonly grouping: Grouping,
+  pub readonly spread: Spread,
+}
+  claim @grouping.group_of.size == @readings.size
+
+pub fn Survey.new(
+  tunnel: Tunnel,
+  take readings: List<Reading>,
+  spread: Spread,
+  quorum: Quorum?,
+) -> Survey {
+  poles = readings.map(reading => reading.orientation.pole())
+  grouping = Grouping.of(poles, spread, quorum else families.usual_quorum(readings.size))
+  Survey { tunnel, readings, grouping, spread }
+}
+
+// Returns a group's name and its mean orientation, as in "Family 2, mean 045/60".
+pub fn Survey.describe(self, group: Group) -> Text {
+  match group {
+    :family(index) => "Family {index + 1}, mean {@grouping.centers[index].orientation().notation()}"
+    :ungrouped => "Ungrouped"
+  }
+}
