@@ -1,4 +1,7 @@
 // Values that several modules' tests start from.
+import ./lengths { Millimeters }
+import ./orientation { Bearing, Dip, Orientation }
+import ./readings { Reading }
 import ./section { Section }
 import ./tunnel { Tunnel }
 
@@ -9,5 +12,19 @@ pub fn north_tunnel() -> Tunnel {
     heading: 0.0,
     section: Section.of(10_000, 8000, 3000) else panic("this section has an arch"),
     face: 140_000,
+  }
+}
+
+pub fn fracture(
+  chainage: Millimeters,
+  offset: Millimeters,
+  direction: Bearing,
+  dip: Dip,
+) -> Reading {
+  Reading {
+    id: "K{chainage / 1000}",
+    chainage,
+    offset,
+    orientation: Orientation { dip, direction },
   }
 }
