@@ -1,0 +1,71 @@
+// Divides the tunnel among sheets, and places the lining on the paper. Paper is measured in
+// millimeters from its top left corner.
+import vectors { Vec2, vec2 }
+import ./lengths { Millimeters }
+import ./lining { Point, Span }
+import ./section { Section }
+
+// The N of 1:N.
+pub type Scale = Int where 1 <= it <= 100_000
+
+const usual_scales: List<Scale> = [50, 100, 200, 500, 1000, 2000, 5000, 10_000, 20_000]
+
+// A sheet is A3, unless it has to be taller to hold its strip or its legend.
+pub const page_width = 420.0
+pub const usual_page_height = 297.0
+
+pub const strip_left = 28.0
+pub const strip_top = 48.0
+const strip_length = 250
+const room_for_strip = 222
+
+// Returns the largest of the usual scales at which the unrolled lining fits on A3.
+pub fn fitting_scale(section: Section) -> Scale {
+  usual_scales.first_where(scale => 2 * section.foot() <= room_for_strip * scale)
+    else panic("the options allow no section that's too large for 1:20,000")
+}
+
+// Sheets begin at multiples of their length, so their edges stay put as the digging goes on.
+pub fn sheet_start(chainage: Millimeters, scale: Scale) -> Millimeters {
+  chainage - chainage.floor_mod(strip_length * scale)
+}
+
+// Returns the stretch that each sheet has room for.
+pub fn sheet_spans(drawn: Span, scale: Scale) -> List<Span> {
+  // The sheets cover all that's drawn, with no gap or overlap.
+  claim result.size > 0 and result[0].from <= drawn.from and drawn.to <= result[result.size - 1].to
+  claim every at in 1..result.size { result[at - 1].to == result[at].from }
+
+  var spans = List<Span>(), from = sheet_start(drawn.from, scale)
+  loop {
+    to = from + strip_length * scale
+    spans.push(Span { from, to })
+    if to >= drawn.to { return spans }
+    from = to
+  }
+}
+
+pub data Sheet {
+  number: Int,  // from 1 to `count`
+  count: Int,
+  scale: Scale,
+  room: Span,         // from the strip's left end to its right
+  drawn: Span,        // less than `room` only on the first sheet and the last
+  foot: Millimeters,  // the offset at the strip's lower edge
+}
+
+pub fn sheets(drawn: Span, scale: Scale, section: Section) -> List<Sheet> {
+  spans = sheet_spans(drawn, scale)
+  List.filled_by(spans.size, at => {
+    room = spans[at]
+    shown = Span { from: max(room.from, drawn.from), to: min(room.to, drawn.to) }
+    Sheet { number: at + 1, count: spans.size, scale, room, drawn: shown, foot: section.foot() }
+  })
+}
+
+pub fn Sheet.on_paper(self, length: Int) -> F64 { F64(length) / F64(@scale) }
+
+// The lining is seen from above, with the digging going to the right, so the left wall is on top.
+pub fn Sheet.x(self, chainage: Millimeters) -> F64 { strip_left + @on_paper(chainage - @room.from) }
+pub fn Sheet.y(self, offset: Millimeters) -> F64 { strip_top + @on_paper(offset + @foot) }
+pub fn Sheet.place(self, point: Point) -> Vec2<F64> { vec2(@x(point.chainage), @y(point.offset)) }
