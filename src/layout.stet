@@ -69,3 +69,6 @@ pub fn Sheet.on_paper(self, length: Int) -> F64 { F64(length) / F64(@scale) }
 pub fn Sheet.x(self, chainage: Millimeters) -> F64 { strip_left + @on_paper(chainage - @room.from) }
 pub fn Sheet.y(self, offset: Millimeters) -> F64 { strip_top + @on_paper(offset + @foot) }
 pub fn Sheet.place(self, point: Point) -> Vec2<F64> { vec2(@x(point.chainage), @y(point.offset)) }
+
+pub fn Sheet.top(self) -> F64 { @y(-@foot) }
+pub fn Sheet.bottom(self) -> F64 { @y(@foot) }

@@ -1,0 +1,23 @@
+import ./layout
+import ./lining { Span }
+import ./samples { north_tunnel }
+
+fn frames(scale: layout.Scale) -> List<Text> {
+  tunnel = north_tunnel()
+  sheets = layout.sheets(Span { from: 103_000, to: 160_000 }, scale, tunnel.section)
+  sheets.map(sheet => draw(sheet, tunnel).xml())
+}
+
+test "only rock beyond the face is tinted and called predicted" {
+  expect frames(100).map(frame => frame.contains(">FACE<")) == [false, true, false]
+  expect frames(100).map(frame => frame.contains(">PREDICTED<")) == [false, true, true]
+  expect not frames(100)[0].contains(symbols.undug_tint)
+  tinted = "M178.00,48.00 278.00,48.00 278.00,265.08 178.00,265.08Z' fill='{symbols.undug_tint}'"
+  expect frames(100)[1].contains(tinted)
+}
+
+test "the ruler numbers round chainages within what's drawn" {
+  expect [100, 105, 106, 125].map(meters => frames(100)[0].contains(">{meters}<"))
+    == [false, true, false, true]
+  expect [110, 115, 150].map(meters => frames(200)[0].contains(">{meters}<")) == [true, false, true]
+}

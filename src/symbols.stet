@@ -1,0 +1,51 @@
+// How families, observations and predictions look, on the strip and in the legend alike.
+import markup
+import vectors { vec2 }
+import ./families { Group }
+import ./svg { Spot }
+
+// Seven colors and five shapes make 35 different pairs. The shapes survive a gray photocopy.
+const colors: List<Text> = [
+  "#0072b2", "#d55e00", "#00875f", "#b5499a", "#b58900", "#4b3a9c", "#7a4a21",
+]
+
+const shapes: List<List<Spot>> = [
+  [vec2(-0.85, -0.85), vec2(0.85, -0.85), vec2(0.85, 0.85), vec2(-0.85, 0.85)],
+  [vec2(0.0, -1.3), vec2(1.15, 0.75), vec2(-1.15, 0.75)],
+  [vec2(0.0, -1.25), vec2(1.1, 0.0), vec2(0.0, 1.25), vec2(-1.1, 0.0)],
+  [vec2(0.0, 1.3), vec2(1.15, -0.75), vec2(-1.15, -0.75)],
+  [vec2(-1.1, -1.0), vec2(1.1, 1.0), vec2(1.1, -1.0), vec2(-1.1, 1.0)],
+]
+
+pub const undug_tint = "#f1e9d8"
+
+pub fn color(group: Group) -> Text {
+  match group {
+    :family(index) => colors[index % colors.size]
+    :ungrouped => "#555555"
+  }
+}
+
+pub fn marker(group: Group, at: Spot, radius: F64) -> Html {
+  match group {
+    :family(index) => {
+      corners = shapes[index % shapes.size].map(corner => at + corner * radius)
+      svg.polygon(corners, color(group), outline: "white")
+    }
+    :ungrouped => svg.circle(at, radius * 0.9, color(group), outline: "white")
+  }
+}
+
+pub fn observed_line(path: Str, group: Group) -> Html {
+  "<path class='observed' d='{path}' fill='none' stroke='{color(group)}' stroke-width='0.5'/>\n"
+}
+
+// Nothing else on a sheet is dashed. The line is also thinner, and on tinted paper, for where it's
+// shorter than a dash or where two lines fill each other's gaps.
+pub fn predicted_line(path: Str, group: Group) -> Html {
+  """
+    <path class='predicted' d='{path}' fill='none' stroke='{color(group)}' stroke-width='0.3'
+     stroke-dasharray='1.8 1.4'/>
+
+    """
+}
