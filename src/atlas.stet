@@ -1,0 +1,105 @@
+// The whole set of sheets for a survey. They're drawn one at a time, to keep memory low.
+import markup
+import unicode
+import vectors { vec2 }
+import ./frame
+import ./layout { Scale, Sheet, strip_left }
+import ./lengths { in_meters }
+import ./lining { Segment, Span }
+import ./pieces { Piece }
+import ./strip { Crossing }
+import ./survey { Survey }
+import ./svg
+import ./traces { trace_of }
+
+pub type Atlas {
+  pub readonly survey: Survey,
+  pub readonly drawn: Span,
+  pub readonly sheets: List<Sheet>,
+  pub readonly extents: List<Span?>,  // of each fracture's trace, if it's drawn at all
+}
+
+pub fn Atlas.new(take survey: Survey, drawn: Span, scale: Scale) -> Atlas {
+  sheets = layout.sheets(drawn, scale, survey.tunnel.section)
+  extents = survey.readings.map(reading => extent(trace_of(reading, survey.tunnel, drawn)))
+  Atlas { survey, drawn, sheets, extents }
+}
+
+fn extent(segments: [Segment]) -> Span? {
+  Span {
+    from: try segments.map(segment => segment.span().from).min(),
+    to: try segments.map(segment => segment.span().to).max(),
+  }
+}
+
+fn Atlas.crossings(self, sheet: Sheet) -> List<Crossing> {
+  var crossings = List<Crossing>()
+  for fracture, reading in @survey.readings {
+    if not (@extents[fracture] is some(span) and span.meets(sheet.drawn)) { continue }
+
+    // Every sheet cuts its piece from the same whole trace. That's why the pieces meet.
+    whole = trace_of(reading, @survey.tunnel, @drawn)
+    piece = Piece.cut(whole, sheet.drawn, @survey.tunnel.face)
+    if piece.is_empty() { continue }
+    crossings.push(Crossing { reading, group: @survey.grouping.group_of[fracture], piece })
+  }
+
+  crossings
+}
+
+// Returns one sheet as an SVG document.
+pub fn Atlas.draw(self, sheet: Sheet, title: Str) -> Text {
+  crossings = @crossings(sheet)
+  height = max(layout.usual_page_height, sheet.bottom() + 27.0)
+  svg.document("{title}, {caption(sheet)}", vec2(layout.page_width, height), [
+    header(sheet, title),
+    frame.draw(sheet, @survey.tunnel),
+    strip.draw(sheet, crossings),
+    footer(sheet),
+  ])
+}
+
+fn caption(sheet: Sheet) -> Text {
+  "chainage {in_meters(sheet.drawn.from)} to {in_meters(sheet.drawn.to)} m"
+}
+
+fn header(sheet: Sheet, title: Str) -> Html {
+  right = layout.page_width - 14.0
+  Html.join([
+    svg.text(unicode.truncate(title, 70), vec2(strip_left, 21.0), 7.0, emphasis: :bold),
+    svg.text(
+      "Walls and roof unrolled and seen from above, {caption(sheet)}",
+      vec2(strip_left, 28.5),
+      4.0,
+    ),
+    svg.text("Sheet {sheet.number} of {sheet.count}", vec2(right, 21.0), 7.0, :end),
+    svg.text("Scale 1:{sheet.scale}", vec2(right, 28.5), 4.0, :end),
+    svg.line(vec2(strip_left, 32.5), vec2(right, 32.5), svg.ink, 0.4),
+  ])
+}
+
+// Names the neighboring sheets, and has a scale bar for copies that aren't printed at full size.
+fn footer(sheet: Sheet) -> Html {
+  (y, right, step) = (sheet.bottom() + 15.0, sheet.x(sheet.room.to), frame.tick_length(sheet))
+  block = sheet.on_paper(step)
+  left = (strip_left + right - 5.0 * block) / 2.0
+  var parts: List<Html> = [
+    svg.text("0", vec2(left - 2.0, y), anchor: :end),
+    svg.text("{in_meters(5 * step)} m", vec2(left + 5.0 * block + 2.0, y)),
+  ]
+  for at in 0..5 {
+    corner = vec2(left + F64(at) * block, y - 1.8)
+    fill = if at % 2 == 0 { svg.ink } else { "white" }
+    parts.push(svg.rectangle(corner, corner + vec2(block, 1.6), fill, outline: svg.ink))
+  }
+
+  if sheet.number > 1 {
+    parts.push(svg.text("← continues from sheet {sheet.number - 1}", vec2(strip_left, y)))
+  }
+
+  if sheet.number < sheet.count {
+    parts.push(svg.text("continues on sheet {sheet.number + 1} →", vec2(right, y), anchor: :end))
+  }
+
+  Html.join(parts)
+}
