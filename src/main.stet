@@ -3,7 +3,10 @@
 import cli
 import io
 import system { unquoted_line }
+import ./atlas { Atlas }
+import ./layout
 import ./options { Options }
+import ./output
 import ./readings
 import ./report
 import ./survey { Survey }
@@ -17,10 +20,18 @@ fn main() -> u8 {
   }
 
   survey = Survey(tunnel, measured, options.spread, options.min_family)
-  io.with_stdout(add => add(report.write(survey))) catch e {
+  scale = options.scale else layout.fitting_scale(tunnel.section)
+  atlas = Atlas(survey, options.drawn(survey.readings, scale), scale)
+  output.replace_sheets(options.out.path(), atlas, options.title) catch e {
+    return stop(3, "the sheets are incomplete: {e}")
+  }
+
+  io.with_stdout(add => add(report.write(atlas.survey))) catch e {
     return stop(3, "the list is incomplete: {e}")
   }
 
+  saved = atlas.sheets.size.with_noun("sheet", "sheets")
+  io.print_error("Saved {saved} at 1:{scale} in {options.out.text()}")
   0
 }
 

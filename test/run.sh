@@ -18,10 +18,11 @@ expect_text() {
   grep -qF -- "$2" "$1" || { echo "expected '$2' in $1, but got: $(cat "$1")"; exit 1; }
 }
 
-tunnel='--heading 0 --width 10 --height 8 --face 140'
+tunnel='--out sheets --heading 0 --width 10 --height 8 --face 140'
 printf 'id,chainage,place,dip,dip_direction\nK1,138,crown,45,0\n' > in.csv
 expect_exit 0 "$PROGRAM" in.csv $tunnel
 expect_text out 'Ungrouped: 1 fracture'
+expect_text sheets/sheet-001.svg stroke-dasharray
 
 expect_exit 2 "$PROGRAM" missing.csv $tunnel
 expect_text err 'no such file or folder'
