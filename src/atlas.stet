@@ -7,6 +7,7 @@ import ./layout { Scale, Sheet, strip_left }
 import ./lengths { in_meters }
 import ./lining { Segment, Span }
 import ./pieces { Piece }
+import ./stereonet
 import ./strip { Crossing }
 import ./survey { Survey }
 import ./svg
@@ -16,13 +17,15 @@ pub type Atlas {
   pub readonly survey: Survey,
   pub readonly drawn: Span,
   pub readonly sheets: List<Sheet>,
-  pub readonly extents: List<Span?>,  // of each fracture's trace, if it's drawn at all
+  extents: List<Span?>,  // of each fracture's trace, if it's drawn at all
+  plot_backdrop: Html,
 }
 
 pub fn Atlas.new(take survey: Survey, drawn: Span, scale: Scale) -> Atlas {
   sheets = layout.sheets(drawn, scale, survey.tunnel.section)
   extents = survey.readings.map(reading => extent(trace_of(reading, survey.tunnel, drawn)))
-  Atlas { survey, drawn, sheets, extents }
+  plot_backdrop = stereonet.backdrop(survey)
+  Atlas { survey, drawn, sheets, extents, plot_backdrop }
 }
 
 fn extent(segments: [Segment]) -> Span? {
@@ -56,6 +59,8 @@ pub fn Atlas.draw(self, sheet: Sheet, title: Str) -> Text {
     frame.draw(sheet, @survey.tunnel),
     strip.draw(sheet, crossings),
     footer(sheet),
+    @plot_backdrop,
+    stereonet.poles(crossings),
   ])
 }
 

@@ -49,3 +49,13 @@ pub fn predicted_line(path: Str, group: Group) -> Html {
 
     """
 }
+
+// Shows the direction of the digging.
+pub fn arrow(tail: Spot, tip: Spot) -> Html {
+  along = (tip - tail).normalize() else panic("an arrow has a length")
+  (neck, side) = (tip - along * 3.5, along.perpendicular() * 1.2)
+  Html.join([
+    svg.line(tail, neck, svg.ink, 0.3),
+    svg.polygon([tip, neck + side, neck - side], svg.ink),
+  ])
+}
