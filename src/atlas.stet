@@ -4,6 +4,7 @@ import unicode
 import vectors { vec2 }
 import ./frame
 import ./layout { Scale, Sheet, strip_left }
+import ./legend { Legend }
 import ./lengths { in_meters }
 import ./lining { Segment, Span }
 import ./pieces { Piece }
@@ -19,13 +20,15 @@ pub type Atlas {
   pub readonly sheets: List<Sheet>,
   extents: List<Span?>,  // of each fracture's trace, if it's drawn at all
   plot_backdrop: Html,
+  legend: Legend,
 }
 
 pub fn Atlas.new(take survey: Survey, drawn: Span, scale: Scale) -> Atlas {
   sheets = layout.sheets(drawn, scale, survey.tunnel.section)
   extents = survey.readings.map(reading => extent(trace_of(reading, survey.tunnel, drawn)))
   plot_backdrop = stereonet.backdrop(survey)
-  Atlas { survey, drawn, sheets, extents, plot_backdrop }
+  legend = Legend.of(survey)
+  Atlas { survey, drawn, sheets, extents, plot_backdrop, legend }
 }
 
 fn extent(segments: [Segment]) -> Span? {
@@ -53,7 +56,7 @@ fn Atlas.crossings(self, sheet: Sheet) -> List<Crossing> {
 // Returns one sheet as an SVG document.
 pub fn Atlas.draw(self, sheet: Sheet, title: Str) -> Text {
   crossings = @crossings(sheet)
-  height = max(layout.usual_page_height, sheet.bottom() + 27.0)
+  height = max(layout.usual_page_height, max(sheet.bottom() + 27.0, @legend.bottom + 10.0))
   svg.document("{title}, {caption(sheet)}", vec2(layout.page_width, height), [
     header(sheet, title),
     frame.draw(sheet, @survey.tunnel),
@@ -61,6 +64,7 @@ pub fn Atlas.draw(self, sheet: Sheet, title: Str) -> Text {
     footer(sheet),
     @plot_backdrop,
     stereonet.poles(crossings),
+    @legend.drawing,
   ])
 }
 

@@ -102,3 +102,30 @@ test "an id can't add markup" {
   drawing = drawings([Reading { ..fracture(110_000, 0, 0.0, 90.0), id: "<script>&" }])[0]
   expect drawing.contains("&lt;script&gt;&amp;") and not drawing.contains("<script")
 }
+
+test "each sheet is A3, and has the families and the tunnel in its legend" {
+  steep = [40.0, 220.0, 40.0].map(direction => fracture(110_000, 0, direction, 87.0))
+  for drawing in drawings(steep + [fracture(120_000, 0, 0.0, 10.0)]) {
+    expect drawing.contains("width='420.00mm' height='297.00mm'\n viewBox='0 0 420.00 297.00'")
+    for words in [
+      "Family 1, mean 040/89",
+      "3 fractures",
+      "Ungrouped",
+      "1 fracture",
+      "Walls 3 m high",
+    ] {
+      expect drawing.contains(">{words}<")
+    }
+  }
+}
+
+test "the page grows to hold many families, or a wide strip" {
+  (scale, count) = each((100, 18), (50, 1))
+  readings = List.filled_by(count, at => fracture(110_000, 0, F64(20 * at), 60.0))
+  atlas = Atlas(Survey(north_tunnel(), readings, 5.0, 1), Span { from: 0, to: 1 }, scale)
+  tags = html.tokens(atlas.draw(atlas.sheets[0], ""))
+    .filter_map(token => if token is :start(tag) { tag } else { none })
+  height = tags[0].get("height")?.trim_suffix("mm").to_float() else panic("a page has a height")
+  lowest_text = tags.filter_map(tag => tag.get("y")?.to_float()).max() else panic("there's text")
+  expect 297.0 < lowest_text < height
+}
