@@ -3,6 +3,7 @@ import markup
 import unicode
 import vectors { vec2 }
 import ./frame
+import ./labels
 import ./layout { Scale, Sheet, strip_left }
 import ./legend { Legend }
 import ./lengths { in_meters }
@@ -61,6 +62,7 @@ pub fn Atlas.draw(self, sheet: Sheet, title: Str) -> Text {
     header(sheet, title),
     frame.draw(sheet, @survey.tunnel),
     strip.draw(sheet, crossings),
+    labels.draw(sheet, @survey.tunnel.face, crossings),
     footer(sheet),
     @plot_backdrop,
     stereonet.poles(crossings),

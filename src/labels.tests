@@ -1,0 +1,48 @@
+import ./layout
+import ./lining { Span }
+import ./pieces { Piece }
+import ./readings { Reading }
+import ./samples { fracture, north_tunnel }
+import ./traces { trace_of }
+
+// The face is at 140 m, where x is 178.
+const span = Span { from: 125_000, to: 150_000 }
+
+fn labels_for(readings: [Reading]) -> List<Label> {
+  tunnel = north_tunnel()
+  crossings = readings.map(reading => {
+    piece = Piece.cut(trace_of(reading, tunnel, span), span, tunnel.face)
+    Crossing { reading, group: :ungrouped, piece }
+  })
+
+  arrange(layout.sheets(span, 100, tunnel.section)[0], tunnel.face, crossings)
+}
+
+fn across(chainage: Millimeters) -> Reading { fracture(chainage, 0, 0.0, 90.0) }
+
+test "an orientation is only written where it was measured, and a prediction gets a question mark" {
+  expect labels_for([fracture(139_900, 0, 135.0, 90.0)]).map(label => label.lines.join(" "))
+    == ["K139 135/90", "K139?"]
+  expect labels_for([fracture(124_000, 0, 135.0, 90.0)]).map(label => label.lines.join(" "))
+    == ["K124"]
+}
+
+test "a label keeps to its side of the face" {
+  [seen, ahead] = labels_for([fracture(140_000, 0, 135.0, 90.0)]) else panic("there are two labels")
+  expect seen.area.opposite.x < 178.0 < ahead.area.corner.x
+}
+
+test "a label is beside its symbol, and not on it" {
+  area = labels_for([across(130_000)])[0].area
+  expect area.corner.x < 78.0 < area.opposite.x
+  expect 1.5 <= max(area.corner.y - 156.54, 156.54 - area.opposite.y) < 3.0
+}
+
+test "a label is shortened, or left out, so as not to hide another trace or an edge" {
+  [first, second] =
+    labels_for([across(130_000), across(130_450)]) else panic("there are two labels")
+  expect first.lines == ["K130"] and second.lines == ["K130"]
+  expect first.area.opposite.y < second.area.corner.y
+    or second.area.opposite.y < first.area.corner.y
+  expect labels_for([across(130_000), across(130_100), across(125_100)]).is_empty()
+}
