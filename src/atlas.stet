@@ -19,7 +19,7 @@ pub type Atlas {
   pub readonly survey: Survey,
   pub readonly drawn: Span,
   pub readonly sheets: List<Sheet>,
-  extents: List<Span?>,  // of each fracture's trace, if it's drawn at all
+  pub readonly extents: List<Span?>,  // of each fracture's trace, if it's drawn at all
   plot_backdrop: Html,
   legend: Legend,
 }

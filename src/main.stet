@@ -26,7 +26,7 @@ fn main() -> u8 {
     return stop(3, "the sheets are incomplete: {e}")
   }
 
-  io.with_stdout(add => add(report.write(atlas.survey))) catch e {
+  io.with_stdout(add => add(report.write(atlas))) catch e {
     return stop(3, "the list is incomplete: {e}")
   }
 

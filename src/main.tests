@@ -20,19 +20,25 @@ fn with_tool(scene: fn()) {
 test "it lists each family, and then the ungrouped" with scenarios {
   listing = """
     Family 1, mean 040/89: 3 fractures
-      id  chainage  dir/dip
-      a   110       040/86
-      b   125.5     220/88
-      c   139       040/90
+      id  chainage  dir/dip  predicted
+      a   110       040/86   -
+      b   125.5     220/88   -
+      c   139       040/90   to 147.4
 
     Ungrouped: 1 fracture
-      id  chainage  dir/dip
-      d   138       000/45
+      id  chainage  dir/dip  predicted
+      d   138       000/45   to 146
 
     """
   with_tool(() => {
     expect run_command(basic)
       == CommandResult { stdout: listing, stderr: "Saved 3 sheets at 1:100 in sheets\n" }
+  })
+}
+
+test "the list says when a prediction runs off the last sheet" with scenarios {
+  with_tool(() => {
+    expect run_command("{basic} --ahead 7").stdout.contains("040/90   to 147 or further\n")
   })
 }
 
