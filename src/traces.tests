@@ -56,6 +56,13 @@ test "a fracture that only grazes the crown or lies in a wall makes one line" {
     == lines_along([-9000])
 }
 
+test "a fracture that lies in a horseshoe's wall cuts the arch above it too" {
+  section = Section.of(8000, 9000, 1000) else panic("this section has an arch")
+  tunnel = Tunnel { ..north_tunnel(), section }
+  expect trace_of(fracture(120_000, 11_500, 90.0, 90.0), tunnel, span)
+    == lines_along([4637, 11_500])
+}
+
 // A plain model, which places a point of the lining in the mountain, and measures its signed
 // distance from the fracture there.
 fn distance_from_plane(point: Point, reading: Reading, tunnel: Tunnel) -> F64 {
