@@ -86,21 +86,26 @@ fn section_ruler(sheet: Sheet, section: Section) -> Html {
     ruler.add(svg.text(in_meters(tick * step), vec2(left - 2.0, y + 0.8), 2.3, :end, soft_ink))
   }
 
-  for (name, offset) in part_names(section) {
-    ruler.add(svg.upright_text(name, vec2(left - 10.0, sheet.y(offset))))
+  for (name, from_crown) in part_names(sheet, section) {
+    ruler.add(svg.upright_text(name, vec2(left - 10.0, sheet.y(0) + from_crown)))
   }
 
   ruler
 }
 
-fn part_names(section: Section) -> List<(Text, Int)> {
-  var names: List<(Text, Int)> = [("CROWN", 0)]
-  for (side, sign) in [("LEFT", -1), ("RIGHT", 1)] {
-    names.push(("{side} ARCH", sign * section.springline() / 2))
-    if section.wall > 0 {
-      names.push(("{side} WALL", sign * (section.foot() - section.wall / 2)))
+// Returns the names that the strip has room for, each with its distance from the crown on paper.
+fn part_names(sheet: Sheet, section: Section) -> List<(Text, F64)> {
+  (arch, wall) = (sheet.on_paper(section.springline()), sheet.on_paper(section.wall))
+  var names = List<(Text, F64)>()
+  for (side, sign) in [("LEFT", -1.0), ("RIGHT", 1.0)] {
+    if arch >= 36.0 and wall >= 10.0 {
+      names.push(("{side} ARCH", sign * arch / 2.0))
+      names.push(("{side} WALL", sign * (arch + wall / 2.0)))
+    } else {
+      names.push((side, sign * max((arch + wall) / 2.0, 14.0)))
     }
   }
 
+  names.push(("CROWN", 0.0))
   names
 }

@@ -21,3 +21,8 @@ test "the ruler numbers round chainages within what's drawn" {
     == [false, true, false, true]
   expect [110, 115, 150].map(meters => frames(200)[0].contains(">{meters}<")) == [true, false, true]
 }
+
+test "a narrow strip names only its sides" {
+  expect frames(200)[0].contains(">LEFT WALL<")
+  expect frames(500)[0].contains(">LEFT<") and not frames(500)[0].contains("WALL")
+}
