@@ -35,6 +35,7 @@ pub fn sheet_spans(drawn: Span, scale: Scale) -> List<Span> {
   // The sheets cover all that's drawn, with no gap or overlap.
   claim result.size > 0 and result[0].from <= drawn.from and drawn.to <= result[result.size - 1].to
   claim every at in 1..result.size { result[at - 1].to == result[at].from }
+  claim every span in result { span.meets(drawn) }
 
   var spans = List<Span>(), from = sheet_start(drawn.from, scale)
   loop {
@@ -55,6 +56,10 @@ pub data Sheet {
 }
 
 pub fn sheets(drawn: Span, scale: Scale, section: Section) -> List<Sheet> {
+  claim result.size > 0 and result[0].drawn.from == drawn.from
+  claim result[result.size - 1].drawn.to == drawn.to
+  claim every at in 1..result.size { result[at - 1].drawn.to == result[at].drawn.from }
+
   spans = sheet_spans(drawn, scale)
   List.filled_by(spans.size, at => {
     room = spans[at]
