@@ -2,9 +2,9 @@
 import html
 import random
 import ./lengths { Millimeters }
+import ./pages { marks, trace_lines }
 import ./readings { Reading }
 import ./samples { fracture, north_tunnel }
-import ./svg { Spot }
 import ./tunnel { Tunnel }
 
 // Draws three sheets at 1:100, from 100 m to 175 m. Each strip runs from x = 28 to x = 278.
@@ -12,29 +12,6 @@ fn drawings(readings: [Reading], face: Millimeters = 140_000) -> List<Text> {
   survey = Survey(Tunnel { ..north_tunnel(), face }, readings, 20.0, none)
   atlas = Atlas(survey, Span { from: 100_000, to: 175_000 }, 100)
   atlas.sheets.map(sheet => atlas.draw(sheet, "North drive"))
-}
-
-// One unbroken line of a trace.
-data Line { title: Text, is_dashed: Bool, spots: List<Spot> }
-
-fn trace_lines(drawing: Str) -> List<Line> {
-  var lines = List<Line>()
-  for group in drawing.split_text("<g class='fracture'><title>").list()[1..] {
-    for token in html.tokens(group.cut_text("</g>").0) {
-      :start(tag) = token else continue
-      for run in (tag.get("d") else panic("a trace has only paths")).split('M').list()[1..] {
-        is_dashed = tag.get("stroke-dasharray") is not none
-        lines.push(Line { title: group.cut('<').0, is_dashed, spots: run.words().map(read_spot) })
-      }
-    }
-  }
-
-  lines
-}
-
-fn read_spot(pair: Str) -> Spot {
-  numbers = pair.split(',').filter_map(number => number.to_float())
-  vec2(numbers[0], numbers[1])
 }
 
 // Round numbers are common, so that traces often begin, turn or lie just on an edge or the face.
@@ -96,6 +73,54 @@ test "traces are dashed beyond the face, and only there" {
       })
     }
   }
+}
+
+test "a prediction is thinner than an observation, the key shows both, and nothing else is dashed" {
+  page = marks(drawings([fracture(137_000, 0, 135.0, 90.0)])[1])
+  [solid, dashed] = page.filter(mark => mark.fracture is not none) else panic("there are two lines")
+  expect solid.dash_pattern().is_empty() and dashed.is_dashed()
+  expect 0.2 <= dashed.number("stroke-width") <= 0.7 * solid.number("stroke-width")
+  expect page.count(mark => not mark.dash_pattern().is_empty()) == 2
+
+  for (trace, words) in [(solid, "rock that has been dug"), (dashed, "rock not yet dug")] {
+    row = page.first_where(mark => mark.words.ends_with(words)) else panic("the key has this row")
+    sample = page.first_where(mark => {
+      mark.lines() is [[start, _]] and start.x > 290.0 and start.y.is_near(row.number("y"), 2.0)
+    }) else panic("the row has a line")
+
+    expect trace.text("fill") == "none"
+    for style in ["stroke", "stroke-width", "stroke-dasharray"] {
+      expect sample.text(style) == trace.text(style)
+    }
+  }
+}
+
+// Round caps would narrow the gaps between dashes, and a style or an inherited pattern could undo
+// the dashes altogether. Teach the pages module about a new attribute before you add it here.
+test "a sheet uses only the parts of SVG that these tests understand" {
+  for token in html.tokens(drawings(random_readings(0, 140_000))[1]) {
+    :start(tag) = token else continue
+    understood = match tag.name {
+      "svg" => "xmlns width height viewbox font-family stroke-linejoin"
+      "title" => ""
+      "g" => if tag.get("class") == "fracture" { "class" } else { "transform" }
+      "path" => "class d fill stroke stroke-width stroke-dasharray"
+      "circle" => "cx cy r fill stroke stroke-width"
+      "text" => "x y font-size text-anchor fill font-weight font-style"
+      else => panic("this element is new")
+    }
+
+    expect tag.attributes.all(((name, _)) => understood.words().has(name))
+  }
+}
+
+test "the tint is painted under the traces, so that it can't hide a prediction" {
+  page = marks(drawings([fracture(137_000, 0, 135.0, 90.0)])[1])
+  undug = [vec2(178.0, 48.0), vec2(278.0, 48.0), vec2(278.0, 265.08), vec2(178.0, 265.08)]
+  tint = page.find_where(mark => mark.lines() is [corners] and corners == undug)
+    else panic("the undug rock has a ground")
+  expect page[tint].text("fill") is not "none" | "white" | "#ffffff"
+  expect page[..tint].all(mark => mark.fracture is none)
 }
 
 test "an id can't add markup" {

@@ -30,9 +30,11 @@ def trace_points(sheet):
     for group in ElementTree.parse(sheet).findall(f"{SVG}g[@class='fracture']"):
         name = group.findtext(f"{SVG}title").split()[0]
         for path in group.findall(f"{SVG}path"):
+            pattern = [float(length) for length in path.get("stroke-dasharray", "").split()]
+            assert all(1 <= length <= 3 for length in pattern), "the dashes can't be seen"
             for pair in path.get("d").replace("M", " ").split():
                 x, y = pair.split(",")
-                yield name, float(x), y, "stroke-dasharray" in path.attrib
+                yield name, float(x), y, bool(pattern)
 
 
 write_survey()
