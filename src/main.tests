@@ -2,6 +2,9 @@
 import server/scenarios {
   CommandResult, check_concurrent, read_file, run_command, start_command, write_file,
 }
+import vectors { vec2 }
+import ./model { Row, Site, random_rows }
+import ./pages { Look, Mark, symbols_in }
 
 const survey_file = """
   id,chainage,place,dip,dip_direction
@@ -154,5 +157,104 @@ test "a reader that goes away ends the tool with 141" with scenarios {
     process = start_command(basic)
     process.close_output()
     expect process.wait_for_exit(1m) == 141
+  })
+}
+
+// A row of the printed list. `group` is its heading, as in "Family 1, mean 040/89".
+data Listed { group: Text, forecast: Text }
+
+// All that a run makes: the list, by id, and the marks on each sheet.
+data Outcome { listed: Map<Text, Listed> = Map(), sheets: List<List<Mark>> = [] }
+
+fn run_survey(site: Site, rows: [Row], more_options: Str = "") -> Outcome {
+  write_file("in.csv", model.table_of(rows))
+  ran = run_command("in.csv --out sheets {site.options()} {more_options}")
+  expect ran.exit_code == 0
+
+  var outcome = Outcome {}
+  for block in ran.stdout.split_text("\n\n") {
+    for at, line in block.lines() {
+      if at < 2 { continue }
+      cells = line.words().list()
+      expect not outcome.listed.has(cells[0])
+      outcome.listed[cells[0]] = Listed { group: block.cut(':').0, forecast: cells[3..].join(" ") }
+    }
+  }
+
+  expect outcome.listed.keys().sorted() == rows.map(row => row.id).sorted()
+  while read_file("sheets/sheet-{(outcome.sheets.size + 1).zero_pad(3)}.svg") is some(drawing) {
+    outcome.sheets.push(pages.marks(drawing))
+  }
+
+  outcome
+}
+
+// Returns how each group looks in a sheet's legend, having checked its size against the list.
+fn Outcome.legend(self, page: [Mark]) -> Map<Text, Look> {
+  texts = page.filter(mark => mark.tag.name == "text" and mark.region() == :legend)
+  var looks = Map<Text, Look>()
+  for symbol in symbols_in(page, :legend) {
+    [name, count] = texts.filter(text => text.spot().y.is_near(symbol.spot().y, 2.0)) else continue
+    members = @listed.values().count(listed => listed.group == name.words)
+    expect count.words == members.with_noun("fracture", "fractures")
+    looks[name.words] = symbol.look()
+  }
+
+  looks
+}
+
+test "a fracture's trace, labels and symbol show the family that the list puts it in"
+    with scenarios {
+  site = Site {}
+  rows = random_rows(each(0..3), site, 28)
+  with_tool(() => {
+    outcome = run_survey(site, rows, "--from 100")
+    for at, page in outcome.sheets {
+      (legend, start) = (outcome.legend(page), 100.0 + 25.0 * F64(at))
+      expect legend.size == 4
+      for mark in page {
+        id = mark.id() else mark.words.trim_suffix("?")
+        listed = outcome.listed.get(id) else continue
+        paint = if mark.tag.name == "text" { "fill" } else { "stroke" }
+        expect mark.text(paint) == legend[listed.group].color
+      }
+
+      symbols = symbols_in(page, :strip)
+      measured_here = rows.filter(row => start <= row.chainage <= start + 25.0)
+      expect symbols.size == measured_here.size
+      for row in measured_here {
+        spot = vec2(28.0, 48.0) + vec2(row.chainage - start, site.foot() + site.offset(row)) * 10.0
+        look = legend[outcome.listed[row.id].group]
+        expect symbols.any(
+          symbol => (symbol.spot() - spot).length() < 0.15 and symbol.look() == look
+        )
+      }
+    }
+  })
+}
+
+test "the plot has a symbol at the pole of each fracture on the sheet, and a dot for the rest"
+    with scenarios {
+  site = Site { heading: 25.0 }
+  rows = random_rows(each(0..3), site, 28)
+  with_tool(() => {
+    outcome = run_survey(site, rows)
+    for page in outcome.sheets {
+      (legend, rim, symbols) = (outcome.legend(page), pages.rim(page), symbols_in(page, :plot))
+      dots = page.filter(mark => mark.tag.name == "circle" and mark.text("stroke") == "none")
+      on_sheet = Set.of(page.filter_map(mark => mark.id()))
+      expect symbols.size == on_sheet.size and dots.size <= rows.size
+      for row in rows {
+        pole = rim.spot() + row.pole_on_net() * rim.number("r")
+
+        // one in each square millimeter
+        expect dots.any(dot => (dot.spot() - pole).length() < 1.42)
+        if not on_sheet.has(row.id) { continue }
+        look = legend[outcome.listed[row.id].group]
+        expect symbols.any(
+          symbol => (symbol.spot() - pole).length() < 0.1 and symbol.look() == look
+        )
+      }
+    }
   })
 }

@@ -72,3 +72,41 @@ pub fn trace_lines(drawing: Str) -> List<Line> {
 
   lines
 }
+
+pub fn Mark.id(self) -> Text? { Text((try @fracture).cut(' ').0) }
+
+// Returns where a text is anchored, or the middle of a shape.
+pub fn Mark.spot(self) -> Spot {
+  if @tag.name == "text" { return vec2(@number("x"), @number("y")) }
+  if @tag.name == "circle" { return vec2(@number("cx"), @number("cy")) }
+  corners = @lines().flat_map(line => line)
+  vec2(corners.sum(corner => corner.x), corners.sum(corner => corner.y)) / F64(corners.size)
+}
+
+pub type Region = strip | plot | legend
+
+pub fn Mark.region(self) -> Region {
+  if @spot().x < 290.0 { :strip } else if @spot().y < 170.0 { :plot } else { :legend }
+}
+
+pub fn symbols_in(page: [Mark], region: Region) -> List<Mark> {
+  page.filter(mark => mark.text("stroke") == "white" and mark.region() == region)
+}
+
+// What tells symbols apart, whatever their size: a color, and which way each corner points.
+pub data Look { color: Text, corners: List<(Int, Int)> }
+
+pub fn Mark.look(self) -> Look {
+  corners = @lines().flat_map(line => line).map(corner => corner - @spot())
+  Look { color: @text("fill"), corners: corners.map(corner => (side(corner.x), side(corner.y))) }
+}
+
+fn side(distance: F64) -> Int {
+  if distance < -0.2 { -1 } else if distance > 0.2 { 1 } else { 0 }
+}
+
+// Returns the rim of the orientation plot.
+pub fn rim(page: [Mark]) -> Mark {
+  page.filter(mark => mark.tag.name == "circle").max_by(mark => mark.number("r"))
+    else panic("a sheet has a plot")
+}
