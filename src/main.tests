@@ -5,6 +5,7 @@ import server/scenarios {
 import vectors { vec2 }
 import ./model { Row, Site, random_rows }
 import ./pages { Look, Mark, symbols_in }
+import ./svg { Spot }
 
 const survey_file = """
   id,chainage,place,dip,dip_direction
@@ -205,12 +206,12 @@ fn Outcome.legend(self, page: [Mark]) -> Map<Text, Look> {
 
 test "a fracture's trace, labels and symbol show the family that the list puts it in"
     with scenarios {
-  site = Site {}
+  site = each(sites)
   rows = random_rows(each(0..3), site, 28)
   with_tool(() => {
-    outcome = run_survey(site, rows, "--from 100")
-    for at, page in outcome.sheets {
-      (legend, start) = (outcome.legend(page), 100.0 + 25.0 * F64(at))
+    outcome = run_survey(site, rows, "--from {site.face - 30.0}")
+    for page in outcome.sheets {
+      (legend, strip) = (outcome.legend(page), Strip.of(page, site))
       expect legend.size == 4
       for mark in page {
         id = mark.id() else mark.words.trim_suffix("?")
@@ -220,10 +221,10 @@ test "a fracture's trace, labels and symbol show the family that the list puts i
       }
 
       symbols = symbols_in(page, :strip)
-      measured_here = rows.filter(row => start <= row.chainage <= start + 25.0)
+      measured_here = rows.filter(row => strip.caption.from <= row.chainage <= strip.caption.to)
       expect symbols.size == measured_here.size
       for row in measured_here {
-        spot = vec2(28.0, 48.0) + vec2(row.chainage - start, site.foot() + site.offset(row)) * 10.0
+        spot = strip.place(row.chainage, site.offset(row))
         look = legend[outcome.listed[row.id].group]
         expect symbols.any(
           symbol => (symbol.spot() - spot).length() < 0.15 and symbol.look() == look
@@ -257,4 +258,132 @@ test "the plot has a symbol at the pole of each fracture on the sheet, and a dot
       }
     }
   })
+}
+
+// A level semicircle, a rising horseshoe, and a falling flat arch whose chainage passes zero.
+const sites: List<Site> = [
+  Site {},
+  Site { heading: 117.5, gradient: 12.0, width: 8.0, height: 9.0, wall: 1.0, face: 1238.25 },
+  Site {
+    heading: 290.0,
+    gradient: -25.0,
+    width: 12.0,
+    height: 6.5,
+    wall: 4.5,
+    face: 9.0,
+    ahead: 6.0,
+  },
+]
+
+// A strip as a reader measures it, by the header's scale, from the middle of its left edge.
+data Strip { caption: pages.Caption, crown: Spot }
+
+fn Strip.of(page: [Mark], site: Site) -> Strip {
+  outline = page.first_where(mark => mark.text("d").ends_with("Z") and mark.text("fill") == "none")
+    else panic("a strip has a frame")
+  corners = outline.lines()[0]
+  strip = Strip { caption: pages.caption(page), crown: corners[0].mix(corners[3], 0.5) }
+  expect is_at(corners[2], strip.place(strip.caption.to, site.foot()))
+  strip
+}
+
+// Returns where a point of the lining belongs on the paper.
+fn Strip.place(self, chainage: F64, offset: F64) -> Spot {
+  @crown + vec2(chainage - @caption.from, offset) * (1000.0 / @caption.scale)
+}
+
+// The lining is rounded to a millimeter, and the paper to a hundredth of one.
+fn is_at(spot: Spot, expected: Spot) -> Bool { (spot - expected).length() < 0.02 }
+
+test "the sheets show each plane where it cuts the tunnel that the options describe"
+    with scenarios {
+  (site, scale) = (each(sites), each("", "--scale 50", "--scale 250"))
+  rows = random_rows(1, site, 14)
+  with_tool(() => {
+    for page in run_survey(site, rows, scale).sheets {
+      strip = Strip.of(page, site)
+      for row in rows {
+        check_trace(page.filter(mark => mark.id() == row.id), strip, site, row)
+      }
+    }
+  })
+}
+
+fn check_trace(paths: [Mark], strip: Strip, site: Site, row: Row) {
+  meters_per_mm = strip.caption.scale / 1000.0
+  rounding = 0.01 * meters_per_mm
+  for path in paths {
+    for spot in path.lines().flat_map(line => line) {
+      point = vec2(strip.caption.from, 0.0) + (spot - strip.crown) * meters_per_mm
+      expect site.distance(row, point.x, point.y).abs() < 0.002 + rounding
+      past_face = point.x - site.face
+      expect if path.is_dashed() { past_face > -rounding } else { past_face < rounding }
+    }
+  }
+
+  // No part of it is missing.
+  for point in site.trace(row, 24) {
+    if not (strip.caption.from + 0.01 < point.x < strip.caption.to - 0.01) { continue }
+    expect paths.any(path => path.distance_to(strip.place(point.x, point.y)) < 0.1)
+  }
+}
+
+test "the list says how far each plane reaches beyond the face" with scenarios {
+  site = each(sites)
+  rows = random_rows(2, site, 70)
+  with_tool(() => {
+    outcome = run_survey(site, rows, "--from {site.face}")
+    for row in rows {
+      reach = site.trace(row, 2000).map(point => point.x).max() else panic("a trace has points")
+      forecast = outcome.listed[row.id].forecast
+      if reach < site.face + 0.0005 {
+        expect forecast == "-"
+      } else if reach >= site.face + site.ahead {
+        expect forecast == "to {site.face + site.ahead} or further"
+      } else {
+        expect forecast.trim_prefix("to ").to_float() is some(to) and -0.002 < to - reach < 0.102
+      }
+    }
+  })
+}
+
+test "the rulers, the scale bar and the face are to the traces' scale" with scenarios {
+  (site, scale) = (each(sites), each(100, 250))
+  with_tool(() => {
+    for page in run_survey(site, [], "--scale {scale} --from {site.face - 33.0}").sheets {
+      strip = Strip.of(page, site)
+      (from, to, foot) = (strip.caption.from, strip.caption.to, site.foot())
+      (left, bottom) = (strip.crown.x, strip.place(from, foot).y)
+      for offset in [-site.springline(), 0.0, site.springline()] {
+        expect has_line(page, strip.place(from, offset), strip.place(to, offset))
+      }
+
+      for mark in page {
+        meters = mark.words.to_float() else continue
+        if mark.spot().x < left - 1.0 and mark.spot().y < bottom + 2.0 {
+          tick = strip.place(from, meters)
+          expect mark.spot().y.is_near(tick.y, 1.0) and has_line(page, tick - vec2(1.2, 0.0), tick)
+        } else if mark.spot().y < bottom + 10.0 {
+          tick = strip.place(meters, foot)
+          expect mark.spot().x.is_near(tick.x, 0.02) and has_line(page, tick, tick + vec2(0.0, 2.5))
+        }
+      }
+
+      // The first mark is the paper itself.
+      footer =
+        page[1..].filter(mark => mark.region() == :strip and 10.0 < mark.spot().y - bottom < 20.0)
+      bar = footer.flat_map(mark => mark.lines()).sum(block => block[1].x - block[0].x)
+      expect footer.any(mark => mark.words == "{bar * strip.caption.scale / 1000.0} m")
+
+      if from <= site.face <= to {
+        above = strip.place(site.face, -foot) - vec2(0.0, 8.0)
+        expect has_line(page, above, strip.place(site.face, foot))
+        expect page.any(mark => mark.words == "{site.face} m")
+      }
+    }
+  })
+}
+
+fn has_line(page: [Mark], from: Spot, to: Spot) -> Bool {
+  page.any(mark => mark.lines() is [[start, end]] and is_at(start, from) and is_at(end, to))
 }

@@ -1,7 +1,7 @@
 // A plain model of a tunnel and its fractures, written from README.md in meters and degrees. It
 // imports none of the program, so that one slip can't change both.
 import random
-import vectors { Vec2, vec2 }
+import vectors { Vec2, Vec3, vec2, vec3 }
 
 pub data Site {
   heading: F64 = 0.0,
@@ -46,6 +46,35 @@ pub fn Site.offset(self, row: Row) -> F64 {
   }
 
   if row.place.starts_with("L") { -from_crown } else { from_crown }
+}
+
+// Returns the east, north and up of a point on the lining, from the floor's middle at chainage 0.
+fn Site.in_mountain(self, chainage: F64, offset: F64) -> Vec3<F64> {
+  turn = offset.clamp(-@springline(), @springline()) / @radius()
+  right = @radius() * turn.sin()
+  above = @center() + @radius() * turn.cos() - max(offset.abs() - @springline(), 0.0)
+  slope = vec2(100.0, @gradient) / vec2(100.0, @gradient).length()
+  (level, up) = (chainage * slope.x - above * slope.y, chainage * slope.y + above * slope.x)
+  (sine, cosine) = (@heading.to_radians().sin(), @heading.to_radians().cos())
+  vec3(level * sine + right * cosine, level * cosine - right * sine, up)
+}
+
+// Returns the signed distance from a row's plane to a point on the lining.
+pub fn Site.distance(self, row: Row, chainage: F64, offset: F64) -> F64 {
+  (dip, direction) = (row.dip.to_radians(), row.direction.to_radians())
+  strike = vec3(direction.cos(), -direction.sin(), 0.0)
+  downhill = vec3(direction.sin() * dip.cos(), direction.cos() * dip.cos(), -dip.sin())
+  step = @in_mountain(chainage, offset) - @in_mountain(row.chainage, @offset(row))
+  step.dot(strike.cross(downhill))
+}
+
+// Returns (chainage, offset) at even steps around a trace. Its plane mustn't run along the tunnel.
+pub fn Site.trace(self, row: Row, steps: Size) -> List<Vec2<F64>> {
+  List.filled_by(steps + 1, step => {
+    offset = @foot() * (2.0 * F64(step) / F64(steps) - 1.0)
+    (near, far) = (@distance(row, 0.0, offset), @distance(row, 1.0, offset))
+    vec2(near / (near - far), offset)
+  })
 }
 
 // Returns where a pole is on an equal-area net of radius 1, on paper whose y grows southward.

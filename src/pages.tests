@@ -110,3 +110,34 @@ pub fn rim(page: [Mark]) -> Mark {
   page.filter(mark => mark.tag.name == "circle").max_by(mark => mark.number("r"))
     else panic("a sheet has a plot")
 }
+
+// Returns how near a path comes to a spot.
+pub fn Mark.distance_to(self, spot: Spot) -> F64 {
+  var nearest = F64.infinity()
+  for line in @lines() {
+    for at in 1..line.size {
+      (along, away) = (line[at] - line[at - 1], spot - line[at - 1])
+      share = (away.dot(along) / max(along.length_squared(), 1e-9)).clamp(0.0, 1.0)
+      nearest = min(nearest, (away - along * share).length())
+    }
+  }
+
+  nearest
+}
+
+// What a sheet's header says that it shows, in meters.
+pub data Caption { from: F64, to: F64, scale: F64 }
+
+pub fn caption(page: [Mark]) -> Caption {
+  stretch = words_after(page, "seen from above, chainage ")
+  scale = read_number(words_after(page, "Scale 1:")[0])
+  Caption { from: read_number(stretch[0]), to: read_number(stretch[2]), scale }
+}
+
+fn words_after(page: [Mark], opening: Str) -> List<Text> {
+  for mark in page {
+    if mark.words.cut_text(opening).1 is some(rest) { return rest.words().map(word => Text(word)) }
+  }
+
+  panic("the header should say this")
+}
