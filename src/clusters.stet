@@ -17,7 +17,20 @@ pub fn find_centers(poles: [Pole], spread: Spread, quorum: Quorum) -> List<Pole>
   // Ties are broken by position, so neither the order of the readings nor the side from which a
   // vertical one was recorded may show in this list.
   ordered = poles.map(upper_side).sorted_by(sort_key)
-  settle(peel_off_crowds(ordered, spread, quorum), ordered, likeness_at(spread), quorum)
+  least = likeness_at(spread)
+
+  // As centers settle they may leave poles behind, and those can be a crowd of their own.
+  var centers = List<Pole>()
+  for _ in 0..max_rounds {
+    strays = ordered.filter(pole => nearest_center(pole, centers, least) is none)
+    found = peel_off_crowds(strays, spread, quorum)
+    if found.is_empty() { break }
+    settled = settle(centers + found, ordered, least, quorum)
+    if settled == centers { break }
+    centers = settled
+  }
+
+  centers
 }
 
 // Returns the position of the center that's most like `pole`, unless none is like it enough.

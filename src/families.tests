@@ -1,4 +1,5 @@
 import random
+import vectors { vec3 }
 import ./orientation { Orientation }
 
 type WholeDip = Int where 0 <= it <= 90
@@ -87,3 +88,65 @@ test "three scattered families are found among strays" {
 }
 
 expect [0, 60, 61, 1000].map(count => usual_quorum(count)) == [3, 3, 4, 50]
+
+// The first family takes the last plane in, and then moves away from it as it settles.
+test "fractures that a family leaves behind can make their own" {
+  planes: List<Plane> = [
+    (0, 38),
+    (40, 74),
+    (0, 12),
+    (0, 50),
+    (40, 80),
+    (25, 30),
+    (15, 48),
+    (25, 36),
+    (0, 22),
+    (55, 40),
+  ]
+  expect grouped(planes, quorum: 1).members(:ungrouped) == []
+  expect grouped(planes + planes + planes).members(:ungrouped) == []
+}
+
+// These are close enough together that families compete for them.
+fn crowded_planes(seed: Int) -> List<Plane> {
+  var rng = random.new(seed)
+  List.filled_by(rng.between(3, 40), _ => (5 * rng.below(18), 90 - 2 * rng.below(40)))
+}
+
+test "where families compete, each has a quorum, is no larger than the last, and has its true mean" {
+  (planes, quorum) = (crowded_planes(each(0..400)), each(1, 3, 5))
+  grouping = grouped(planes, quorum)
+  var last_size = planes.size
+  for index, center in grouping.centers {
+    members = grouping.members(:family(index)).map(at => planes[at])
+    expect quorum <= members.size <= last_size
+    last_size = members.size
+
+    var sum = vec3(0.0, 0.0, 0.0)
+    for plane in members {
+      expect degrees_between(plane, center.orientation()) < 20.001
+      pole = pole_of(plane).vector()
+      sum += if pole.dot(center.vector()) < 0.0 { -pole } else { pole }
+    }
+
+    expect sum.cross(center.vector()).length() < 1e-6
+  }
+}
+
+test "no tight crowd with a quorum is left ungrouped" {
+  (planes, quorum) = (crowded_planes(each(0..400)), each(1, 2, 3))
+  strays = grouped(planes, quorum).members(:ungrouped).map(at => planes[at])
+  expect strays.all(stray => {
+    strays.count(other => degrees_between(other, pole_of(stray).orientation()) < 17.0) < quorum
+  })
+}
+
+test "neither the rows' order nor the side that a vertical fracture is read from changes a family" {
+  planes = crowded_planes(each(0..400))
+  turned: List<Plane> = planes.map(((direction, dip)) => {
+    (if dip == 90 { direction + 180 } else { direction }, dip)
+  })
+
+  expect grouped(turned.reversed()).group_of == grouped(planes).group_of.reversed()
+  expect grouped(turned.reversed()).means() == grouped(planes).means()
+}
