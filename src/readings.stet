@@ -11,6 +11,7 @@ pub data Reading { id: Text, chainage: Millimeters, offset: Millimeters, orienta
 const columns: List<Text> = ["id", "chainage", "place", "dip", "dip_direction"]
 
 pub table Mistake | message: Str {
+  uneven_row      | "the row has a different number of cells than the header"
   bad_id          | "the id is blank or has a control character"
   repeated_id     | "an earlier reading has the same id"
   bad_chainage    | "the chainage has to be a number of meters, within a million of 0"
@@ -21,12 +22,16 @@ pub table Mistake | message: Str {
   bad_direction   | "the dip direction has to be from 0 to 360"
 }
 
-pub type InvalidTable = missing_column(Text) | bad_row(line: Int, mistake: Mistake)
+pub type InvalidTable =
+  | missing_column(Text)
+  | repeated_column(Text)
+  | bad_row(line: Int, mistake: Mistake)
 
 pub InvalidTable is Shown {
   fn text(self) -> Text {
     match self {
       :missing_column(name) => "the header has no column named {name}"
+      :repeated_column(name) => "the header has more than one column named {name}"
       :bad_row(line, mistake) => "line {line}: {mistake.message}"
     }
   }
@@ -40,16 +45,12 @@ pub fn parse(text: Str, tunnel: Tunnel) -> List<Reading> {
   }
 
   separator = csv.guess_separator(text)
-  var rows = csv.named_reader(text, separator)
-  rows.rename_columns(name => name.trim().lower_ascii().replace(" ", "_"))
-  for name in columns {
-    if not rows.names.has(name) { fail InvalidTable.missing_column(name) }
-  }
-
+  var rows = csv.reader(text, separator)
+  header = read_header(edit rows)
   var readings = List<Reading>(), ids = Set<Text>()
-  while rows.next() {
-    if rows.row.all(cell => cell.is_blank()) { continue }
-    reading = parse_row(rows, separator, tunnel) catch mistake {
+  while next_filled(edit rows) {
+    if rows.row.size != header.size { fail InvalidTable.bad_row(rows.line, :uneven_row) }
+    reading = parse_row(Row { header, cells: rows.row }, separator, tunnel) catch mistake {
       fail InvalidTable.bad_row(rows.line, mistake)
     }
 
@@ -61,7 +62,29 @@ pub fn parse(text: Str, tunnel: Tunnel) -> List<Reading> {
   readings
 }
 
-fn parse_row(row: csv.Reader, separator: csv.Separator, tunnel: Tunnel) -> Reading {
+// Moves to the next row that isn't blank, if there is one.
+fn next_filled(edit rows: csv.Reader) -> Bool {
+  while rows.next() {
+    if not rows.row.all(cell => cell.is_blank()) { return true }
+  }
+
+  false
+}
+
+fn read_header(edit rows: csv.Reader) -> List<Text> {
+  if not next_filled(edit rows) { fail InvalidTable.missing_column(columns[0]) }
+  header = rows.row.map(name => name.trim().lower_ascii().replace(" ", "_"))
+  for name in columns {
+    if not header.has(name) { fail InvalidTable.missing_column(name) }
+    if header.count(other => other == name) > 1 { fail InvalidTable.repeated_column(name) }
+  }
+
+  header
+}
+
+type Row { header: [Text], cells: [Text] } where cells.size == header.size
+
+fn parse_row(row: Row, separator: csv.Separator, tunnel: Tunnel) -> Reading {
   claim if succeeds { result.chainage <= tunnel.face }
 
   id = cell(row, "id")
@@ -101,8 +124,8 @@ fn parse_place(text: Str, separator: csv.Separator, section: Section) -> Millime
   offset
 }
 
-fn cell(row: csv.Reader, column: Str) -> Text {
-  (row.get(column) else panic("the header has been checked")).trim()
+fn cell(row: Row, column: Str) -> Text {
+  row.cells[row.header.find(column) else panic("the header has been checked")].trim()
 }
 
 // Spreadsheets that put semicolons between cells mostly write a decimal comma.

@@ -13,6 +13,28 @@ test "a table may come from a spreadsheet in any of the usual forms" {
     == [Reading { id: "K1", chainage: 120_500, offset: -9354, orientation: lie }]
 }
 
+test "a blank row is skipped wherever it is, but counts as a line" {
+  (separator, blank, at) =
+    (each(",", ";", "\t"), each("", "  ", ",,", ",,,,", ",,,,,,"), each(0..3))
+  var lines: List<Text> = [header.trim(), "a,100,0,10,10", "b,110,0,10,10"]
+  lines.insert(at, blank)
+  text = lines.join("\n").replace(",", separator)
+  expect parse(text, north_tunnel()).map(reading => reading.id) == ["a", "b"]
+  expect parse(text + "00", north_tunnel()) fails InvalidTable.bad_row(4, :bad_direction)
+}
+
+test "only a column that's ignored may be repeated" {
+  expect parse("note,Note,{header}wet,open,a,100,0,10,10", north_tunnel()).size == 1
+  expect parse("Dip,{header}20,a,100,0,10,10", north_tunnel()) fails InvalidTable.repeated_column(
+    "dip"
+  )
+}
+
+test "a quote that isn't closed can't swallow the readings after it" {
+  text = "{header.trim()},note\na,100,0,10,10,\"wet\nb,110,0,10,10,dry\n"
+  expect parse(text, north_tunnel()) fails csv.ParseError { line: 2, kind: :unclosed_quote }
+}
+
 test "each kind of place" {
   (place, offset) = each(("crown", 0), ("R8", 0), ("R3", 7854), ("L0", -10_854), ("+2", 2000))
   expect parse("{header}a,140,{place},90,360", north_tunnel())[0].offset == offset
@@ -20,6 +42,11 @@ test "each kind of place" {
 
 test "a reading that makes no sense is refused with its line" {
   (row, mistake) = each(
+    ("b,120,0,10", Mistake.uneven_row),
+    ("b,120,5,0,10,10", Mistake.uneven_row),
+    ("b", Mistake.uneven_row),
+    (",,,,10", Mistake.bad_id),
+    ("b\u{202e},120,0,10,10", Mistake.bad_id),
     (" ,120,0,10,10", Mistake.bad_id),
     ("\"b\nc\",120,0,10,10", Mistake.bad_id),
     ("a,120,0,10,10", Mistake.repeated_id),
@@ -34,6 +61,10 @@ test "a reading that makes no sense is refused with its line" {
     ("b,120,-10.855,10,10", Mistake.off_lining),
     ("b,120,0,90.1,10", Mistake.bad_dip),
     ("b,120,0,nan,10", Mistake.bad_dip),
+    ("b,120,0,-1,10", Mistake.bad_dip),
+    ("b,120,0,,10", Mistake.bad_dip),
+    ("b,120,0,10,", Mistake.bad_direction),
+    ("b,120,0,10,360.1", Mistake.bad_direction),
     ("b,120,0,10,-1", Mistake.bad_direction),
     ("b,120,0,10,NE", Mistake.bad_direction),
   )
@@ -46,6 +77,7 @@ test "a reading that makes no sense is refused with its line" {
 }
 
 expect parse(header, north_tunnel()).is_empty()
+expect parse("", north_tunnel()) fails InvalidTable.missing_column("id")
 
 expect parse("id,chainage,place,dip\n", north_tunnel()) fails InvalidTable.missing_column(
   "dip_direction"
