@@ -27,6 +27,10 @@ pub fn Segment.clip(self, span: Span) -> Segment? {
 
   claim if result is some(part) { is_on_line(part.start, self) and is_on_line(part.end, self) }
 
+  // An end that's within the span stays where it is.
+  claim if span.has(@start.chainage) { result is some(part) and part.start == @start }
+  claim if span.has(@end.chainage) { result is some(part) and part.end == @end }
+
   // Where it's cut doesn't depend on which side of the cut is kept.
   claim every point: Point {
     if is_at_an_end(point, span) {
@@ -66,7 +70,7 @@ pub spec fn crosses_at(segment: Segment, point: Point) -> Bool {
 }
 
 // The point is no more than a millimeter to the side of the segment's line.
-spec fn is_on_line(point: Point, segment: Segment) -> Bool {
+pub spec fn is_on_line(point: Point, segment: Segment) -> Bool {
   (start, end) = (segment.start, segment.end)
   run = end.chainage - start.chainage
   (

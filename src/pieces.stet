@@ -1,6 +1,6 @@
 // Cuts a trace at the ends of a sheet, and at the face.
 import ./lengths { Millimeters }
-import ./lining { Point, Segment, Span, covers, crosses_at, ends_at, is_at_an_end }
+import ./lining { Point, Segment, Span, covers, crosses_at, ends_at, is_at_an_end, is_on_line }
 
 // The part of one trace that's on one sheet.
 pub type Piece {
@@ -30,6 +30,13 @@ pub fn Piece.cut(trace: [Segment], sheet: Span, face: Millimeters) -> Piece {
     }
   }
 
+  // That holds for each segment, so a trace that passes a chainage twice keeps both branches.
+  claim every segment in trace { is_kept(segment, result, sheet, face) }
+
+  // Nothing is made up.
+  claim every part in result.observed { comes_from(part, trace, sheet) }
+  claim every part in result.predicted { comes_from(part, trace, sheet) }
+
   // Where the piece meets the sheet's ends depends only on the trace.
   claim every point: Point {
     if is_at_an_end(point, sheet) {
@@ -51,6 +58,10 @@ pub fn Piece.cut(trace: [Segment], sheet: Span, face: Millimeters) -> Piece {
       }
     }
 
+    invariant every done in trace[..at] { is_kept(done, piece, sheet, face) }
+    invariant every part in piece.observed { comes_from(part, trace, sheet) }
+    invariant every part in piece.predicted { comes_from(part, trace, sheet) }
+
     if observed_part(segment, sheet, face) is some(part) { piece.observed.push(part) }
     if predicted_part(segment, sheet, face) is some(part) { piece.predicted.push(part) }
   }
@@ -60,6 +71,30 @@ pub fn Piece.cut(trace: [Segment], sheet: Span, face: Millimeters) -> Piece {
 
 spec fn passes(segments: [Segment], chainage: Int) -> Bool {
   any segment in segments { covers(segment, chainage) }
+}
+
+// A segment that runs straight across the tunnel is never cut, so its only part is itself.
+spec fn lies_along(part: Segment, whole: Segment) -> Bool {
+  covers(whole, part.start.chainage)
+    and covers(whole, part.end.chainage)
+    and is_on_line(part.start, whole)
+    and is_on_line(part.end, whole)
+    and if whole.start.chainage == whole.end.chainage { part == whole }
+}
+
+spec fn comes_from(part: Segment, trace: [Segment], sheet: Span) -> Bool {
+  sheet.has(part.start.chainage)
+    and sheet.has(part.end.chainage)
+    and any whole in trace { lies_along(part, whole) }
+}
+
+spec fn is_kept(whole: Segment, piece: Piece, sheet: Span, face: Millimeters) -> Bool {
+  every chainage in sheet.from..=sheet.to {
+    if covers(whole, chainage) {
+      parts = if chainage <= face { piece.observed } else { piece.predicted }
+      any part in parts { covers(part, chainage) and lies_along(part, whole) }
+    }
+  }
 }
 
 fn observed_part(segment: Segment, sheet: Span, face: Millimeters) -> Segment? {
