@@ -7,8 +7,8 @@ import ./labels
 import ./layout { Scale, Sheet, strip_left }
 import ./legend { Legend }
 import ./lengths { in_meters }
-import ./lining { Segment, Span }
-import ./pieces { Piece }
+import ./lining { Point, Segment, Span }
+import ./pieces { Piece, reaches }
 import ./stereonet
 import ./strip { Crossing }
 import ./survey { Survey }
@@ -23,8 +23,17 @@ pub type Atlas {
   plot_backdrop: Html,
   legend: Legend,
 }
+  claim layout.are_joined(@sheets, @drawn)
+
+  // A sheet skips a fracture by its extent, so that has to be the extent of the trace that's drawn.
+  claim @extents.size == @survey.readings.size
+  claim every fracture, reading in @survey.readings {
+    @extents[fracture] == extent(trace_of(reading, @survey.tunnel, @drawn))
+  }
 
 pub fn Atlas.new(take survey: Survey, drawn: Span, scale: Scale) -> Atlas {
+  claim identical(result.survey, survey) and result.drawn == drawn
+
   sheets = layout.sheets(drawn, scale, survey.tunnel.section)
   extents = survey.readings.map(reading => extent(trace_of(reading, survey.tunnel, drawn)))
   plot_backdrop = stereonet.backdrop(survey)
@@ -33,15 +42,67 @@ pub fn Atlas.new(take survey: Survey, drawn: Span, scale: Scale) -> Atlas {
 }
 
 fn extent(segments: [Segment]) -> Span? {
+  claim every segment in segments {
+    result is some(span) and span.has(segment.start.chainage) and span.has(segment.end.chainage)
+  }
+
   Span {
     from: try segments.map(segment => segment.span().from).min(),
     to: try segments.map(segment => segment.span().to).max(),
   }
 }
 
+// The part of a fracture's trace that a sheet has to show. Only the claims call this.
+fn Atlas.due(self, fracture: Size, sheet: Sheet) -> Piece {
+  require fracture < @survey.readings.size
+
+  claim result.is_empty() or (@extents[fracture] is some(span) and span.meets(sheet.drawn))
+
+  whole = trace_of(@survey.readings[fracture], @survey.tunnel, @drawn)
+  Piece.cut(whole, sheet.drawn, @survey.tunnel.face)
+}
+
+// Each fracture leaves a sheet at just the points where it enters the next.
+pub proof fn fractures_continue(atlas: Atlas, fracture: Size, next: Size, point: Point) {
+  require fracture < atlas.survey.readings.size, 1 <= next < atlas.sheets.size
+  require point.chainage == atlas.sheets[next].drawn.from
+
+  claim if atlas.due(fracture, atlas.sheets[next - 1]) returns leaving {
+    if atlas.due(fracture, atlas.sheets[next]) returns entering {
+      reaches(leaving, point) == reaches(entering, point)
+    }
+  }
+}
+
+spec fn Atlas.is_of(self, crossing: Crossing, fracture: Int) -> Bool {
+  0 <= fracture < @survey.readings.size
+    and identical(crossing.reading, @survey.readings[fracture])
+    and crossing.group == @survey.grouping.group_of[fracture]
+}
+
+spec fn Atlas.shows(self, crossings: [Crossing], fracture: Int, piece: Piece) -> Bool {
+  any crossing in crossings { @is_of(crossing, fracture) and crossing.piece == piece }
+}
+
 fn Atlas.crossings(self, sheet: Sheet) -> List<Crossing> {
+  // Each crossing has the reading, the family and the trace of one and the same fracture.
+  claim every crossing in result {
+    any fracture in 0..@survey.readings.size {
+      @is_of(crossing, fracture) and crossing.piece == @due(fracture, sheet)
+    }
+  }
+
+  // No fracture that reaches the sheet is left off it, wherever it was measured.
+  claim every fracture in 0..@survey.readings.size {
+    if @due(fracture, sheet) returns due { due.is_empty() or @shows(result, fracture, due) }
+  }
+
   var crossings = List<Crossing>()
   for fracture, reading in @survey.readings {
+    invariant every done in 0..fracture {
+      if @due(done, sheet) returns due { due.is_empty() or @shows(crossings, done, due) }
+    }
+
     if not (@extents[fracture] is some(span) and span.meets(sheet.drawn)) { continue }
 
     // Every sheet cuts its piece from the same whole trace. That's why the pieces meet.

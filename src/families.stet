@@ -37,7 +37,7 @@ pub fn Grouping.of(poles: [Pole], spread: Spread, quorum: Quorum) -> Grouping {
 
 // A member is within the spread of its family's middle, and no other family's is nearer. A fracture
 // is ungrouped only if it's within the spread of none.
-spec fn belongs(pole: Pole, group: Group, centers: [Pole], least: Int) -> Bool {
+pub spec fn belongs(pole: Pole, group: Group, centers: [Pole], least: Int) -> Bool {
   match group {
     :family(index) => index < centers.size
       and likeness(pole, centers[index]) >= least

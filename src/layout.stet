@@ -55,10 +55,17 @@ pub data Sheet {
   foot: Millimeters,  // the offset at the strip's lower edge
 }
 
+// What the sheets show adds up to `drawn`, with no gap or overlap, and they're numbered in order.
+pub spec fn are_joined(set: [Sheet], drawn: Span) -> Bool {
+  set.size > 0
+    and set[0].drawn.from == drawn.from
+    and set[set.size - 1].drawn.to == drawn.to
+    and every at in 1..set.size { set[at - 1].drawn.to == set[at].drawn.from }
+    and every at, sheet in set { sheet.number == at + 1 and sheet.count == set.size }
+}
+
 pub fn sheets(drawn: Span, scale: Scale, section: Section) -> List<Sheet> {
-  claim result.size > 0 and result[0].drawn.from == drawn.from
-  claim result[result.size - 1].drawn.to == drawn.to
-  claim every at in 1..result.size { result[at - 1].drawn.to == result[at].drawn.from }
+  claim are_joined(result, drawn)
 
   spans = sheet_spans(drawn, scale)
   List.filled_by(spans.size, at => {

@@ -36,6 +36,7 @@ pub fn Piece.cut(trace: [Segment], sheet: Span, face: Millimeters) -> Piece {
   // Nothing is made up.
   claim every part in result.observed { comes_from(part, trace, sheet) }
   claim every part in result.predicted { comes_from(part, trace, sheet) }
+  claim result.is_empty() or any segment in trace { segment.span().meets(sheet) }
 
   // Where the piece meets the sheet's ends depends only on the trace.
   claim every point: Point {
@@ -109,7 +110,7 @@ fn predicted_part(segment: Segment, sheet: Span, face: Millimeters) -> Segment? 
 
 pub fn Piece.is_empty(self) -> Bool { @observed.is_empty() and @predicted.is_empty() }
 
-spec fn reaches(piece: Piece, point: Point) -> Bool {
+pub spec fn reaches(piece: Piece, point: Point) -> Bool {
   piece.observed.any(part => ends_at(part, point))
     or piece.predicted.any(part => ends_at(part, point))
 }

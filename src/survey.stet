@@ -1,6 +1,7 @@
 // All that's known about a tunnel's fractures. The sheets and the report are both made from this.
 import ./clusters { Quorum, Spread }
 import ./families { Group, Grouping }
+import ./orientation { likeness_at }
 import ./readings { Reading }
 import ./tunnel { Tunnel }
 
@@ -11,6 +12,14 @@ pub type Survey {
   pub readonly spread: Spread,
 }
   claim @grouping.group_of.size == @readings.size
+  claim every at, reading in @readings {
+    families.belongs(
+      reading.orientation.pole(),
+      @grouping.group_of[at],
+      @grouping.centers,
+      likeness_at(@spread),
+    )
+  }
 
 pub fn Survey.new(
   tunnel: Tunnel,
@@ -18,6 +27,9 @@ pub fn Survey.new(
   spread: Spread,
   quorum: Quorum?,
 ) -> Survey {
+  claim identical(result.readings, readings) and identical(result.tunnel, tunnel)
+  claim identical(result.spread, spread)
+
   poles = readings.map(reading => reading.orientation.pole())
   grouping = Grouping.of(poles, spread, quorum else families.usual_quorum(readings.size))
   Survey { tunnel, readings, grouping, spread }
