@@ -14,6 +14,8 @@ const max_rounds = 200
 
 // Returns the mean pole of each crowd, largest crowd first.
 pub fn find_centers(poles: [Pole], spread: Spread, quorum: Quorum) -> List<Pole> {
+  claim have_quorums(result, poles, likeness_at(spread), quorum)
+
   // Ties are broken by position, so neither the order of the readings nor the side from which a
   // vertical one was recorded may show in this list.
   ordered = poles.map(upper_side).sorted_by(sort_key)
@@ -22,12 +24,25 @@ pub fn find_centers(poles: [Pole], spread: Spread, quorum: Quorum) -> List<Pole>
   // As centers settle they may leave poles behind, and those can be a crowd of their own.
   var centers = List<Pole>()
   for _ in 0..max_rounds {
+    invariant have_quorums(centers, ordered, least, quorum)
+
     strays = ordered.filter(pole => nearest_center(pole, centers, least) is none)
     found = peel_off_crowds(strays, spread, quorum)
     if found.is_empty() { break }
     settled = settle(centers + found, ordered, least, quorum)
     if settled == centers { break }
     centers = settled
+  }
+
+  prove every at in 0..centers.size {
+    crowd_size(at, centers, ordered, least) == crowd_size(at, centers, poles, least)
+  } by {
+    prove every pole in poles {
+      nearest_center(upper_side(pole), centers, least) == nearest_center(pole, centers, least)
+    }
+
+    prove crowd_size(at, centers, poles.map(upper_side), least)
+      == crowd_size(at, centers, poles, least)
   }
 
   centers
@@ -37,6 +52,14 @@ pub fn find_centers(poles: [Pole], spread: Spread, quorum: Quorum) -> List<Pole>
 pub fn nearest_center(pole: Pole, centers: [Pole], least_likeness: Int) -> Size? {
   at = try centers.find_max_by(center => likeness(pole, center))
   if likeness(pole, centers[at]) >= least_likeness { at } else { none }
+}
+
+pub spec fn crowd_size(at: Int, centers: [Pole], poles: [Pole], least: Int) -> Int {
+  poles.count(pole => nearest_center(pole, centers, least) is some(nearest) and nearest == at)
+}
+
+pub spec fn have_quorums(centers: [Pole], poles: [Pole], least: Int, quorum: Int) -> Bool {
+  every at in 0..centers.size { crowd_size(at, centers, poles, least) >= quorum }
 }
 
 fn sort_key(pole: Pole) -> (Int, Int, Int) { (pole.up, pole.east, pole.north) }
@@ -96,10 +119,17 @@ fn climb(seed: Pole, poles: [Pole], least: Int, quorum: Quorum) -> Pole {
 // Lets neighboring crowds trade poles until each center is the mean of those nearest to it, and
 // drops any center that's left without a quorum.
 fn settle(take centers: List<Pole>, poles: [Pole], least: Int, quorum: Quorum) -> List<Pole> {
+  claim have_quorums(result, poles, least, quorum)
+
   var rounds = 0
   loop {
     var crowds = centers.map(center => Crowd { center })
-    for pole in poles {
+    for done, pole in poles {
+      invariant crowds.size == centers.size
+      invariant every at, crowd in crowds {
+        crowd.poles.size == crowd_size(at, centers, poles[..done], least)
+      }
+
       if nearest_center(pole, centers, least) is some(at) { crowds[at].poles.push(pole) }
     }
 

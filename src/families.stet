@@ -22,6 +22,8 @@ pub fn Grouping.of(poles: [Pole], spread: Spread, quorum: Quorum) -> Grouping {
     belongs(pole, result.group_of[at], result.centers, likeness_at(spread))
   }
 
+  claim every index in 0..result.centers.size { result.group_of.count_of(:family(index)) >= quorum }
+
   // One plane is never split between groups, from whichever side it was recorded.
   claim every a, first in poles {
     every b, second in poles {

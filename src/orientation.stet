@@ -67,5 +67,12 @@ pub proof fn likeness_ignores_the_side(a: Pole, b: Pole) {
   claim likeness(a, b) == likeness(b, a)
 }
 
+// Sloping the opposite way matters less the steeper a plane is, and not at all if it's vertical.
+pub proof fn steep_planes_stay_alike(steep: Pole, other: Pole) {
+  spec reversed = Pole { east: -steep.east, north: -steep.north, up: steep.up }
+  claim (likeness(reversed, other) - likeness(steep, other)).abs()
+    <= 2 * (steep.up * other.up).abs()
+}
+
 // Returns the likeness of two planes that are this many degrees apart.
 pub fn likeness_at(degrees: F64) -> Int { component(degrees.to_radians().cos()) * pole_length }
