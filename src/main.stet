@@ -12,6 +12,14 @@ import ./report
 import ./survey { Survey }
 
 fn main() -> u8 {
+  // A mistake in the options or the readings leaves the old sheets alone.
+  claim never uses files except [io.read_text, output.replace_sheets]
+  claim before output.replace_sheets(_, _, _) { readings.parse returned _ }
+  claim if result is 1 | 2 { output.replace_sheets never called }
+
+  // Lost output is never passed off as a success.
+  claim if output.replace_sheets failed { result == 3 }
+
   options = cli.read<Options>("tunnelsheet") catch e { return cli.report(e) }
   tunnel = options.tunnel() catch e { return cli.report(e) }
   text = io.read_text(options.readings.path()) catch e { return stop(2, "{e}") }

@@ -102,6 +102,21 @@ test "whatever fails, old sheets are never mixed with new ones" with scenarios {
   })
 }
 
+test "whatever fails, a run that reports success has saved all its sheets, and no others"
+    with scenarios {
+  with_tool(() => {
+    _ = run_command("{basic} --title Old")
+    var exit_code = 1
+    simulate(() => {
+      exit_code = run_command("{basic} --title New --scale 200").exit_code
+    })
+
+    if exit_code == 0 {
+      expect saved_titles() == ["New, chainage 100 to 150 m", "New, chainage 150 to 160 m"]
+    }
+  })
+}
+
 test "a folder that can't be made" with scenarios {
   with_tool(() => {
     outcome = run_command("{basic} --out in.csv")
@@ -122,6 +137,27 @@ test "a mistake in the readings names its line" with scenarios {
     message = "line 4: the chainage is beyond the face, where nothing can have been measured"
     expect run_command("{basic} --face 130")
       == CommandResult { exit_code: 1, stderr: "tunnelsheet: in.csv: {message}\n" }
+  })
+}
+
+test "a table that can't be understood is refused with the reason" with scenarios {
+  header = survey_file.lines()[0]
+  (contents, message) = each(
+    ("id,chainage", "the header has no column named place"),
+    ("{header},ID", "the header has more than one column named id"),
+    ("{header}\na,1", "line 2: the row has a different number of cells than the header"),
+  )
+  with_tool(() => {
+    write_file("in.csv", contents)
+    expect run_command(basic)
+      == CommandResult { exit_code: 1, stderr: "tunnelsheet: in.csv: {message}\n" }
+  })
+}
+
+test "a file that isn't UTF-8" with scenarios {
+  with_tool(() => {
+    write_file("in.csv", concat([survey_file, "\n", [0xfc], ",120,0,10,10"]))
+    expect run_command(basic).exit_code == 2
   })
 }
 

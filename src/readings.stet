@@ -44,11 +44,20 @@ pub fn parse(text: Str, tunnel: Tunnel) -> List<Reading> {
     every reading in result { reading.chainage <= tunnel.face }
   }
 
+  // No row is dropped. Of the two calls that give no reading, one finds the header and one the end.
+  claim if succeeds {
+    result.size == next_filled.calls.size - 2 and last next_filled returned false
+  }
+
+  claim if succeeds { have_different_ids(result) }
+
   separator = csv.guess_separator(text)
   var rows = csv.reader(text, separator)
   header = read_header(edit rows)
   var readings = List<Reading>(), ids = Set<Text>()
   while next_filled(edit rows) {
+    invariant have_different_ids(readings) and every earlier in readings { ids.has(earlier.id) }
+
     if rows.row.size != header.size { fail InvalidTable.bad_row(rows.line, :uneven_row) }
     reading = parse_row(Row { header, cells: rows.row }, separator, tunnel) catch mistake {
       fail InvalidTable.bad_row(rows.line, mistake)
@@ -60,6 +69,12 @@ pub fn parse(text: Str, tunnel: Tunnel) -> List<Reading> {
   }
 
   readings
+}
+
+spec fn have_different_ids(readings: [Reading]) -> Bool {
+  every at, reading in readings {
+    every earlier in 0..at { readings[earlier].id != reading.id }
+  }
 }
 
 // Moves to the next row that isn't blank, if there is one.

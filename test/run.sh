@@ -27,5 +27,10 @@ expect_text sheets/sheet-001.svg stroke-dasharray
 expect_exit 2 "$PROGRAM" missing.csv $tunnel
 expect_text err 'no such file or folder'
 
+if [ -w /dev/full ]; then
+  expect_exit 3 sh -c '"$@" > /dev/full' sh "$PROGRAM" in.csv $tunnel
+  expect_text err 'the list is incomplete'
+fi
+
 expect_exit 0 "$PROGRAM" --help
 expect_text out usage
