@@ -1,4 +1,7 @@
 import ./orientation { Bearing, Dip, Orientation }
+import ./pages { Mark }
+import ./samples { fracture, north_tunnel }
+import ./tunnel { Tunnel }
 
 fn pole_of(direction: Bearing, dip: Dip) -> Pole { Orientation { dip, direction }.pole() }
 
@@ -34,4 +37,52 @@ test "only a steep family's limit shows on both sides, and it stays inside the r
   for direction in cones[0] + cones[1] {
     expect direction.z < 1e-6 and direction.dot(axis).abs().acos().to_degrees().is_near(20.0, 0.001)
   }
+}
+
+// The tunnel heads 117 degrees. Its first family is at 040/85 and its second at 170/30.
+fn plotted() -> List<Mark> {
+  readings = [fracture(0, 0, 40.0, 84.0), fracture(0, 0, 170.0, 30.0), fracture(0, 0, 40.0, 86.0)]
+  survey = Survey(Tunnel { ..north_tunnel(), heading: 117.0 }, readings, 12.0, 1)
+  pages.marks(backdrop(survey).xml())
+}
+
+// Reads a spot off the net, and returns its angle to the pole of a plane.
+fn degrees_from_pole(spot: Spot, direction: Bearing, dip: Dip) -> F64 {
+  tilt = 2.0 * ((spot - center).length() / (radius * 2.0.sqrt())).asin()
+  turn = (bearing_of(spot) - direction - 180.0).to_radians()
+  cosine = tilt.cos() * dip.to_radians().cos() + tilt.sin() * dip.to_radians().sin() * turn.cos()
+  cosine.abs().acos().to_degrees()
+}
+
+fn bearing_of(spot: Spot) -> F64 {
+  (spot.x - center.x).atan2(center.y - spot.y).to_degrees().floor_mod(360.0)
+}
+
+// Returns each curve's angle to a pole in whole degrees, having checked that it keeps that angle.
+fn curve_angles(color: Str, direction: Bearing, dip: Dip) -> List<F64> {
+  lines = plotted().filter(mark => mark.text("stroke") == color).flat_map(mark => mark.lines())
+  lines.filter(line => line.size > 2).map(curve => {
+    angle = degrees_from_pole(curve[0], direction, dip).round()
+    expect curve.all(spot => degrees_from_pole(spot, direction, dip).is_near(angle, 0.03))
+    angle
+  })
+}
+
+test "each family's color shows its own mean plane and limit" {
+  expect curve_angles(symbols.color(:family(0)), 40.0, 85.0) == [90.0, 12.0, 12.0]
+  expect curve_angles(symbols.color(:family(1)), 170.0, 30.0) == [90.0, 12.0]
+}
+
+test "the net names its projection and its compass points, and has a ring every 30 degrees" {
+  expect plotted().any(mark => mark.words == "equal area, lower hemisphere")
+  expect curve_angles(faint_ink, 0.0, 0.0) == [30.0, 60.0]
+  for (name, bearing) in [("N", 0.0), ("E", 90.0), ("S", 180.0), ("W", 270.0)] {
+    expect plotted()
+      .any(mark => mark.words == name and bearing_of(mark.spot()).is_near(bearing, 2.0))
+  }
+}
+
+test "the arrow points the way of the digging" {
+  [head] = plotted().filter(mark => mark.lines() is [[_, _, _]]) else panic("there's one triangle")
+  expect bearing_of(head.spot()).is_near(117.0, 0.03)
 }
