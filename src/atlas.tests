@@ -5,6 +5,7 @@ import ./lengths { Millimeters }
 import ./pages { marks, trace_lines }
 import ./readings { Reading }
 import ./samples { fracture, north_tunnel }
+import ./symbols { undug_tint }
 import ./tunnel { Tunnel }
 
 // Draws three sheets at 1:100, from 100 m to 175 m. Each strip runs from x = 28 to x = 278.
@@ -114,13 +115,36 @@ test "a sheet uses only the parts of SVG that these tests understand" {
   }
 }
 
-test "the tint is painted under the traces, so that it can't hide a prediction" {
-  page = marks(drawings([fracture(137_000, 0, 135.0, 90.0)])[1])
-  undug = [vec2(178.0, 48.0), vec2(278.0, 48.0), vec2(278.0, 265.08), vec2(178.0, 265.08)]
-  tint = page.find_where(mark => mark.lines() is [corners] and corners == undug)
-    else panic("the undug rock has a ground")
-  expect page[tint].text("fill") is not "none" | "white" | "#ffffff"
-  expect page[..tint].all(mark => mark.fracture is none)
+test "all the undug rock and no other is tinted, under the traces so that it can't hide one" {
+  face = each(100_000, 125_000, 137_500, 175_000)
+  for at, drawing in drawings(random_readings(0, face), face) {
+    page = marks(drawing)
+    left = 28.0 + F64(max(face - 100_000 - 25_000 * at, 0)) / 100.0
+    tint = page.find_where(mark => mark.text("fill") == undug_tint and mark.region() == :strip)
+    headings = page.filter(mark => mark.words == "PREDICTED")
+    if left >= 278.0 {
+      expect tint is none and headings.is_empty()
+      continue
+    }
+
+    ground = tint else panic("the undug rock has a ground")
+    undug = [vec2(left, 48.0), vec2(278.0, 48.0), vec2(278.0, 265.08), vec2(left, 265.08)]
+    expect page[ground].lines()[0] == undug and page[..ground].all(mark => mark.fracture is none)
+    expect headings is [heading] and heading.spot().x > left
+  }
+}
+
+test "each sheet gives its own number, and its neighbors'" {
+  mentions = drawings([]).map(drawing => {
+    texts = marks(drawing).map(mark => mark.words)
+    texts.filter(words => words.starts_with("Sheet") or words.contains("continues")).join(", ")
+  })
+
+  expect mentions == [
+    "Sheet 1 of 3, continues on sheet 2 →",
+    "Sheet 2 of 3, ← continues from sheet 1, continues on sheet 3 →",
+    "Sheet 3 of 3, ← continues from sheet 2",
+  ]
 }
 
 test "an id can't add markup" {

@@ -1,5 +1,6 @@
 import ./layout
 import ./lining { Span }
+import ./pages
 import ./samples { north_tunnel }
 
 fn frames(scale: layout.Scale) -> List<Text> {
@@ -25,4 +26,21 @@ test "the ruler numbers round chainages within what's drawn" {
 test "a narrow strip names only its sides" {
   expect frames(200)[0].contains(">LEFT WALL<")
   expect frames(500)[0].contains(">LEFT<") and not frames(500)[0].contains("WALL")
+}
+
+// At 1:100 the strip runs from y = 48 to 265.08, with the springlines 30 from its edges.
+test "each side's name is beside that side, with the left wall on top" {
+  (name, y) = each(
+    ("LEFT WALL", 63.0),
+    ("LEFT ARCH", 117.27),
+    ("CROWN", 156.54),
+    ("RIGHT ARCH", 195.81),
+    ("RIGHT WALL", 250.08),
+  )
+  expect pages.marks(frames(100)[0]).any(mark => mark.words == name and mark.spot().y == y)
+}
+
+test "the ruler across the strip numbers every meter, from foot to foot" {
+  beside = pages.marks(frames(100)[1]).filter(mark => mark.spot().x < 28.0)
+  expect beside.filter_map(mark => mark.words.to_int()) == List.filled_by(21, at => at - 10)
 }

@@ -1,0 +1,34 @@
+import ./pages { Mark }
+import ./samples { fracture, north_tunnel }
+
+fn drawn() -> List<Mark> {
+  readings = [fracture(0, 0, 40.0, 84.0), fracture(0, 0, 170.0, 30.0), fracture(0, 0, 40.0, 86.0)]
+  tunnel = Tunnel { ..north_tunnel(), heading: 117.5, gradient: -1.2 }
+  pages.marks(Legend.of(Survey(tunnel, readings, 20.0, 1)).drawing.xml())
+}
+
+test "each family's row has its own mean, beside a line of its own color" {
+  (index, words) = each((0, "Family 1, mean 040/85"), (1, "Family 2, mean 170/30"))
+  page = drawn()
+  row = page.first_where(mark => mark.words == words) else panic("the family has a row")
+  lines = page.filter(mark => mark.lines() is [[start, _]] and start.y.is_near(row.spot().y, 2.0))
+  expect lines is [line] and line.text("stroke") == symbols.color(:family(index))
+}
+
+test "the legend repeats the tunnel that was given" {
+  words = each(
+    "Heading 117.5°, gradient -1.2%",
+    "Width 10 m, height 8 m",
+    "Walls 3 m high",
+    "Lining 21.708 m around",
+  )
+  expect drawn().any(mark => mark.words == words)
+}
+
+test "the cross section is upright, and in proportion" {
+  lines = drawn().flat_map(mark => mark.lines())
+  lining = lines.max_by(line => line.size) else panic("the legend has lines")
+  (left_foot, crown, right_foot) = (lining[0], lining[lining.size / 2], lining[lining.size - 1])
+  meter = (right_foot.x - left_foot.x) / 10.0
+  expect (crown - left_foot - vec2(5.0, -8.0) * meter).length() < 0.02
+}
