@@ -2,9 +2,10 @@
 import html
 import random
 import ./lengths { Millimeters }
-import ./pages { marks, trace_lines }
+import ./pages { Mark, marks, trace_lines }
 import ./readings { Reading }
 import ./samples { fracture, north_tunnel }
+import ./svg { Spot }
 import ./symbols { undug_tint }
 import ./tunnel { Tunnel }
 
@@ -177,4 +178,77 @@ test "the page grows to hold many families, or a wide strip" {
   height = tags[0].get("height")?.trim_suffix("mm").to_float() else panic("a page has a height")
   lowest_text = tags.filter_map(tag => tag.get("y")?.to_float()).max() else panic("there's text")
   expect 297.0 < lowest_text < height
+}
+
+// A label's box, and the lines of text on it.
+data Label { corner: Spot, opposite: Spot, box: Mark, lines: List<Text> = [] }
+
+fn read_labels(page: [Mark]) -> List<Label> {
+  last_trace = page.find_last_where(mark => mark.fracture is not none) else return []
+  var found = List<Label>()
+  for mark in page[last_trace..] {
+    if mark.region() != :strip or mark.spot().y > 265.08 { break }
+    if mark.tag.name == "text" { found[found.size - 1].lines.push(mark.words) }
+    if mark.text("stroke") == "none" and mark.lines() is [[corner, _, opposite, _]] {
+      found.push(Label { corner, opposite, box: mark })
+    }
+  }
+
+  found
+}
+
+// A line misses a box if it's wholly to one side of it, or has all four corners on one side.
+fn Label.hides(self, start: Spot, end: Spot) -> Bool {
+  if not @overlaps(start.min(end), start.max(end)) { return false }
+  sides = @box.lines()[0].map(corner => (corner - start).dot((end - start).perpendicular()))
+  sides.any(side => side < 0.0) and sides.any(side => side > 0.0)
+}
+
+fn Label.overlaps(self, corner: Spot, opposite: Spot) -> Bool {
+  corner.x < @opposite.x
+    and corner.y < @opposite.y
+    and @corner.x < opposite.x
+    and @corner.y < opposite.y
+}
+
+test "a label is on its own trace, and has a question mark and a tint just if that's predicted" {
+  readings = random_readings(each(0..10), 140_000)
+  page = marks(drawings(readings)[1])
+  expect not read_labels(page).is_empty()
+  for label in read_labels(page) {
+    reading = readings.first_where(reading => reading.id == label.lines[0].trim_suffix("?"))
+      else panic("a label names a fracture")
+    (id, lie) = (reading.id, reading.orientation.notation())
+    is_ahead = label.opposite.x > 178.0
+    if is_ahead {
+      expect label.corner.x > 178.0 and label.lines == ["{id}?"]
+    } else {
+      expect label.lines == [id] or label.lines == [id, lie]
+    }
+
+    expect label.box.text("fill") == if is_ahead { undug_tint } else { "white" }
+    expect page.any(mark => {
+      mark.fracture == "{id} {lie}"
+        and mark.is_dashed() == is_ahead
+        and mark.distance_to(label.box.spot()) < 0.02
+    })
+  }
+}
+
+// With seed 33, a trace cuts only the corner of a square that a label would otherwise take.
+test "a label hides no other trace, symbol or label" {
+  for drawing in drawings(random_readings(each(0..40), 140_000)) {
+    (page, lines) = (marks(drawing), trace_lines(drawing))
+    (all_labels, symbols) = (read_labels(page), pages.symbols_in(page, :strip))
+    for at, label in all_labels {
+      expect not all_labels[..at].any(other => label.overlaps(other.corner, other.opposite))
+      expect not symbols.any(symbol => label.overlaps(symbol.spot() - 1.2, symbol.spot() + 1.2))
+      for line in lines {
+        if line.title.cut(' ').0 == label.lines[0].trim_suffix("?") { continue }
+        for end in 1..line.spots.size {
+          expect not label.hides(line.spots[end - 1], line.spots[end])
+        }
+      }
+    }
+  }
 }

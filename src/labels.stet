@@ -37,9 +37,8 @@ fn Paper.new(sheet: Sheet, face: Millimeters, crossings: [Crossing]) -> Paper {
   opposite = vec2(sheet.x(sheet.drawn.to), sheet.bottom())
   var paper = Paper { strip: Area { corner, opposite }, face_x: sheet.x(face) }
   for owner, crossing in crossings {
-    for spot in spots_along(sheet, crossing.piece.observed + crossing.piece.predicted) {
-      edit use = paper.cells.get_or_insert(cell_at(spot), :only_trace(owner))
-      if use != :only_trace(owner) { use = :taken }
+    for segment in crossing.piece.observed + crossing.piece.predicted {
+      paper.add_line(sheet.place(segment.start), sheet.place(segment.end), owner)
     }
 
     if crossing.measured_spot(sheet) is some(spot) {
@@ -48,6 +47,29 @@ fn Paper.new(sheet: Sheet, face: Millimeters, crossings: [Crossing]) -> Paper {
   }
 
   paper
+}
+
+fn Paper.add_line(edit self, start: Spot, end: Spot, owner: Size) {
+  var previous = cell_at(start)
+  @pass_through(previous, owner)
+  steps = step_count(start, end)
+  for step in 1..=steps {
+    cell = cell_at(start.mix(end, F64(step) / F64(steps)))
+    if cell != previous { @pass_through(cell, owner) }
+
+    // A diagonal step cuts a corner off one of the two cells beside it.
+    if cell.0 != previous.0 and cell.1 != previous.1 {
+      @pass_through((cell.0, previous.1), owner)
+      @pass_through((previous.0, cell.1), owner)
+    }
+
+    previous = cell
+  }
+}
+
+fn Paper.pass_through(edit self, cell: Cell, owner: Size) {
+  edit use = @cells.get_or_insert(cell, :only_trace(owner))
+  if use != :only_trace(owner) { use = :taken }
 }
 
 fn Paper.reserve(edit self, area: Area) {
@@ -75,12 +97,14 @@ fn Paper.has_room(self, area: Area, owner: Size) -> Bool {
   true
 }
 
-// Returns spots along the segments that are at most half a millimeter apart.
+// A line is followed in steps of at most half a millimeter.
+fn step_count(start: Spot, end: Spot) -> Int { whole_part(2.0 * (end - start).length()) + 1 }
+
 fn spots_along(sheet: Sheet, segments: [Segment]) -> List<Spot> {
   var spots = List<Spot>()
   for segment in segments {
     (start, end) = (sheet.place(segment.start), sheet.place(segment.end))
-    steps = whole_part(2.0 * (end - start).length()) + 1
+    steps = step_count(start, end)
     for step in 0..steps { spots.push(start.mix(end, F64(step) / F64(steps))) }
   }
 
