@@ -150,3 +150,15 @@ test "neither the rows' order nor the side that a vertical fracture is read from
   expect grouped(turned.reversed()).group_of == grouped(planes).group_of.reversed()
   expect grouped(turned.reversed()).means() == grouped(planes).means()
 }
+
+// The first three would make as good a family as the last three.
+test "vertical fractures make the same family from whichever side each is read, even in a tie" {
+  planes: List<Plane> = [
+    (each(0, 180), 90),
+    (each(19, 199), 90),
+    (each(38, 218), 90),
+    (each(57, 237), 90),
+  ]
+  expect grouped(planes).listing() == grouped([(0, 90), (19, 90), (38, 90), (57, 90)]).listing()
+  expect grouped(planes).members(:family(0)).size == 3
+}

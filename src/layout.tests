@@ -16,6 +16,11 @@ test "a larger tunnel gets a smaller scale" {
   expect Section.of(size, size, size / 2).map(fitting_scale) == scale
 }
 
+test "the scale changes where the strip and its footer would no longer fit on A3" {
+  (wall, scale) = each((3246, 100), (3247, 200))
+  expect Section.of(10_000, wall + 5000, wall).map(fitting_scale) == scale
+}
+
 // The longest lining that the options allow is nearly a whole circle.
 expect Section.of(100, 1_000_000, 0).map(fitting_scale) == 20_000
 

@@ -46,6 +46,13 @@ test "the list says when a prediction runs off the last sheet" with scenarios {
   })
 }
 
+test "the list predicts nothing for a fracture that lies in the face" with scenarios {
+  row = Row { id: "a", chainage: 140.0, place: "crown", dip: 90.0, direction: 0.0 }
+  with_tool(() => {
+    expect run_survey(Site {}, [row]).listed["a"].forecast == "-"
+  })
+}
+
 // Returns the title of each sheet that's in the folder.
 fn saved_titles() -> List<Text> {
   [1, 2, 3, 4].filter_map(number => {
@@ -129,6 +136,31 @@ test "the options say what makes a family" with scenarios {
   with_tool(() => {
     expect run_command("{basic} --spread 2").stdout.starts_with("Ungrouped: 4 fractures\n")
     expect run_command("{basic} --min-family 1").stdout.ends_with("Ungrouped: 0 fractures\n")
+  })
+}
+
+test "an option that's left out has the default that README.md gives" with scenarios {
+  command = "{basic} --width 14 --height 11"
+  defaults = "--wall 4 --gradient 0 --ahead 20 --from 50 --scale 200 --spread 20 --min-family 3"
+  with_tool(() => {
+    // The first reading along the tunnel is in the last row.
+    write_file("in.csv", "{survey_file}\ne,99,R1,20,300")
+    implied = (run_command(command), saved_titles(), read_file("sheets/sheet-002.svg"))
+    stated =
+      (run_command("{command} {defaults}"), saved_titles(), read_file("sheets/sheet-002.svg"))
+    expect implied.1.size == 3 and implied == stated
+  })
+}
+
+test "three fractures are a family among 60 readings, but not among 61" with scenarios {
+  (count, group) = each((60, "Family 2, mean 000/10"), (61, "Ungrouped"))
+  rows = List.filled_by(count, at => {
+    dip = if at < 3 { 10.0 } else { 80.0 }
+    Row { id: "K{at}", chainage: 10.0, place: "crown", dip, direction: 0.0 }
+  })
+
+  with_tool(() => {
+    expect run_survey(Site {}, rows, "--from 140").listed["K0"].group == group
   })
 }
 

@@ -35,8 +35,14 @@ test "a quote that isn't closed can't swallow the readings after it" {
   expect parse(text, north_tunnel()) fails csv.ParseError { line: 2, kind: :unclosed_quote }
 }
 
+test "a decimal comma is read only between semicolons" {
+  text = header.replace(",", "\t") + "a\t1,200\t0\t10\t10"
+  expect parse(text, north_tunnel()) fails InvalidTable.bad_row(2, :bad_chainage)
+}
+
 test "each kind of place" {
-  (place, offset) = each(("crown", 0), ("R8", 0), ("R3", 7854), ("L0", -10_854), ("+2", 2000))
+  (place, offset) =
+    each(("crown", 0), ("R8", 0), ("R3", 7854), ("L0", -10_854), ("+2", 2000), ("10.854", 10_854))
   expect parse("{header}a,140,{place},90,360", north_tunnel())[0].offset == offset
 }
 
