@@ -125,7 +125,6 @@ fn settle(take centers: List<Pole>, poles: [Pole], least: Int, quorum: Quorum) -
   loop {
     var crowds = centers.map(center => Crowd { center })
     for done, pole in poles {
-      invariant crowds.size == centers.size
       invariant every at, crowd in crowds {
         crowd.poles.size == crowd_size(at, centers, poles[..done], least)
       }

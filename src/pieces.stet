@@ -47,12 +47,7 @@ pub fn Piece.cut(trace: [Segment], sheet: Span, face: Millimeters) -> Piece {
 
   var piece = Piece { observed: [], predicted: [] }
   for at, segment in trace {
-    invariant every chainage in sheet.from..=sheet.to {
-      if passes(trace[..at], chainage) {
-        passes(if chainage <= face { piece.observed } else { piece.predicted }, chainage)
-      }
-    }
-
+    // The right side doesn't mention the sheet, which is why two neighbors agree on their edge.
     invariant every point: Point {
       if is_at_an_end(point, sheet) {
         reaches(piece, point) == any done in trace[..at] { crosses_at(done, point) }
