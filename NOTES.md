@@ -18,12 +18,14 @@
 - Chainage runs along the tunnel's axis, and cross sections are square to that axis. The floor isn't drawn.
 - Lengths are rounded to the millimeter. A chainage is within 1,000 km of zero, and a width or a height is from 0.1 to 1,000 m.
 - Every reading needs an id of its own. Headers may be in any case and order, blank rows are skipped, and a decimal comma is read only between semicolons.
+- A row needs as many cells as the header. Only a column that's ignored may appear twice.
 - A fracture that lies exactly in the face counts as observed.
 - A fracture that lies exactly in a wall is drawn there as one line through its reading.
 - A sheet holds 250 mm of strip and begins at a multiple of that length, so its edges stay put as the digging goes on. The page grows taller than A3 if its strip or legend needs that.
 - Readings before `--from` still count toward the families, and their traces are drawn where they reach the sheets.
 - Families are numbered from the largest, so new readings may change their numbers and colors. The order of the rows doesn't.
+- The search for families starts from the readings themselves. So a loose crowd can stay ungrouped, if its members are within `--spread` of their mean but not of each other.
 - A label is shortened to its id, or left out, if it would hide another trace. A prediction's label ends in a question mark. In a browser, pointing at any trace shows its id.
 - The list says how far each trace is predicted, rounded up to 0.1 m, with "or further" if it reaches the end of what's drawn.
 - A run that fails while saving may leave too few sheets, but never old ones mixed with new. Two runs on one folder take turns.
-- The exit code is 1 for a mistake in the readings, 2 for a wrong option or a file that can't be read as UTF-8 text, and 3 if output was lost. With 1 or 2, the old sheets are left alone.
+- The exit code is 1 for a mistake in the readings, 2 for a wrong option or a file that can't be read as UTF-8 text, and 3 if output was lost. With 1 or 2, the old sheets are left alone. A closed pipe ends the run with 141, after the sheets are saved.

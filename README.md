@@ -38,14 +38,20 @@ A CSV file, separated by commas, semicolons or tabs, with a row for each fractur
 The lining is seen from above, with the digging going to the right, the left wall at the top and the crown along the middle. A symbol marks where each fracture was measured. Traces are solid up to the face, and beyond it they're dashed, on a tinted ground. The plot shows poles on an equal-area net of the lower hemisphere. Orientations are written as dip direction/dip.
 
 ## What's proved
-- Each reading is in exactly one group: a family, or the ungrouped. It's in the family whose middle is most like it, and is ungrouped only if none is alike enough. A plane gets the same group whichever way its pole points.
-- When a trace is cut for a sheet, the observed part never goes beyond the face, the predicted part never goes behind it, and no chainage that the trace passes there is left out.
-- The sheets cover the stretch with no gap or overlap. Cutting one trace for two neighboring sheets gives exactly the same points on the edge that they share.
-- No reading beyond the face is accepted.
+The proofs stop where floating-point arithmetic and the writing of text begin, and they don't rule out a crash.
+
+- **Readings.** Each row that's found below the header gives one reading, or the file is refused. No two readings share an id, and none is beyond the face. Finding the rows that aren't blank, and reading their cells, are only tested.
+- **Families.** Each reading is in exactly one group: a family, or the ungrouped. It's in the family whose mean is most like it, and is ungrouped only if none is alike enough. No family has fewer members than the search was asked for. That the search finds the families that are there is only tested.
+- **Steep fractures.** A plane gets the same group whichever way its pole points. Turning it to slope the opposite way changes its likeness to any other plane by no more than a limit, which shrinks to nothing as it nears the vertical. Turning degrees into poles and likenesses is only tested.
+- **What each sheet is given to draw.** That's every fracture whose trace reaches the sheet, each with its own reading and family. Cutting a trace for a sheet loses no branch of it, and moves none by more than a millimeter. The observed part never goes beyond the face, and the predicted part never goes behind it. Working out the trace, and drawing it, are only tested.
+- **Joins.** The sheets cover the stretch with no gap or overlap. Two neighboring sheets are given exactly the same points of each fracture on the edge that they share.
+- **Saving.** Nothing is written or removed until the readings are accepted, or in a run that exits with 1 or 2. A file is removed only if its name is taken for a sheet's, and never once saving has begun. A failed save ends the run with 3. Recognizing the names, and that every old sheet goes, are only tested.
 
 ## What's only tested
-- The trigonometry: that traces are complete and within 2 mm of their planes, and that likeness follows the angle between two planes, so that steep fractures sloping opposite ways are alike.
-- Finding the families' means, and that each family is large enough.
-- Reading the CSV, printing the list, and all of the drawing and saving. The tests read the SVG back to check its scale, its dashes and the joins between sheets.
+- The geometry: that traces are complete and within 2 mm of their planes. Some tests run the whole command for level, rising and falling tunnels, and measure the saved sheets against a separate model (src/model.tests).
+- Finding families: that each mean is its members' mean, that the largest comes first, that the rows' order doesn't matter, and that no tight crowd is left ungrouped.
+- The drawing, which the tests read back from the SVG: the scale and rulers, the joins, visible dashes and tint beyond the face and nowhere else, the labels, the legend and the plot.
+- That the printed list has each fracture once, in the family that the sheets show, and with the right forecast.
+- The options and their defaults, the messages, and saving when the disk fails or two runs overlap.
 
 A survey of 100,000 readings over 57 km took about 20 seconds, and made 2,281 sheets.
