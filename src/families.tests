@@ -162,3 +162,11 @@ test "vertical fractures make the same family from whichever side each is read, 
   expect grouped(planes).listing() == grouped([(0, 90), (19, 90), (38, 90), (57, 90)]).listing()
   expect grouped(planes).members(:family(0)).size == 3
 }
+
+test "a scattered steep crowd isn't parted by the way that its fractures slope" {
+  directions = [40, 220, 27, 36, 38, 40, 43, 45, 48, 48, 54, 69, 201, 206, 219, 220, 236, 236]
+  dips = [89, 89, 77, 82, 87, 76, 80, 79, 80, 85, 86, 75, 82, 79, 84, 83, 77, 88]
+  grouping = grouped(List.filled_by(dips.size, at => (directions[at], dips[at])))
+  expect grouping.centers.size == 1
+  expect grouping.group_of[..2] == [:family(0), :family(0)]
+}
