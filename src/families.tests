@@ -170,3 +170,39 @@ test "a scattered steep crowd isn't parted by the way that its fractures slope" 
   expect grouping.centers.size == 1
   expect grouping.group_of[..2] == [:family(0), :family(0)]
 }
+
+// Draws poles from a bell-shaped crowd, whose standard deviation is this many degrees.
+fn scattered(edit rng: random.Rng, middle: Plane, degrees: F64, count: Size) -> List<Pole> {
+  List.filled_by(count, _ => {
+    error = vec3(rng.normal(), rng.normal(), rng.normal()) * degrees.to_radians()
+    Pole.along(pole_of(middle).vector() + error)
+  })
+}
+
+// Returns the family that has all the poles within 8 degrees of `middle`, and its mean there.
+fn Grouping.family_at(self, middle: Plane, poles: [Pole]) -> Size {
+  family = @centers.find_where(center => degrees_between(middle, center.orientation()) < 6.0)
+    else panic("no family has its mean in the middle of the crowd")
+  for at, pole in poles {
+    if degrees_between(middle, pole.orientation()) < 8.0 { expect @group_of[at] == :family(family) }
+  }
+
+  family
+}
+
+test "the middle of a scattered crowd is all in the largest family, however the crowd lies" {
+  var rng = random.new(each(0..40))
+  middle: Plane = (rng.below(360), each(90, 55, 0))
+  poles = scattered(edit rng, middle, each(8.0, 10.0, 12.0), each(100, 300))
+  expect Grouping.of(poles, 20.0, each(3, 15)).family_at(middle, poles) == 0
+}
+
+test "two crowds with a gap between them are each kept whole, and apart" {
+  var rng = random.new(each(0..40))
+  (direction, apart) = (rng.below(300), each(35, 45, 60))
+  one: Plane = (direction, 90)
+  other: Plane = (direction + apart, 90)
+  poles = scattered(edit rng, one, 7.0, 100) + scattered(edit rng, other, 7.0, each(30, 100))
+  grouping = Grouping.of(poles, 20.0, 3)
+  expect grouping.family_at(one, poles) != grouping.family_at(other, poles)
+}
