@@ -24,6 +24,7 @@
 - A sheet holds 250 mm of strip and begins at a multiple of that length, so its edges stay put as the digging goes on. The page grows taller than A3 if its strip or legend needs that.
 - Readings before `--from` still count toward the families, and their traces are drawn where they reach the sheets.
 - Families are numbered from the largest, so new readings may change their numbers and colors. The order of the rows doesn't.
+- Where two distinct families overlap, a fracture goes to the nearer mean. Where there's no clear gap between them, the larger takes all that's within `--spread` of it. What's left on its fringe can still make small families, which a larger `--spread` or `--min-family` does away with.
 - The search for families starts from the readings themselves. So a loose crowd can stay ungrouped, if its members are within `--spread` of their mean but not of each other.
 - A label is shortened to its id, or left out, if it would hide another trace. A prediction's label ends in a question mark. In a browser, pointing at any trace shows its id.
 - The list says how far each trace is predicted, rounded up to 0.1 m, with "or further" if it reaches the end of what's drawn.

@@ -1,6 +1,6 @@
 // Searches for the orientations around which fractures crowd. This only proposes the middles of
 // families. The families module decides who belongs to them.
-import vectors { vec3 }
+import vectors { Vec3, vec3 }
 import ./orientation { Pole, likeness, likeness_at }
 
 // The largest angle between a fracture and the middle of its family, in degrees.
@@ -12,8 +12,15 @@ pub type Quorum = Int where it >= 1, "has to be at least 1"
 // Centers usually stop moving within ten rounds. This only ends a cycle that rounding might cause.
 const max_rounds = 200
 
-// Returns the mean pole of each crowd, largest crowd first.
-pub fn find_centers(poles: [Pole], spread: Spread, quorum: Quorum) -> List<Pole> {
+// Distinct crowds can look like one until their centers have had this long to move apart.
+const rounds_to_part = 10
+
+// The mean pole of a crowd. It gets only those poles that no center of an earlier turn can take.
+// That keeps a few poles on the fringe of a crowd from drawing half of the crowd over to them.
+pub data Center { pole: Pole, turn: Size }
+
+// Returns the center of each crowd, largest crowd first.
+pub fn find_centers(poles: [Pole], spread: Spread, quorum: Quorum) -> List<Center> {
   claim have_quorums(result, poles, likeness_at(spread), quorum)
 
   // Ties are broken by position, so neither the order of the readings nor the side from which a
@@ -22,12 +29,12 @@ pub fn find_centers(poles: [Pole], spread: Spread, quorum: Quorum) -> List<Pole>
   least = likeness_at(spread)
 
   // As centers settle they may leave poles behind, and those can be a crowd of their own.
-  var centers = List<Pole>()
-  for _ in 0..max_rounds {
+  var centers = List<Center>()
+  for turn in 0..max_rounds {
     invariant have_quorums(centers, ordered, least, quorum)
 
-    strays = ordered.filter(pole => nearest_center(pole, centers, least) is none)
-    found = peel_off_crowds(strays, spread, quorum)
+    strays = ordered.filter(pole => center_for(pole, centers, least) is none)
+    found = peel_off_crowds(strays, spread, quorum).map(pole => Center { pole, turn })
     if found.is_empty() { break }
     settled = settle(centers + found, ordered, least, quorum)
     if settled == centers { break }
@@ -38,7 +45,9 @@ pub fn find_centers(poles: [Pole], spread: Spread, quorum: Quorum) -> List<Pole>
     crowd_size(at, centers, ordered, least) == crowd_size(at, centers, poles, least)
   } by {
     prove every pole in poles {
-      nearest_center(upper_side(pole), centers, least) == nearest_center(pole, centers, least)
+      center_for(upper_side(pole), centers, least) == center_for(pole, centers, least)
+    } by {
+      center_ignores_the_side(pole, centers, least)
     }
 
     prove crowd_size(at, centers, poles.map(upper_side), least)
@@ -48,17 +57,29 @@ pub fn find_centers(poles: [Pole], spread: Spread, quorum: Quorum) -> List<Pole>
   centers
 }
 
-// Returns the position of the center that's most like `pole`, unless none is like it enough.
-pub fn nearest_center(pole: Pole, centers: [Pole], least_likeness: Int) -> Size? {
-  at = try centers.find_max_by(center => likeness(pole, center))
-  if likeness(pole, centers[at]) >= least_likeness { at } else { none }
+// Returns the position of the center that gets `pole`, unless none is like it enough.
+pub fn center_for(pole: Pole, centers: [Center], least: Int) -> Size? {
+  at = try centers.find_max_by(center => {
+    alike = likeness(pole, center.pole)
+    (alike >= least, -center.turn, alike)
+  })
+
+  if likeness(pole, centers[at].pole) >= least { at } else { none }
 }
 
-pub spec fn crowd_size(at: Int, centers: [Pole], poles: [Pole], least: Int) -> Int {
-  poles.count(pole => nearest_center(pole, centers, least) is some(nearest) and nearest == at)
+proof fn center_ignores_the_side(pole: Pole, centers: [Center], least: Int) {
+  claim center_for(upper_side(pole), centers, least) == center_for(pole, centers, least)
+
+  prove every center in centers {
+    likeness(upper_side(pole), center.pole) == likeness(pole, center.pole)
+  }
 }
 
-pub spec fn have_quorums(centers: [Pole], poles: [Pole], least: Int, quorum: Int) -> Bool {
+pub spec fn crowd_size(at: Int, centers: [Center], poles: [Pole], least: Int) -> Int {
+  poles.count(pole => center_for(pole, centers, least) is some(chosen) and chosen == at)
+}
+
+pub spec fn have_quorums(centers: [Center], poles: [Pole], least: Int, quorum: Int) -> Bool {
   every at in 0..centers.size { crowd_size(at, centers, poles, least) >= quorum }
 }
 
@@ -116,9 +137,9 @@ fn climb(seed: Pole, poles: [Pole], least: Int, quorum: Quorum) -> Pole {
   center
 }
 
-// Lets neighboring crowds trade poles until each center is the mean of those nearest to it, and
+// Lets neighboring crowds trade poles until each center is the mean of those that it gets, and
 // drops any center that's left without a quorum.
-fn settle(take centers: List<Pole>, poles: [Pole], least: Int, quorum: Quorum) -> List<Pole> {
+fn settle(take centers: List<Center>, poles: [Pole], least: Int, quorum: Quorum) -> List<Center> {
   claim have_quorums(result, poles, least, quorum)
 
   var rounds = 0
@@ -129,7 +150,7 @@ fn settle(take centers: List<Pole>, poles: [Pole], least: Int, quorum: Quorum) -
         crowd.poles.size == crowd_size(at, centers, poles[..done], least)
       }
 
-      if nearest_center(pole, centers, least) is some(at) { crowds[at].poles.push(pole) }
+      if center_for(pole, centers, least) is some(at) { crowds[at].poles.push(pole) }
     }
 
     smallest = crowds.find_min_by(crowd => crowd.poles.size) else return centers
@@ -139,19 +160,64 @@ fn settle(take centers: List<Pole>, poles: [Pole], least: Int, quorum: Quorum) -
     }
 
     crowds.sort_by(crowd => -crowd.poles.size)
-    moved = crowds.map(crowd => mean(crowd.poles, crowd.center))
+    for edit crowd in crowds { crowd.center.pole = mean(crowd.poles, crowd.center.pole) }
+    is_at_rest = crowds.map(crowd => crowd.center) == centers
+    if is_at_rest or rounds >= rounds_to_part { defer_splinters(edit crowds, least) }
+
+    moved = crowds.map(crowd => crowd.center)
     if moved == centers or rounds == max_rounds { return centers }
     centers = moved
     rounds += 1
   }
 }
 
-type Crowd { center: Pole, poles: List<Pole> = [] }
+type Crowd { center: Center, poles: List<Pole> = [] }
+
+// Where two centers have shared out one crowd, the smaller has to wait for a later turn. The larger
+// can then move to the middle. `crowds` has the largest first.
+fn defer_splinters(edit crowds: [Crowd], least: Int) {
+  for at in 1..crowds.size {
+    is_splinter = crowds[..at].any(larger => {
+      larger.competes_with(crowds[at], least) and larger.blends_into(crowds[at], least)
+    })
+
+    if is_splinter { crowds[at].center.turn += 1 }
+  }
+}
+
+fn Crowd.competes_with(self, other: Crowd, least: Int) -> Bool {
+  @center.turn == other.center.turn and count_near(@center.pole, other.poles, least) > 0
+}
+
+// Two crowds are distinct if their means are this many standard deviations apart. The halves of one
+// bell-shaped crowd are 2.7 apart, and those of an even one 3.5.
+const distinct_deviations = 4.0
+
+fn Crowd.blends_into(self, other: Crowd, least: Int) -> Bool {
+  // A small crowd can have a gap by chance, so means that are themselves alike need no more test.
+  if likeness(@center.pole, other.center.pole) >= least { return true }
+
+  gap = @center.pole.vector() - turned_to(other.center.pole, @center.pole).vector()
+  axis = gap / gap.length()
+  scatter = @scatter_along(axis) + other.scatter_along(axis)
+  deviation = (scatter / F64(@poles.size + other.poles.size)).sqrt()
+  gap.length() < distinct_deviations * deviation
+}
+
+// Adds up the squares of the poles' distances from their center along `axis`.
+fn Crowd.scatter_along(self, axis: Vec3<F64>) -> F64 {
+  middle = @center.pole
+  @poles.sum(pole => (turned_to(pole, middle).vector() - middle.vector()).dot(axis).powi(2))
+}
+
+fn turned_to(pole: Pole, guide: Pole) -> Pole {
+  if pole.dot(guide) < 0 { pole.opposite() } else { pole }
+}
 
 // Each pole is first turned to the side that `guide` is on. Otherwise steep planes that slope
 // opposite ways would cancel out, and leave a flat mean.
 fn mean(poles: [Pole], guide: Pole) -> Pole {
-  turned = poles.map(pole => if pole.dot(guide) < 0 { pole.opposite() } else { pole })
+  turned = poles.map(pole => turned_to(pole, guide))
   upper_side(
     Pole.along(
       vec3(

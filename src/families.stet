@@ -1,12 +1,12 @@
 // Sorts fractures into families of similar orientation. A fracture is named by its position in the
 // list of readings.
-import ./clusters { Quorum, Spread }
-import ./orientation { Pole, likeness, likeness_at }
+import ./clusters { Center, Quorum, Spread }
+import ./orientation { Orientation, Pole, likeness, likeness_at }
 
 pub type Group = family(Size) | ungrouped
 
 pub type Grouping {
-  pub readonly centers: List<Pole>,    // of each family, largest family first
+  pub readonly centers: List<Center>,  // of each family, largest family first
   pub readonly group_of: List<Group>,  // for each fracture
 }
   claim every group in @group_of {
@@ -37,22 +37,30 @@ pub fn Grouping.of(poles: [Pole], spread: Spread, quorum: Quorum) -> Grouping {
   Grouping { centers, group_of }
 }
 
-// A member is within the spread of its family's middle, and no other family's is nearer. A fracture
-// is ungrouped only if it's within the spread of none.
-pub spec fn belongs(pole: Pole, group: Group, centers: [Pole], least: Int) -> Bool {
+// A member is within the spread of its family's middle. No family of an earlier turn could take it,
+// and none of the same turn is nearer. A fracture is ungrouped only if no family could take it.
+pub spec fn belongs(pole: Pole, group: Group, centers: [Center], least: Int) -> Bool {
   match group {
     :family(index) => index < centers.size
-      and likeness(pole, centers[index]) >= least
-      and every other in centers { likeness(pole, other) <= likeness(pole, centers[index]) }
-    :ungrouped => every center in centers { likeness(pole, center) < least }
+      and likeness(pole, centers[index].pole) >= least
+      and every other in centers {
+        if other.turn < centers[index].turn {
+          likeness(pole, other.pole) < least
+        } else if other.turn == centers[index].turn {
+          likeness(pole, other.pole) <= likeness(pole, centers[index].pole)
+        }
+      }
+    :ungrouped => every center in centers { likeness(pole, center.pole) < least }
   }
 }
 
-fn group_for(pole: Pole, centers: [Pole], least: Int) -> Group {
+fn group_for(pole: Pole, centers: [Center], least: Int) -> Group {
   claim belongs(pole, result, centers, least)
 
-  if clusters.nearest_center(pole, centers, least) is some(at) { :family(at) } else { :ungrouped }
+  if clusters.center_for(pole, centers, least) is some(at) { :family(at) } else { :ungrouped }
 }
+
+pub fn Grouping.mean(self, family: Size) -> Orientation { @centers[family].pole.orientation() }
 
 // Returns each family, and then the ungrouped.
 pub fn Grouping.groups(self) -> List<Group> {

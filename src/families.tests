@@ -1,6 +1,5 @@
 import random
 import vectors { vec3 }
-import ./orientation { Orientation }
 
 type WholeDip = Int where 0 <= it <= 90
 type WholeBearing = Int where 0 <= it <= 360
@@ -14,7 +13,10 @@ fn grouped(planes: [Plane], quorum: Quorum = 3) -> Grouping {
   Grouping.of(planes.map(pole_of), 20.0, quorum)
 }
 
-fn Grouping.means(self) -> List<Text> { @centers.map(center => center.orientation().notation()) }
+fn Grouping.means(self) -> List<Text> {
+  @centers.map(center => center.pole.orientation().notation())
+}
+
 fn Grouping.listing(self) -> List<List<Size>> { @groups().map(group => @members(group)) }
 
 test "the largest family comes first, and a stray fracture is ungrouped" {
@@ -62,7 +64,7 @@ test "each fracture is listed once, and each family is tight and has a quorum" (
   for index, center in grouping.centers {
     members = grouping.members(:family(index))
     expect members.size >= 3
-    expect members.all(at => degrees_between(planes[at], center.orientation()) < 20.001)
+    expect members.all(at => degrees_between(planes[at], center.pole.orientation()) < 20.001)
   }
 }
 
@@ -124,12 +126,12 @@ test "where families compete, each has a quorum, is no larger than the last, and
 
     var sum = vec3(0.0, 0.0, 0.0)
     for plane in members {
-      expect degrees_between(plane, center.orientation()) < 20.001
+      expect degrees_between(plane, center.pole.orientation()) < 20.001
       pole = pole_of(plane).vector()
-      sum += if pole.dot(center.vector()) < 0.0 { -pole } else { pole }
+      sum += if pole.dot(center.pole.vector()) < 0.0 { -pole } else { pole }
     }
 
-    expect sum.cross(center.vector()).length() < 1e-6
+    expect sum.cross(center.pole.vector()).length() < 1e-6
   }
 }
 
@@ -181,7 +183,7 @@ fn scattered(edit rng: random.Rng, middle: Plane, degrees: F64, count: Size) -> 
 
 // Returns the family that has all the poles within 8 degrees of `middle`, and its mean there.
 fn Grouping.family_at(self, middle: Plane, poles: [Pole]) -> Size {
-  family = @centers.find_where(center => degrees_between(middle, center.orientation()) < 6.0)
+  family = @centers.find_where(center => degrees_between(middle, center.pole.orientation()) < 6.0)
     else panic("no family has its mean in the middle of the crowd")
   for at, pole in poles {
     if degrees_between(middle, pole.orientation()) < 8.0 { expect @group_of[at] == :family(family) }

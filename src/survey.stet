@@ -38,7 +38,7 @@ pub fn Survey.new(
 // Returns a group's name and its mean orientation, as in "Family 2, mean 045/60".
 pub fn Survey.describe(self, group: Group) -> Text {
   match group {
-    :family(index) => "Family {index + 1}, mean {@grouping.centers[index].orientation().notation()}"
+    :family(index) => "Family {index + 1}, mean {@grouping.mean(index).notation()}"
     :ungrouped => "Ungrouped"
   }
 }
