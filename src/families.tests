@@ -208,3 +208,15 @@ test "two crowds with a gap between them are each kept whole, and apart" {
   grouping = Grouping.of(poles, 20.0, 3)
   expect grouping.family_at(one, poles) != grouping.family_at(other, poles)
 }
+
+// These fan out ever more thinly, so their centers are still creeping when the search gives up.
+test "families are numbered from the largest even if they never come to rest" {
+  poles = List.filled_by(10_000, at => {
+    share = F64(at) / 10_000.0
+    Orientation { direction: 90.0 * share * (1.0 + share), dip: 90.0 }.pole()
+  })
+
+  grouping = Grouping.of(poles, 5.0, 3)
+  sizes = grouping.listing()[..grouping.centers.size].map(members => members.size)
+  expect sizes == sizes.sorted().reversed()
+}
