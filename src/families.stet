@@ -24,6 +24,10 @@ pub fn Grouping.of(poles: [Pole], spread: Spread, quorum: Quorum) -> Grouping {
 
   claim every index in 0..result.centers.size { result.group_of.count_of(:family(index)) >= quorum }
 
+  claim every next in 1..result.centers.size {
+    result.group_of.count_of(:family(next)) <= result.group_of.count_of(:family(next - 1))
+  }
+
   // One plane is never split between groups, from whichever side it was recorded.
   claim every a, first in poles {
     every b, second in poles {
