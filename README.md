@@ -41,7 +41,7 @@ The lining is seen from above, with the digging going to the right, the left wal
 The proofs stop where floating-point arithmetic and the writing of text begin, and they don't rule out a crash.
 
 - **Readings.** Each row that's found below the header gives one reading, or the file is refused. No two readings share an id, and none is beyond the face. Finding the rows that aren't blank, and reading their cells, are only tested.
-- **Families.** Each reading is in exactly one group: a family, or the ungrouped. A member is within the spread of its family's mean, and a reading is ungrouped only if it's within the spread of none. Families choose in turns, and a reading goes to the earliest that can take it, or to the nearest of those that share that turn. No family has fewer members than the search was asked for. That the search finds the families that are there is only tested.
+- **Families.** Each reading is in exactly one group: a family, or the ungrouped. A member is within the spread of its family's mean, and a reading is ungrouped only if it's within the spread of none. Families choose in turns, and a reading goes to the earliest that can take it, or to the nearest of those that share that turn. No family has fewer members than the search was asked for, or more than the family before it. That the search finds the families that are there is only tested.
 - **Steep fractures.** A plane gets the same group whichever way its pole points. Turning it to slope the opposite way changes its likeness to any other plane by no more than a limit, which shrinks to nothing as it nears the vertical. Turning degrees into poles and likenesses is only tested.
 - **What each sheet is given to draw.** That's every fracture whose trace reaches the sheet, each with its own reading and family. Cutting a trace for a sheet loses no branch of it, and moves none by more than a millimeter. The observed part never goes beyond the face, and the predicted part never goes behind it. Working out the trace, and drawing it, are only tested.
 - **Joins.** The sheets cover the stretch with no gap or overlap. Two neighboring sheets are given exactly the same points of each fracture on the edge that they share.
@@ -49,7 +49,7 @@ The proofs stop where floating-point arithmetic and the writing of text begin, a
 
 ## What's only tested
 - The geometry: that traces are complete and within 2 mm of their planes. Some tests run the whole command for level, rising and falling tunnels, and measure the saved sheets against a separate model (src/model.tests).
-- Finding families: that a scattered crowd keeps its middle in one family, that two crowds with a gap between them stay apart, that each mean is its members' mean, that the largest comes first, that the rows' order doesn't matter, and that no tight crowd is left ungrouped.
+- Finding families: that a scattered crowd keeps its middle in one family, that two crowds with a gap between them stay apart, that each mean is its members' mean, that the rows' order doesn't matter, and that no tight crowd is left ungrouped.
 - The drawing, which the tests read back from the SVG: the scale and rulers, the joins, visible dashes and tint beyond the face and nowhere else, the labels, the legend and the plot.
 - That the printed list has each fracture once, in the family that the sheets show, and with the right forecast.
 - The options and their defaults, the messages, and saving when the disk fails or two runs overlap.

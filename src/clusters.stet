@@ -9,7 +9,7 @@ pub type Spread = F64 where 1.0 <= it <= 89.0, "has to be from 1 to 89"
 // The fewest fractures that make a family.
 pub type Quorum = Int where it >= 1, "has to be at least 1"
 
-// Centers usually stop moving within ten rounds. This only ends a cycle that rounding might cause.
+// Centers usually stop moving within ten rounds. Among evenly spread poles they may creep for ever.
 const max_rounds = 200
 
 // Distinct crowds can look like one until their centers have had this long to move apart.
@@ -22,6 +22,7 @@ pub data Center { pole: Pole, turn: Size }
 // Returns the center of each crowd, largest crowd first.
 pub fn find_centers(poles: [Pole], spread: Spread, quorum: Quorum) -> List<Center> {
   claim have_quorums(result, poles, likeness_at(spread), quorum)
+  claim are_largest_first(result, poles, likeness_at(spread))
 
   // Ties are broken by position, so neither the order of the readings nor the side from which a
   // vertical one was recorded may show in this list.
@@ -32,6 +33,7 @@ pub fn find_centers(poles: [Pole], spread: Spread, quorum: Quorum) -> List<Cente
   var centers = List<Center>()
   for turn in 0..max_rounds {
     invariant have_quorums(centers, ordered, least, quorum)
+    invariant are_largest_first(centers, ordered, least)
 
     strays = ordered.filter(pole => center_for(pole, centers, least) is none)
     found = peel_off_crowds(strays, spread, quorum).map(pole => Center { pole, turn })
@@ -81,6 +83,12 @@ pub spec fn crowd_size(at: Int, centers: [Center], poles: [Pole], least: Int) ->
 
 pub spec fn have_quorums(centers: [Center], poles: [Pole], least: Int, quorum: Int) -> Bool {
   every at in 0..centers.size { crowd_size(at, centers, poles, least) >= quorum }
+}
+
+pub spec fn are_largest_first(centers: [Center], poles: [Pole], least: Int) -> Bool {
+  every next in 1..centers.size {
+    crowd_size(next, centers, poles, least) <= crowd_size(next - 1, centers, poles, least)
+  }
 }
 
 fn sort_key(pole: Pole) -> (Int, Int, Int) { (pole.up, pole.east, pole.north) }
@@ -141,6 +149,7 @@ fn climb(seed: Pole, poles: [Pole], least: Int, quorum: Quorum) -> Pole {
 // drops any center that's left without a quorum.
 fn settle(take centers: List<Center>, poles: [Pole], least: Int, quorum: Quorum) -> List<Center> {
   claim have_quorums(result, poles, least, quorum)
+  claim are_largest_first(result, poles, least)
 
   var rounds = 0
   loop {
@@ -159,7 +168,13 @@ fn settle(take centers: List<Center>, poles: [Pole], least: Int, quorum: Quorum)
       continue
     }
 
-    crowds.sort_by(crowd => -crowd.poles.size)
+    // A pole that's midway between two centers goes to the first, so a new order needs a new count.
+    // That only moves poles to larger crowds, so it can't go on for ever.
+    if not crowds.map(crowd => -crowd.poles.size).is_sorted() {
+      centers = crowds.sorted_by(crowd => -crowd.poles.size).map(crowd => crowd.center)
+      continue
+    }
+
     for edit crowd in crowds { crowd.center.pole = mean(crowd.poles, crowd.center.pole) }
     is_at_rest = crowds.map(crowd => crowd.center) == centers
     if is_at_rest or rounds >= rounds_to_part { defer_splinters(edit crowds, least) }

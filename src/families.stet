@@ -38,6 +38,10 @@ pub fn Grouping.of(poles: [Pole], spread: Spread, quorum: Quorum) -> Grouping {
   centers = clusters.find_centers(poles, spread, quorum)
   least = likeness_at(spread)
   group_of = poles.map(pole => group_for(pole, centers, least))
+  prove every index in 0..centers.size {
+    group_of.count_of(:family(index)) == clusters.crowd_size(index, centers, poles, least)
+  }
+
   Grouping { centers, group_of }
 }
 
