@@ -220,3 +220,9 @@ test "families are numbered from the largest even if they never come to rest" {
   sizes = grouping.listing()[..grouping.centers.size].map(members => members.size)
   expect sizes == sizes.sorted().reversed()
 }
+
+test "fractures that dip 80 degrees opposite ways are alike, whatever their strike" {
+  one_way = each(0..180)
+  planes: List<Plane> = [(one_way, 80), (one_way + 180, 80)]
+  expect grouped(planes + planes).listing() == [[0, 1, 2, 3], []]
+}
