@@ -17,6 +17,16 @@ test "steep planes that slope opposite ways are only a few degrees apart" {
   expect are_apart_by(pole_of(direction, dip), pole_of((direction + 180) % 360, 88), 92 - dip)
 }
 
+test "planes that are just as far apart as a limit are within it, and no others beyond it are" {
+  (direction, dip, apart) = (each(0..52) * 7, each(0..10) * 5, each(1, 10, 15, 20, 30, 45))
+  for (a, b) in [
+    (pole_of(direction, dip), pole_of(direction, dip + apart)),
+    (pole_of(direction, 90), pole_of((direction + apart) % 360, 90)),
+  ] {
+    expect likeness_at(F64(apart)) <= likeness(a, b) < likeness_at(F64(apart) - 0.0001)
+  }
+}
+
 test "gentler planes that slope opposite ways are far apart" {
   expect are_apart_by(pole_of(70, 40), pole_of(250, 40), 80)
 }
