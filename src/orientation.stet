@@ -74,5 +74,10 @@ pub proof fn steep_planes_stay_alike(steep: Pole, other: Pole) {
     <= 2 * (steep.up * other.up).abs()
 }
 
-// Returns the likeness of two planes that are this many degrees apart.
-pub fn likeness_at(degrees: F64) -> Int { component(degrees.to_radians().cos()) * pole_length }
+// Two poles and a cosine are each rounded, and each is then off by less than 1.
+const rounding_allowance = 3
+
+// Returns the least likeness that two planes have if they're this many degrees apart.
+pub fn likeness_at(degrees: F64) -> Int {
+  (component(degrees.to_radians().cos()) - rounding_allowance) * pole_length
+}
