@@ -35,6 +35,11 @@ test "a quote that isn't closed can't swallow the readings after it" {
   expect parse(text, north_tunnel()) fails csv.ParseError { line: 2, kind: :unclosed_quote }
 }
 
+test "two ditto marks can't make one reading out of two" {
+  text = "id,chainage,rock,place,dip,dip_direction\nb,110,\",0,20,20\nc,120,\",0,80,300\n"
+  expect parse(text, north_tunnel()) fails InvalidTable.bad_row(2, _)
+}
+
 test "a decimal comma is read only between semicolons" {
   text = header.replace(",", "\t") + "a\t1,200\t0\t10\t10"
   expect parse(text, north_tunnel()) fails InvalidTable.bad_row(2, :bad_chainage)
