@@ -40,6 +40,42 @@ test "two ditto marks can't make one reading out of two" {
   expect parse(text, north_tunnel()) fails InvalidTable.bad_row(2, _)
 }
 
+// Returns a header and four readings, with one of `notes` put into each line as it is.
+fn with_notes(notes: [Text], column: Size, separator: Str) -> Text {
+  List
+    .filled_by(5, line => {
+      row = if line == 0 { header.trim() } else { "K{line},100,L2,10,10" }
+      var cells = row.split(',').map(cell => Text(cell))
+      cells.insert(column, notes[line])
+      cells.join(separator)
+    })
+    .join("\n")
+}
+
+test "wherever two stray quotes are, no reading is lost between them" {
+  (opening, closing) = each(("\"", "\""), ("\"wet", "5\""))
+  first = each(0..4)
+  var notes = List.filled(5, Text("dry"))
+  notes[first] = opening
+  notes[each(first + 1..5)] = closing
+  text = with_notes(notes, each(0..6), each(",", ";", "\t")).replace("\n", each("\n", "\r\n"))
+  readings = parse(text, north_tunnel()) catch InvalidTable(invalid) {
+    // A quote in the header may take a column's name with it.
+    if first == 0 and invalid is :missing_column(_) { return }
+    expect invalid is :bad_row(line, _) and line == first + 1
+    return
+  }
+
+  expect readings.size == 4
+}
+
+test "a note may have several lines, or many numbers" {
+  var notes = List.filled(5, Text("dry"))
+  notes[each(0..5)] =
+    each("\"wet, open, rough,\nclay, 3 mm, rusty, long\"", "\"1,2,3,4,5,6,7\"", "\"2\n3\"")
+  expect parse(with_notes(notes, each(0..6), each(",", "\t")), north_tunnel()).size == 4
+}
+
 test "a decimal comma is read only between semicolons" {
   text = header.replace(",", "\t") + "a\t1,200\t0\t10\t10"
   expect parse(text, north_tunnel()) fails InvalidTable.bad_row(2, :bad_chainage)
