@@ -19,6 +19,7 @@
 - Lengths are rounded to the millimeter. A chainage is within 1,000 km of zero, and a width or a height is from 0.1 to 1,000 m.
 - Every reading needs an id of its own. Headers may be in any case and order, blank rows are skipped, and a decimal comma is read only between semicolons.
 - A row needs as many cells as the header. Only a column that's ignored may appear twice.
+- A quoted cell may have several lines. But if it also has a whole row's separators, with a number between them, it's refused as rows caught between stray quotes or ditto marks.
 - A fracture that lies exactly in the face counts as observed.
 - A fracture that lies exactly in a wall is drawn there as one line through its reading.
 - A sheet holds 250 mm of strip and begins at a multiple of that length, so its edges stay put as the digging goes on. The page grows taller than A3 if its strip or legend needs that.

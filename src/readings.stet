@@ -12,6 +12,7 @@ const columns: List<Text> = ["id", "chainage", "place", "dip", "dip_direction"]
 
 pub table Mistake | message: Str {
   uneven_row      | "the row has a different number of cells than the header"
+  quoted_rows     | "a quote here runs on into a later row, so remove it or close it"
   bad_id          | "the id is blank or has a control character"
   repeated_id     | "an earlier reading has the same id"
   bad_chainage    | "the chainage has to be a number of meters, within a million of 0"
@@ -53,9 +54,9 @@ pub fn parse(text: Str, tunnel: Tunnel) -> List<Reading> {
 
   separator = csv.guess_separator(text)
   var rows = csv.reader(text, separator)
-  header = read_header(edit rows)
+  header = read_header(edit rows, separator)
   var readings = List<Reading>(), ids = Set<Text>()
-  while next_filled(edit rows) {
+  while next_filled(edit rows, separator) {
     invariant have_different_ids(readings) and every earlier in readings { ids.has(earlier.id) }
 
     if rows.row.size != header.size { fail InvalidTable.bad_row(rows.line, :uneven_row) }
@@ -78,16 +79,29 @@ spec fn have_different_ids(readings: [Reading]) -> Bool {
 }
 
 // Moves to the next row that isn't blank, if there is one.
-fn next_filled(edit rows: csv.Reader) -> Bool {
+fn next_filled(edit rows: csv.Reader, separator: csv.Separator) -> Bool {
   while rows.next() {
+    if rows.row.any(cell => holds_a_row(cell, rows.row.size, separator)) {
+      fail InvalidTable.bad_row(rows.line, :quoted_rows)
+    }
+
     if not rows.row.all(cell => cell.is_blank()) { return true }
   }
 
   false
 }
 
-fn read_header(edit rows: csv.Reader) -> List<Text> {
-  if not next_filled(edit rows) { fail InvalidTable.missing_column(columns[0]) }
+// Two stray quotes in a column, such as ditto marks, make one cell of all that's between them.
+// Unlike a note, that has both a whole row's separators and numbers between them.
+fn holds_a_row(cell: Str, row_size: Size, separator: csv.Separator) -> Bool {
+  if not cell.has('\n') { return false }
+  parts =
+    cell.split('\n').list().flat_map(line => line.split(separator).map(part => Text(part.trim())))
+  parts.size > row_size and parts.any(part => number(part, separator) is not none)
+}
+
+fn read_header(edit rows: csv.Reader, separator: csv.Separator) -> List<Text> {
+  if not next_filled(edit rows, separator) { fail InvalidTable.missing_column(columns[0]) }
   header = rows.row.map(name => name.trim().lower_ascii().replace(" ", "_"))
   for name in columns {
     if not header.has(name) { fail InvalidTable.missing_column(name) }
