@@ -76,6 +76,12 @@ test "a note may have several lines, or many numbers" {
   expect parse(with_notes(notes, each(0..6), each(",", "\t")), north_tunnel()).size == 4
 }
 
+test "commas in a heading don't hide the semicolons between the cells" {
+  fill = "fill (clay, calcite, quartz, chlorite, gouge, none, other)"
+  text = "id;chainage;place;dip;dip_direction;{fill}\na;100,5;L1,5;10;10;clay\n"
+  expect parse(text, north_tunnel()).map(reading => reading.chainage) == [100_500]
+}
+
 test "a decimal comma is read only between semicolons" {
   text = header.replace(",", "\t") + "a\t1,200\t0\t10\t10"
   expect parse(text, north_tunnel()) fails InvalidTable.bad_row(2, :bad_chainage)
