@@ -82,6 +82,15 @@ test "commas in a heading don't hide the semicolons between the cells" {
   expect parse(text, north_tunnel()).map(reading => reading.chainage) == [100_500]
 }
 
+test "another separator in an ignored column never changes the readings" {
+  (separator, other) = (each(",", ";", "\t"), each(",", ";", "\t", "|"))
+  if other == separator { return }
+  notes = List.filled(5, "wet{other}".repeat(each(0..12)))
+  plain = with_notes(List.filled(5, Text("dry")), 0, ",")
+  expect parse(with_notes(notes, each(0..6), separator), north_tunnel())
+    == parse(plain, north_tunnel())
+}
+
 test "a decimal comma is read only between semicolons" {
   text = header.replace(",", "\t") + "a\t1,200\t0\t10\t10"
   expect parse(text, north_tunnel()) fails InvalidTable.bad_row(2, :bad_chainage)
