@@ -10,6 +10,8 @@ pub data Reading { id: Text, chainage: Millimeters, offset: Millimeters, orienta
 
 const columns: List<Text> = ["id", "chainage", "place", "dip", "dip_direction"]
 
+const separators: List<csv.Separator> = [',', ';', '\t']
+
 pub table Mistake | message: Str {
   uneven_row      | "the row has a different number of cells than the header"
   quoted_rows     | "a quote here runs on into a later row, so remove it or close it"
@@ -40,6 +42,14 @@ pub InvalidTable is Shown {
 
 // Returns a reading for each row of a CSV file, in order.
 pub fn parse(text: Str, tunnel: Tunnel) -> List<Reading> {
+  claim if succeeds {
+    last parse_separated returned readings and identical(result, readings)
+  }
+
+  parse_separated(text, find_separator(text), tunnel)
+}
+
+fn parse_separated(text: Str, separator: csv.Separator, tunnel: Tunnel) -> List<Reading> {
   // Nothing counts as measured in rock that hasn't been dug.
   claim if succeeds {
     every reading in result { reading.chainage <= tunnel.face }
@@ -52,7 +62,6 @@ pub fn parse(text: Str, tunnel: Tunnel) -> List<Reading> {
 
   claim if succeeds { have_different_ids(result) }
 
-  separator = csv.guess_separator(text)
   var rows = csv.reader(text, separator)
   header = read_header(edit rows, separator)
   var readings = List<Reading>(), ids = Set<Text>()
@@ -76,6 +85,18 @@ spec fn have_different_ids(readings: [Reading]) -> Bool {
   every at, reading in readings {
     every earlier in 0..at { readings[earlier].id != reading.id }
   }
+}
+
+// Other columns may be full of commas, so the separator is the one that gives a good header.
+// If none does, a guess still gives the best message.
+fn find_separator(text: Str) -> csv.Separator {
+  separators.first_where(separator => has_header(text, separator)) else csv.guess_separator(text)
+}
+
+fn has_header(text: Str, separator: csv.Separator) -> Bool {
+  var rows = csv.reader(text, separator)
+  _ = read_header(edit rows, separator) catch _ { return false }
+  true
 }
 
 // Moves to the next row that isn't blank, if there is one.

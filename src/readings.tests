@@ -59,14 +59,14 @@ test "wherever two stray quotes are, no reading is lost between them" {
   notes[first] = opening
   notes[each(first + 1..5)] = closing
   text = with_notes(notes, each(0..6), each(",", ";", "\t")).replace("\n", each("\n", "\r\n"))
-  readings = parse(text, north_tunnel()) catch InvalidTable(invalid) {
+  _ = parse(text, north_tunnel()) catch InvalidTable(invalid) {
     // A quote in the header may take a column's name with it.
     if first == 0 and invalid is :missing_column(_) { return }
     expect invalid is :bad_row(line, _) and line == first + 1
     return
   }
 
-  expect readings.size == 4
+  panic("the table was accepted")
 }
 
 test "a note may have several lines, or many numbers" {
