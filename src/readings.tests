@@ -96,6 +96,13 @@ test "a decimal comma is read only between semicolons" {
   expect parse(text, north_tunnel()) fails InvalidTable.bad_row(2, :bad_chainage)
 }
 
+test "a no-break space around a cell is like any other space" {
+  text = "id\u{a0},chainage,place,dip,dip_direction\na,100\u{a0},L\u{a0}2,10,10\n"
+  expect parse(text, north_tunnel()) == parse("{header}a,100,L2,10,10", north_tunnel())
+  expect parse("{text}\u{a0},9,0,1,1", north_tunnel()) fails InvalidTable.bad_row(3, :bad_id)
+  expect parse("{text}a\u{a0},9,0,1,1", north_tunnel()) fails InvalidTable.bad_row(3, :repeated_id)
+}
+
 test "each kind of place" {
   (place, offset) =
     each(("crown", 0), ("R8", 0), ("R3", 7854), ("L0", -10_854), ("+2", 2000), ("10.854", 10_854))
