@@ -1,5 +1,6 @@
 // Reads the geologists' table of fractures.
 import csv
+import unicode
 import ./lengths { Meters, Millimeters }
 import ./orientation { Bearing, Dip, Orientation }
 import ./section { Section }
@@ -116,14 +117,15 @@ fn next_filled(edit rows: csv.Reader, separator: csv.Separator) -> Bool {
 // Unlike a note, that has both a whole row's separators and numbers between them.
 fn holds_a_row(cell: Str, row_size: Size, separator: csv.Separator) -> Bool {
   if not cell.has('\n') { return false }
-  parts =
-    cell.split('\n').list().flat_map(line => line.split(separator).map(part => Text(part.trim())))
+  parts = cell.split('\n')
+    .list()
+    .flat_map(line => line.split(separator).map(part => Text(unicode.trim(part))))
   parts.size > row_size and parts.any(part => number(part, separator) is not none)
 }
 
 fn read_header(edit rows: csv.Reader, separator: csv.Separator) -> List<Text> {
   if not next_filled(edit rows, separator) { fail InvalidTable.missing_column(columns[0]) }
-  header = rows.row.map(name => name.trim().lower_ascii().replace(" ", "_"))
+  header = rows.row.map(name => unicode.trim(name).lower_ascii().replace(" ", "_"))
   for name in columns {
     if not header.has(name) { fail InvalidTable.missing_column(name) }
     if header.count(other => other == name) > 1 { fail InvalidTable.repeated_column(name) }
@@ -164,7 +166,7 @@ fn parse_place(text: Str, separator: csv.Separator, section: Section) -> Millime
   if place == "crown" { return 0 }
   for (letter, side) in [("l", -1), ("r", 1)] {
     if place.strip_prefix(letter) is some(rest) {
-      height = length(rest.trim(), separator) else fail Mistake.bad_place
+      height = length(unicode.trim(rest), separator) else fail Mistake.bad_place
       return side * (section.offset_at_height(height) else fail Mistake.off_lining)
     }
   }
@@ -175,7 +177,7 @@ fn parse_place(text: Str, separator: csv.Separator, section: Section) -> Millime
 }
 
 fn cell(row: Row, column: Str) -> Text {
-  row.cells[row.header.find(column) else panic("the header has been checked")].trim()
+  unicode.trim(row.cells[row.header.find(column) else panic("the header has been checked")])
 }
 
 // Spreadsheets that put semicolons between cells mostly write a decimal comma.
