@@ -63,6 +63,12 @@ test "a fracture that lies in a horseshoe's wall cuts the arch above it too" {
     == lines_along([4637, 11_500])
 }
 
+test "a fracture in a horseshoe's wall cuts the arch even just on the edge of a facet" {
+  section = Section.of(5350, 4150, 1000) else panic("this section has an arch")
+  tunnel = Tunnel { ..north_tunnel(), section }
+  expect trace_of(fracture(120_000, 5200, 90.0, 90.0), tunnel, span) == lines_along([3817, 5200])
+}
+
 // A plain model, which places a point of the lining in the mountain, and measures its signed
 // distance from the fracture there.
 fn distance_from_plane(point: Point, reading: Reading, tunnel: Tunnel) -> F64 {
