@@ -69,6 +69,23 @@ test "a fracture in a horseshoe's wall cuts the arch even just on the edge of a 
   expect trace_of(fracture(120_000, 5200, 90.0, 90.0), tunnel, span) == lines_along([3817, 5200])
 }
 
+test "a plane along the tunnel has one line wherever it meets the lining, and no others" {
+  // Each sample is on one side of the plane, on the other, or in it, as the measured one always is.
+  measured = each(0..6)
+  sides = List.filled_by(6, at => if at == measured { 0 } else { each(-1, 0, 1) })
+  samples = List.filled_by(6, at => { Sample { offset: 100 * at, distance: F64(sides[at]) } })
+  lines = parallel_offsets(samples, 100 * measured)
+
+  var meetings = 0
+  for at, side in sides {
+    if side == 0 and sides.get(at - 1) != 0 { meetings += 1 }
+    if side != 0 and sides.get(at - 1) == -side { meetings += 1 }
+  }
+
+  expect Set.of(lines).size == lines.size and lines.size == meetings and lines.has(100 * measured)
+  expect lines.all(offset => sides[offset / 100] == -sides[offset.ceil_div(100)])
+}
+
 // A plain model, which places a point of the lining in the mountain, and measures its signed
 // distance from the fracture there.
 fn distance_from_plane(point: Point, reading: Reading, tunnel: Tunnel) -> F64 {
