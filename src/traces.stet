@@ -51,10 +51,16 @@ pub fn trace_of(reading: Reading, tunnel: Tunnel, span: Span) -> List<Segment> {
 
 // A plane that runs along the tunnel cuts every cross section at the same places.
 fn parallel_offsets(samples: [Sample], measured: Millimeters) -> List<Millimeters> {
+  var offsets = List<Millimeters>()
+
   // A plane that lies in a wall has no one trace there, so a line through its reading stands in.
-  touching = samples.filter(sample => sample.touches()).map(sample => sample.offset)
-  lies_flat = samples.split_where(sample => not sample.touches()).any(run => run.size > 1)
-  var offsets: List<Millimeters> = if lies_flat { [measured] } else { touching }
+  for run in samples.split_where(sample => not sample.touches()) {
+    if run.is_empty() { continue }
+    offsets.push(
+      if run.any(sample => sample.offset == measured) { measured } else { run[0].offset }
+    )
+  }
+
   for at in 1..samples.size {
     (left, right) = (samples[at - 1], samples[at])
     if left.touches() or right.touches() or left.distance * right.distance > 0.0 { continue }
