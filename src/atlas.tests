@@ -77,6 +77,26 @@ test "traces are dashed beyond the face, and only there" {
   }
 }
 
+// Returns an upright fracture, measured at the crown, that meets the right wall at `chainage`.
+fn meeting_right_wall(chainage: Millimeters, direction: F64) -> Reading {
+  fracture(chainage + lengths.nearest(5000.0 * direction.to_radians().tan()), 0, direction, 90.0)
+}
+
+// Looks down the right wall at 143 m, a tenth of a millimeter at a time, for dashes and gaps.
+fn expect_dashes_on_wall(readings: [Reading]) {
+  near = marks(drawings(readings)[1]).filter(mark => mark.distance_to(vec2(208.0, 250.0)) < 1.0)
+  is_inked = List.filled_by(150, step => {
+    pages.stroke_at(near, vec2(208.0, 240.0 + F64(step) / 10.0)) is some(ink) and ink != undug_tint
+  })
+
+  runs = is_inked.chunks_by(inked => inked).map(run => run.size)
+  expect runs.size >= 5 and runs[1..runs.size - 1].all(tenths => 10 <= tenths <= 30)
+}
+
+test "two predictions that run together don't fill each other's gaps" {
+  expect_dashes_on_wall([135.0, 139.0].map(direction => meeting_right_wall(143_000, direction)))
+}
+
 test "a prediction is thinner than an observation, the key shows both, and nothing else is dashed" {
   page = marks(drawings([fracture(137_000, 0, 135.0, 90.0)])[1])
   [solid, dashed] = page.filter(mark => mark.fracture is not none) else panic("there are two lines")

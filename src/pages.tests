@@ -125,6 +125,30 @@ pub fn Mark.distance_to(self, spot: Spot) -> F64 {
   nearest
 }
 
+// Returns the color of the uppermost line at a spot, not counting the gaps between dashes.
+pub fn stroke_at(page: [Mark], spot: Spot) -> Text? {
+  page.last_where(mark => mark.strokes(spot))?.text("stroke")
+}
+
+fn Mark.strokes(self, spot: Spot) -> Bool {
+  for line in @lines() {
+    var done = 0.0
+    for at in 1..line.size {
+      (along, away) = (line[at] - line[at - 1], spot - line[at - 1])
+      unit = along.normalize() else continue
+      (ahead, aside) = (away.dot(unit), away.dot(unit.perpendicular()).abs())
+      if 0.0 <= ahead <= along.length() and aside <= @number("stroke-width") / 2.0 {
+        [dash, gap] = @dash_pattern() else return true
+        if (done + ahead).floor_mod(dash + gap) < dash { return true }
+      }
+
+      done += along.length()
+    }
+  }
+
+  false
+}
+
 // What a sheet's header says that it shows, in meters.
 pub data Caption { from: F64, to: F64, scale: F64 }
 
