@@ -97,6 +97,13 @@ test "two predictions that run together don't fill each other's gaps" {
   expect_dashes_on_wall([135.0, 139.0].map(direction => meeting_right_wall(143_000, direction)))
 }
 
+test "any bundle of predictions looks dashed, whatever their families" {
+  var rng = random.new(each(0..5))
+  expect_dashes_on_wall(List.filled_by(each(2, 3, 8), _ => {
+    meeting_right_wall(143_000 + rng.between(-10, 10), F64(rng.between(110, 145)))
+  }))
+}
+
 test "a prediction is thinner than an observation, the key shows both, and nothing else is dashed" {
   page = marks(drawings([fracture(137_000, 0, 135.0, 90.0)])[1])
   [solid, dashed] = page.filter(mark => mark.fracture is not none) else panic("there are two lines")
