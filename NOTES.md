@@ -27,6 +27,7 @@
 - Families are numbered from the largest, so new readings may change their numbers and colors. The order of the rows doesn't.
 - Where two distinct families overlap, a fracture goes to the nearer mean. Where there's no clear gap between them, the larger takes all that's within `--spread` of it. What's left on its fringe can still make small families, which a larger `--spread` or `--min-family` does away with.
 - The search for families starts from the readings themselves. So a loose crowd can stay ungrouped, if its members are within `--spread` of their mean but not of each other.
+- Where predictions run together, only the uppermost one's dashes show. A prediction that's shorter than a dash is told by its thin line and the tinted ground.
 - A label is shortened to its id, or left out, if it would hide another trace. A prediction's label ends in a question mark. In a browser, pointing at any trace shows its id.
 - The list says how far each trace is predicted, rounded up to 0.1 m, with "or further" if it reaches the end of what's drawn.
 - A run that fails while saving may leave too few sheets, but never old ones mixed with new. Two runs on one folder take turns.

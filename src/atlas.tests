@@ -31,7 +31,7 @@ fn random_readings(seed: Int, face: Millimeters) -> List<Reading> {
 test "a trace is to scale, and turns dashed at the face" {
   sheets = drawings([fracture(137_000, 0, 135.0, 90.0)])
   expect trace_lines(sheets[0]).is_empty() and trace_lines(sheets[2]).is_empty()
-  [solid, dashed] = trace_lines(sheets[1]) else panic("there should be two lines")
+  [dashed, solid] = trace_lines(sheets[1]) else panic("there should be two lines")
   expect not solid.is_dashed and dashed.is_dashed
 
   // It runs from 132 m at the left foot to 142 m at the right, and meets the face 3 m to the right
@@ -106,7 +106,7 @@ test "any bundle of predictions looks dashed, whatever their families" {
 
 test "a prediction is thinner than an observation, the key shows both, and nothing else is dashed" {
   page = marks(drawings([fracture(137_000, 0, 135.0, 90.0)])[1])
-  [solid, dashed] = page.filter(mark => mark.fracture is not none) else panic("there are two lines")
+  [dashed, solid] = page.filter(mark => mark.fracture is not none) else panic("there are two lines")
   expect solid.dash_pattern().is_empty() and dashed.is_dashed()
   expect 0.2 <= dashed.number("stroke-width") <= 0.7 * solid.number("stroke-width")
   expect page.count(mark => not mark.dash_pattern().is_empty()) == 2

@@ -18,7 +18,9 @@ pub fn Crossing.measured_spot(self, sheet: Sheet) -> Spot? {
 }
 
 pub fn draw(sheet: Sheet, crossings: [Crossing]) -> Html {
-  var drawing = Html.join(crossings.map(crossing => draw_trace(sheet, crossing)))
+  // Predictions come first, so that their clearings can't cut a gap in an observation.
+  var drawing = Html.join(crossings.map(crossing => draw_predicted(sheet, crossing)))
+  for crossing in crossings { drawing.add(draw_observed(sheet, crossing)) }
   for crossing in crossings {
     if crossing.measured_spot(sheet) is some(spot) {
       drawing.add(symbols.marker(crossing.group, spot, 1.5))
@@ -28,18 +30,21 @@ pub fn draw(sheet: Sheet, crossings: [Crossing]) -> Html {
   drawing
 }
 
-fn draw_trace(sheet: Sheet, crossing: Crossing) -> Html {
-  (reading, piece) = (crossing.reading, crossing.piece)
-  var lines = List<Html>()
-  if not piece.observed.is_empty() {
-    lines.push(symbols.observed_line(path_of(sheet, piece.observed), crossing.group))
-  }
+fn draw_predicted(sheet: Sheet, crossing: Crossing) -> Html {
+  if crossing.piece.predicted.is_empty() { return "" }
+  path = path_of(sheet, crossing.piece.predicted)
+  line = symbols.predicted_line(path, crossing.group)
+  Html.join([symbols.clearing(path), with_title(crossing.reading, line)])
+}
 
-  if not piece.predicted.is_empty() {
-    lines.push(symbols.predicted_line(path_of(sheet, piece.predicted), crossing.group))
-  }
+fn draw_observed(sheet: Sheet, crossing: Crossing) -> Html {
+  if crossing.piece.observed.is_empty() { return "" }
+  path = path_of(sheet, crossing.piece.observed)
+  with_title(crossing.reading, symbols.observed_line(path, crossing.group))
+}
 
-  "<g class='fracture'><title>{reading.id} {reading.orientation.notation()}</title>\n{lines}</g>\n"
+fn with_title(reading: Reading, line: Html) -> Html {
+  "<g class='fracture'><title>{reading.id} {reading.orientation.notation()}</title>\n{line}</g>\n"
 }
 
 // Segments that meet have to be joined into one line. Dashes start afresh on each line, and most

@@ -41,7 +41,7 @@ pub fn observed_line(path: Str, group: Group) -> Html {
 }
 
 // Nothing else on a sheet is dashed. The line is also thinner, and on tinted paper, for where it's
-// shorter than a dash or where two lines fill each other's gaps.
+// shorter than a dash.
 pub fn predicted_line(path: Str, group: Group) -> Html {
   """
     <path class='predicted' d='{path}' fill='none' stroke='{color(group)}' stroke-width='0.3'
@@ -49,6 +49,9 @@ pub fn predicted_line(path: Str, group: Group) -> Html {
 
     """
 }
+
+// Goes under a predicted line, so that no line below it can fill its gaps.
+pub fn clearing(path: Str) -> Html { svg.stroke(path, undug_tint, 0.6) }
 
 // Shows the direction of the digging.
 pub fn arrow(tail: Spot, tip: Spot) -> Html {
