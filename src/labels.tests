@@ -46,3 +46,9 @@ test "a label is shortened, or left out, so as not to hide another trace or an e
     or second.area.opposite.y < first.area.corner.y
   expect labels_for([across(130_000), across(130_100), across(125_100)]).is_empty()
 }
+
+// In Helvetica this id is 17.8 mm wide, and its neighbors are 16 mm apart.
+test "an id in wide capitals isn't written over its neighbors" {
+  wide = Reading { ..across(130_000), id: "WWWWMMMM" }
+  expect labels_for([wide, across(129_200), across(130_800)]).all(label => label.owner != 0)
+}
