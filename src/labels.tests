@@ -52,3 +52,21 @@ test "an id in wide capitals isn't written over its neighbors" {
   wide = Reading { ..across(130_000), id: "WWWWMMMM" }
   expect labels_for([wide, across(129_200), across(130_800)]).all(label => label.owner != 0)
 }
+
+// Helvetica's widths, in thousandths of the font's size. The rest of ASCII is narrower.
+const helvetica: List<(Text, F64)> = [
+  ("0123456789abdeghnopquL#$?_äöü", 556.0),
+  ("+<=>~FTZß", 611.0),
+  ("&ABEKPSVXYÄÉ", 667.0),
+  ("CDHNRUwÜ", 722.0),
+  ("GOQÖ", 778.0),
+  ("Mm%æ", 889.0),
+  ("W@Æ", 1015.0),
+]
+
+test "a label is as wide as its id, whatever the letters" {
+  (letters, width) = each(helvetica)
+  id = "{each(letters.char_list())}".repeat(20)
+  area = labels_for([Reading { ..across(132_000), id }])[0].area
+  expect area.opposite.x - area.corner.x >= 20.0 * font_size * width / 1000.0
+}
