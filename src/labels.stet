@@ -1,7 +1,6 @@
 // Writes each fracture's id on its trace, as a height is written on a contour. A label never hides
 // another trace, a symbol, the face or the strip's edge, and is left out if it would have to.
 import markup
-import unicode
 import vectors { vec2 }
 import ./layout { Sheet }
 import ./lengths { Millimeters }
@@ -12,7 +11,16 @@ import ./symbols
 
 const font_size = 2.5
 const line_height = 2.7
-const letter_width = 1.55  // a little more than a digit's
+
+// A letter is no wider than this in Helvetica or Arial.
+table letter_width(letter: Char) -> F64 {
+  'M' or 'W' or 'm' or '%' or '@' => 2.55
+  'C' or 'D' or 'G' or 'H' or 'N' => 1.95
+  'O' or 'Q' or 'R' or 'U' or 'w' => 1.95
+  'A'..='Z' or '&'                => 1.7
+  ' '..='~'                       => 1.55
+  else                            => 2.55
+}
 
 data Area { corner: Spot, opposite: Spot }
 
@@ -122,8 +130,8 @@ fn Paper.place(
   wanted: Spot? = none,
 ) -> Label? {
   goal = wanted else try spots.get(spots.size / 2)
-  letters = try lines.map(line => unicode.display_width(line)).max()
-  size = vec2(F64(letters) * letter_width + 0.6, F64(lines.size) * line_height + 0.4)
+  width = try lines.map(line => line.char_list().sum(letter_width)).max()
+  size = vec2(width + 0.6, F64(lines.size) * line_height + 0.4)
   middle = try spots
     .filter(spot => @has_room(Area.around(spot, size), owner))
     .min_by(spot => (spot - goal).length_squared())
