@@ -108,7 +108,6 @@ fn Atlas.crossings(self, sheet: Sheet) -> List<Crossing> {
     // Every sheet cuts its piece from the same whole trace. That's why the pieces meet.
     whole = trace_of(reading, @survey.tunnel, @drawn)
     piece = Piece.cut(whole, sheet.drawn, @survey.tunnel.face)
-    if piece.is_empty() { continue }
     crossings.push(Crossing { reading, group: @survey.grouping.group_of[fracture], piece })
   }
 
