@@ -44,8 +44,8 @@ The proofs stop where floating-point arithmetic and the writing of text begin, a
 - **Families.** Each reading is in exactly one group: a family, or the ungrouped. A member is within the spread of its family's mean, and a reading is ungrouped only if it's within the spread of none. Families choose in turns, and a reading goes to the earliest that can take it, or to the nearest of those that share that turn. No family has fewer members than the search was asked for, or more than the family before it. That the search finds the families that are there is only tested.
 - **Steep fractures.** A plane gets the same group whichever way its pole points. Turning it to slope the opposite way changes its likeness to any other plane by no more than a limit, which shrinks to nothing as it nears the vertical. Turning degrees into poles and likenesses is only tested.
 - **What each sheet is given to draw.** That's every fracture whose trace reaches the sheet, each with its own reading and family. Cutting a trace for a sheet loses no branch of it, and moves none by more than a millimeter. The observed part never goes beyond the face, and the predicted part never goes behind it. Working out the trace, and drawing it, are only tested.
-- **Joins.** The sheets cover the stretch with no gap or overlap. Two neighboring sheets are given exactly the same points of each fracture on the edge that they share.
-- **Saving.** Nothing is written or removed until the readings are accepted, or in a run that exits with 1 or 2. A file is removed only if its name is taken for a sheet's, and never once saving has begun. A failed save ends the run with 3. Recognizing the names, and that every old sheet goes, are only tested.
+- **Joins.** The sheets cover the stretch with no gap or overlap, on strips of one scale and width, and no sheet's stretch is longer than its strip. Two neighboring sheets are given exactly the same points of each fracture on the edge that they share.
+- **Saving.** Nothing is written or removed until the readings are accepted, or in a run that exits with 1 or 2. A file is removed only if its name is taken for a sheet's, and never once saving has begun. A failed save ends the run with 3, and a run that accepts its readings succeeds only after a save for each sheet. Recognizing the names, and that every old sheet goes, are only tested.
 
 ## What's only tested
 - The geometry: that traces are complete and within 2 mm of their planes. Some tests run the whole command for level, rising and falling tunnels, and measure the saved sheets against a separate model (src/model.tests).

@@ -35,7 +35,9 @@ pub fn sheet_spans(drawn: Span, scale: Scale) -> List<Span> {
   // The sheets cover all that's drawn, with no gap or overlap.
   claim result.size > 0 and result[0].from <= drawn.from and drawn.to <= result[result.size - 1].to
   claim every at in 1..result.size { result[at - 1].to == result[at].from }
-  claim every span in result { span.meets(drawn) }
+  claim every span in result {
+    span.meets(drawn) and span.to - span.from == strip_length * scale
+  }
 
   var spans = List<Span>(), from = sheet_start(drawn.from, scale)
   loop {
@@ -66,6 +68,14 @@ pub spec fn are_joined(set: [Sheet], drawn: Span) -> Bool {
 
 pub fn sheets(drawn: Span, scale: Scale, section: Section) -> List<Sheet> {
   claim are_joined(result, drawn)
+
+  // A point that two sheets share is only at the same height on both if their strips are alike.
+  claim every sheet in result { sheet.scale == scale and sheet.foot == section.foot() }
+
+  // Nothing is drawn beyond the ends of a strip.
+  claim every sheet in result {
+    sheet.room.from <= sheet.drawn.from and sheet.drawn.to <= sheet.room.from + strip_length * scale
+  }
 
   spans = sheet_spans(drawn, scale)
   List.filled_by(spans.size, at => {

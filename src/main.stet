@@ -19,6 +19,9 @@ fn main() -> u8 {
 
   // Lost output is never passed off as a success.
   claim if output.replace_sheets failed { result == 3 }
+  claim if result == 0 {
+    after readings.parse(_, _) returned _ { output.replace_sheets returned _ }
+  }
 
   options = cli.read<Options>("tunnelsheet") catch e { return cli.report(e) }
   tunnel = options.tunnel() catch e { return cli.report(e) }

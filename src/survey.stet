@@ -29,6 +29,9 @@ pub fn Survey.new(
 ) -> Survey {
   claim identical(result.readings, readings) and identical(result.tunnel, tunnel)
   claim identical(result.spread, spread)
+  claim every index in 0..result.grouping.centers.size {
+    result.grouping.group_of.count_of(:family(index)) >= (quorum else 3)
+  }
 
   poles = readings.map(reading => reading.orientation.pole())
   grouping = Grouping.of(poles, spread, quorum else families.usual_quorum(readings.size))
