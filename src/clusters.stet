@@ -71,10 +71,6 @@ pub fn center_for(pole: Pole, centers: [Center], least: Int) -> Size? {
 
 proof fn center_ignores_the_side(pole: Pole, centers: [Center], least: Int) {
   claim center_for(upper_side(pole), centers, least) == center_for(pole, centers, least)
-
-  prove every center in centers {
-    likeness(upper_side(pole), center.pole) == likeness(pole, center.pole)
-  }
 }
 
 pub spec fn crowd_size(at: Int, centers: [Center], poles: [Pole], least: Int) -> Int {
