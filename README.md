@@ -50,7 +50,7 @@ The proofs stop where floating-point arithmetic and the writing of text begin, a
 ## What's only tested
 - The geometry: that traces are complete and within 2 mm of their planes. Some tests run the whole command for level, rising and falling tunnels, and measure the saved sheets against a separate model (src/model.tests).
 - Finding families: that a scattered crowd keeps its middle in one family, that two crowds with a gap between them stay apart, that each mean is its members' mean, that the rows' order doesn't matter, and that no tight crowd is left ungrouped.
-- The drawing, which the tests read back from the SVG: the scale and rulers, the joins, visible dashes and tint beyond the face and nowhere else, the labels, the legend and the plot.
+- The drawing, which the tests read back from the SVG: the scale and rulers, the joins, visible dashes and tint beyond the face and nowhere else, even where predictions run together, the labels, the legend and the plot.
 - That the printed list has each fracture once, in the family that the sheets show, and with the right forecast.
 - The options and their defaults, the messages, and saving when the disk fails or two runs overlap.
 
