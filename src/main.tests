@@ -258,6 +258,35 @@ fn run_survey(site: Site, rows: [Row], more_options: Str = "") -> Outcome {
   outcome
 }
 
+// Runs the command on orientations such as "091/57 095/59", whose ids count up from 1. Returns each
+// heading in the list, with the ids below it.
+fn groups_of(orientations: Str, options: Str = "") -> List<Text> {
+  var rows = List<Row>()
+  for written in orientations.words() {
+    [direction, dip] = written.split('/').filter_map(number => number.to_float())
+      else panic("an orientation is two numbers")
+    rows.push(Row { id: "{rows.size + 1}", chainage: 10.0, place: "crown", dip, direction })
+  }
+
+  var groups = Map<Text, Text>()
+  for id, listed in run_survey(Site {}, rows, "--from 140 {options}").listed {
+    groups.get_or_insert(listed.group, "{listed.group}:").add(" {id}")
+  }
+
+  groups.values()
+}
+
+test "a set's fringe is ungrouped, and not a family of its own" with scenarios {
+  orientations = """
+    091/57 095/59 082/43 080/56 100/49 095/71 100/61 089/70
+    100/52 100/49 077/56 102/78 111/63 123/61 103/44 125/65
+    """
+  with_tool(() => {
+    expect groups_of(orientations)
+      == ["Family 1, mean 094/56: 1 2 3 4 5 6 7 8 9 10 11 13 15", "Ungrouped: 12 14 16"]
+  })
+}
+
 // Returns how each group looks in a sheet's legend, having checked its size against the list.
 fn Outcome.legend(self, page: [Mark]) -> Map<Text, Look> {
   texts = page.filter(mark => mark.tag.name == "text" and mark.region() == :legend)
