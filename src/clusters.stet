@@ -1,7 +1,7 @@
 // Searches for the orientations around which fractures crowd. This only proposes the middles of
 // families. The families module decides who belongs to them.
 import vectors { Vec3, vec3 }
-import ./orientation { Pole, likeness, likeness_at }
+import ./orientation { Pole, likeness, likeness_at, most_likeness_at }
 
 // The largest angle between a fracture and the middle of its family, in degrees.
 pub type Spread = F64 where 1.0 <= it <= 89.0, "has to be from 1 to 89"
@@ -23,6 +23,7 @@ pub data Center { pole: Pole, turn: Size }
 pub fn find_centers(poles: [Pole], spread: Spread, quorum: Quorum) -> List<Center> {
   claim have_quorums(result, poles, likeness_at(spread), quorum)
   claim are_largest_first(result, poles, likeness_at(spread))
+  claim are_apart(result, most_likeness_at(1.5 * spread))
 
   // Ties are broken by position, so neither the order of the readings nor the side from which a
   // vertical one was recorded may show in this list.
@@ -84,6 +85,12 @@ pub spec fn have_quorums(centers: [Center], poles: [Pole], least: Int, quorum: I
 pub spec fn are_largest_first(centers: [Center], poles: [Pole], least: Int) -> Bool {
   every next in 1..centers.size {
     crowd_size(next, centers, poles, least) <= crowd_size(next - 1, centers, poles, least)
+  }
+}
+
+pub spec fn are_apart(centers: [Center], most: Int) -> Bool {
+  every second in 0..centers.size {
+    every first in 0..second { likeness(centers[first].pole, centers[second].pole) <= most }
   }
 }
 

@@ -1,7 +1,7 @@
 // Sorts fractures into families of similar orientation. A fracture is named by its position in the
 // list of readings.
 import ./clusters { Center, Quorum, Spread }
-import ./orientation { Orientation, Pole, likeness, likeness_at }
+import ./orientation { Orientation, Pole, likeness, likeness_at, most_likeness_at }
 
 pub type Group = family(Size) | ungrouped
 
@@ -22,6 +22,7 @@ pub fn Grouping.of(poles: [Pole], spread: Spread, quorum: Quorum) -> Grouping {
     belongs(pole, result.group_of[at], result.centers, likeness_at(spread))
   }
 
+  claim clusters.are_apart(result.centers, most_likeness_at(1.5 * spread))
   claim every index in 0..result.centers.size { result.group_of.count_of(:family(index)) >= quorum }
 
   claim every next in 1..result.centers.size {

@@ -226,3 +226,36 @@ test "fractures that dip 80 degrees opposite ways are alike, whatever their stri
   planes: List<Plane> = [(one_way, 80), (one_way + 180, 80)]
   expect grouped(planes + planes).listing() == [[0, 1, 2, 3], []]
 }
+
+test "no two families are nearer than one and a half spreads" {
+  (planes, spread) = (crowded_planes(each(0..100)), each(5.0, 12.5, 20.0, 45.0, 61.0, 89.0))
+  grouping = Grouping.of(planes.map(pole_of), spread, each(1, 3))
+  means = grouping.centers.map(center => center.pole.vector())
+  for at, mean in means {
+    expect means[..at].all(other => mean.dot(other).abs().acos().to_degrees() > 1.5 * spread - 1e-4)
+  }
+}
+
+// Draws 100 surveys, and returns how many families each has with the usual options.
+fn family_counts(draw: fn(edit random.Rng) -> List<Pole>) -> List<Int> {
+  List.filled_by(100, seed => {
+    var rng = random.new(seed)
+    poles = draw(edit rng)
+    Grouping.of(poles, 20.0, usual_quorum(poles.size)).centers.size
+  })
+}
+
+test "one scattered set makes one family in 95 of 100 surveys" {
+  middle: Plane = each((40, 88), (100, 55), (0, 0))
+  counts = family_counts((edit rng) => scattered(edit rng, middle, 10.0, 60))
+  expect counts.count(families => families == 1) >= 95
+}
+
+test "two scattered sets 40 degrees apart make two families in 95 of 100 surveys" {
+  pair: (Plane, Plane) = each(((40, 90), (80, 90)), ((100, 30), (100, 70)), ((90, 70), (270, 70)))
+  counts = family_counts((edit rng) => {
+    scattered(edit rng, pair.0, 9.0, 60) + scattered(edit rng, pair.1, 9.0, 20)
+  })
+
+  expect counts.count(families => families == 2) >= 95
+}

@@ -81,3 +81,9 @@ const rounding_allowance = 3
 pub fn likeness_at(degrees: F64) -> Int {
   (component(degrees.to_radians().cos()) - rounding_allowance) * pole_length
 }
+
+// Returns the most likeness that two means have if they're this many degrees apart. A mean is
+// rounded once more than a pole. Beyond a right angle this is negative, which no likeness is.
+pub fn most_likeness_at(degrees: F64) -> Int {
+  (component(degrees.to_radians().cos()) + 2 * rounding_allowance) * pole_length
+}

@@ -24,6 +24,7 @@ test "planes that are just as far apart as a limit are within it, and no others 
     (pole_of(direction, 90), pole_of((direction + apart) % 360, 90)),
   ] {
     expect likeness_at(F64(apart)) <= likeness(a, b) < likeness_at(F64(apart) - 0.0001)
+    expect most_likeness_at(F64(apart) + 0.0001) < likeness(a, b) <= most_likeness_at(F64(apart))
   }
 }
 

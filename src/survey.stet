@@ -1,7 +1,7 @@
 // All that's known about a tunnel's fractures. The sheets and the report are both made from this.
 import ./clusters { Quorum, Spread }
 import ./families { Group, Grouping }
-import ./orientation { likeness_at }
+import ./orientation { likeness_at, most_likeness_at }
 import ./readings { Reading }
 import ./tunnel { Tunnel }
 
@@ -12,6 +12,7 @@ pub type Survey {
   pub readonly spread: Spread,
 }
   claim @grouping.group_of.size == @readings.size
+  claim clusters.are_apart(@grouping.centers, most_likeness_at(1.5 * @spread))
   claim every at, reading in @readings {
     families.belongs(
       reading.orientation.pole(),
