@@ -287,6 +287,14 @@ test "a set's fringe is ungrouped, and not a family of its own" with scenarios {
   })
 }
 
+test "a fracture between two families is listed with the nearer" with scenarios {
+  dips = [26, 28, 28, 31, 38, 39, 44, 44, 47, 56, 61, 62, 65, 78, 84]
+  with_tool(() => {
+    expect groups_of(dips.map(dip => "100/{dip}").join(" "))
+      == ["Family 1, mean 100/36: 1 2 3 4 5 6 7 8 9", "Family 2, mean 100/68: 10 11 12 13 14 15"]
+  })
+}
+
 // Returns how each group looks in a sheet's legend, having checked its size against the list.
 fn Outcome.legend(self, page: [Mark]) -> Map<Text, Look> {
   texts = page.filter(mark => mark.tag.name == "text" and mark.region() == :legend)
