@@ -46,18 +46,14 @@ pub fn Grouping.of(poles: [Pole], spread: Spread, quorum: Quorum) -> Grouping {
   Grouping { centers, group_of }
 }
 
-// A member is within the spread of its family's middle. No family of an earlier turn could take it,
-// and none of the same turn is nearer. A fracture is ungrouped only if no family could take it.
+// A member is within the spread of its family's middle, and no other family's is nearer. A fracture
+// is ungrouped only if it's within the spread of none.
 pub spec fn belongs(pole: Pole, group: Group, centers: [Center], least: Int) -> Bool {
   match group {
     :family(index) => index < centers.size
       and likeness(pole, centers[index].pole) >= least
       and every other in centers {
-        if other.turn < centers[index].turn {
-          likeness(pole, other.pole) < least
-        } else if other.turn == centers[index].turn {
-          likeness(pole, other.pole) <= likeness(pole, centers[index].pole)
-        }
+        likeness(pole, other.pole) <= likeness(pole, centers[index].pole)
       }
     :ungrouped => every center in centers { likeness(pole, center.pole) < least }
   }
