@@ -1,6 +1,6 @@
 // Searches for the orientations around which fractures crowd. This only proposes the middles of
 // families. The families module decides who belongs to them.
-import vectors { Vec3, vec3 }
+import vectors { Vec3 }
 import ./orientation { Pole, likeness, likeness_at, most_likeness_at }
 
 // The largest angle between a fracture and the middle of its family, in degrees.
@@ -10,17 +10,19 @@ pub type Spread = F64 where 1.0 <= it <= 89.0, "has to be from 1 to 89"
 pub type Quorum = Int where it >= 1, "has to be at least 1"
 
 // Centers usually stop moving within ten rounds. Among evenly spread poles they may creep for ever.
-const max_rounds = 200
+const max_rounds = 2000
 
 // Distinct crowds can look like one until their centers have had this long to move apart.
-const rounds_to_part = 10
+const rounds_to_part = 20
 
-// The mean pole of a crowd. It gets only those poles that no center of an earlier turn can take.
-// That keeps a few poles on the fringe of a crowd from drawing half of the crowd over to them.
-pub data Center { pole: Pole, turn: Size }
+// In a larger survey, the search moves poles that are almost the same as one, to save time.
+const max_single_poles = 2000
 
-// Returns the center of each crowd, largest crowd first.
-pub fn find_centers(poles: [Pole], spread: Spread, quorum: Quorum) -> List<Center> {
+// The search starts with no more centers than this, since adding the rest one by one is quicker.
+const max_first_centers = 20
+
+// Returns the mean pole of each crowd, largest crowd first.
+pub fn find_centers(poles: [Pole], spread: Spread, quorum: Quorum) -> List<Pole> {
   claim have_quorums(result, poles, likeness_at(spread), quorum)
   claim are_largest_first(result, poles, likeness_at(spread))
   claim are_apart(result, most_likeness_at(1.5 * spread))
@@ -28,69 +30,67 @@ pub fn find_centers(poles: [Pole], spread: Spread, quorum: Quorum) -> List<Cente
   // Ties are broken by position, so neither the order of the readings nor the side from which a
   // vertical one was recorded may show in this list.
   ordered = poles.map(upper_side).sorted_by(sort_key)
-  least = likeness_at(spread)
+  singles = ordered.map(Crowd.of)
+  grains = if poles.size <= max_single_poles { copy singles } else { bunch(singles, spread / 8.0) }
+  found = Search { grains, spread, quorum }.run()
+  centers = settle(found, singles, spread, quorum, max_rounds)
 
-  // As centers settle they may leave poles behind, and those can be a crowd of their own.
-  var centers = List<Center>()
-  for turn in 0..max_rounds {
-    invariant have_quorums(centers, ordered, least, quorum)
-    invariant are_largest_first(centers, ordered, least)
-
-    strays = ordered.filter(pole => center_for(pole, centers, least) is none)
-    found = peel_off_crowds(strays, spread, quorum).map(pole => Center { pole, turn })
-    if found.is_empty() { break }
-    settled = settle(centers + found, ordered, least, quorum)
-    if settled == centers { break }
-    centers = settled
-  }
-
+  spec least = likeness_at(spread)
   prove every at in 0..centers.size {
-    crowd_size(at, centers, ordered, least) == crowd_size(at, centers, poles, least)
+    share(at, centers, singles, least) == crowd_size(at, centers, poles, least)
   } by {
     prove every pole in poles {
-      center_for(upper_side(pole), centers, least) == center_for(pole, centers, least)
+      nearest_center(upper_side(pole), centers, least) == nearest_center(pole, centers, least)
     } by {
       center_ignores_the_side(pole, centers, least)
     }
 
     prove crowd_size(at, centers, poles.map(upper_side), least)
       == crowd_size(at, centers, poles, least)
+    prove share(at, centers, singles, least) == crowd_size(at, centers, ordered, least)
   }
 
   centers
 }
 
-// Returns the position of the center that gets `pole`, unless none is like it enough.
-pub fn center_for(pole: Pole, centers: [Center], least: Int) -> Size? {
-  at = try centers.find_max_by(center => {
-    alike = likeness(pole, center.pole)
-    (alike >= least, -center.turn, alike)
+// Returns the position of the center that's most like `pole`, unless none is like it enough.
+pub fn nearest_center(pole: Pole, centers: [Pole], least: Int) -> Size? {
+  at = try centers.find_max_by(center => likeness(pole, center))
+  if likeness(pole, centers[at]) >= least { at } else { none }
+}
+
+proof fn center_ignores_the_side(pole: Pole, centers: [Pole], least: Int) {
+  claim nearest_center(upper_side(pole), centers, least) == nearest_center(pole, centers, least)
+}
+
+pub spec fn crowd_size(at: Int, centers: [Pole], poles: [Pole], least: Int) -> Int {
+  poles.count(pole => nearest_center(pole, centers, least) is some(chosen) and chosen == at)
+}
+
+// The same count, where each grain's poles all go to the center that's nearest to its own.
+spec fn share(at: Int, centers: [Pole], grains: [Crowd], least: Int) -> Int {
+  grains.sum(grain => {
+    if nearest_center(grain.center, centers, least) is some(chosen) and chosen == at {
+      grain.size
+    } else {
+      0
+    }
   })
-
-  if likeness(pole, centers[at].pole) >= least { at } else { none }
 }
 
-proof fn center_ignores_the_side(pole: Pole, centers: [Center], least: Int) {
-  claim center_for(upper_side(pole), centers, least) == center_for(pole, centers, least)
-}
-
-pub spec fn crowd_size(at: Int, centers: [Center], poles: [Pole], least: Int) -> Int {
-  poles.count(pole => center_for(pole, centers, least) is some(chosen) and chosen == at)
-}
-
-pub spec fn have_quorums(centers: [Center], poles: [Pole], least: Int, quorum: Int) -> Bool {
+pub spec fn have_quorums(centers: [Pole], poles: [Pole], least: Int, quorum: Int) -> Bool {
   every at in 0..centers.size { crowd_size(at, centers, poles, least) >= quorum }
 }
 
-pub spec fn are_largest_first(centers: [Center], poles: [Pole], least: Int) -> Bool {
+pub spec fn are_largest_first(centers: [Pole], poles: [Pole], least: Int) -> Bool {
   every next in 1..centers.size {
     crowd_size(next, centers, poles, least) <= crowd_size(next - 1, centers, poles, least)
   }
 }
 
-pub spec fn are_apart(centers: [Center], most: Int) -> Bool {
+pub spec fn are_apart(centers: [Pole], most: Int) -> Bool {
   every second in 0..centers.size {
-    every first in 0..second { likeness(centers[first].pole, centers[second].pole) <= most }
+    every first in 0..second { likeness(centers[first], centers[second]) <= most }
   }
 }
 
@@ -100,149 +100,205 @@ fn upper_side(pole: Pole) -> Pole {
   if sort_key(pole) < (0, 0, 0) { pole.opposite() } else { pole }
 }
 
-// A place to start looking, and how many of the poles that aren't taken yet are near it.
-type Seed { pole: Pole, neighbors: Int }
+// Finds centers by trial and error. A grain is a pole, or a few that are never parted.
+type Search { grains: [Crowd], spread: Spread, quorum: Quorum }
 
-// Takes the densest crowd away, again and again, until what's left has none.
-fn peel_off_crowds(poles: [Pole], spread: Spread, quorum: Quorum) -> List<Pole> {
-  least = likeness_at(spread)
-  var seeds = thinned(poles, spread / 8.0)
-    .map(pole => { Seed { pole, neighbors: count_near(pole, poles, least) } })
-  var remaining = copy poles, centers = List<Pole>()
-  while seeds.max_by(seed => seed.neighbors) is some(best) and best.neighbors >= quorum {
-    center = climb(best.pole, remaining, least, quorum)
-    taken = remaining.filter(pole => likeness(pole, center) >= least)
-    remaining.retain(pole => likeness(pole, center) < least)
-    for edit seed in seeds { seed.neighbors -= count_near(seed.pole, taken, least) }
-    centers.push(center)
+fn Search.run(self) -> List<Pole> {
+  least = likeness_at(@spread)
+  var centers = settle(@first_centers(), @grains, @spread, @quorum, rounds_to_part)
+
+  // As centers move they may leave poles behind, and those can be a crowd of their own.
+  loop {
+    before = merit(centers, @grains, least)
+    for seed in @seeds(centers) {
+      // Most seeds fail, and it's quicker to see that among just the centers that they touch.
+      if @trial(seed, centers, reach: 2.5) is none { continue }
+      centers = @trial(seed, centers, reach: 4.5) else continue
+    }
+
+    centers = settle(centers, @grains, @spread, @quorum, max_rounds)
+    if merit(centers, @grains, least) <= before { return centers }
+  }
+}
+
+// Returns the largest knots that could be families as they are. If these came one at a time, the
+// first could take all the strays between itself and the next, and be drawn too near to that one.
+fn Search.first_centers(self) -> List<Pole> {
+  most = most_likeness_at(1.5 * @spread)
+  var centers = List<Pole>()
+  for knot in @knots_in(@grains).first_items(max_first_centers) {
+    if knot.size >= @quorum and centers.all(center => likeness(center, knot.center) <= most) {
+      centers.push(knot.center)
+    }
   }
 
   centers
 }
 
-fn count_near(center: Pole, poles: [Pole], least: Int) -> Int {
-  poles.count(pole => likeness(pole, center) >= least)
+// A knot is a tight crowd. Larger ones come first, so that they keep smaller ones out.
+fn Search.knots_in(self, grains: [Crowd]) -> List<Crowd> {
+  bunch(grains, @spread / 3.0).sorted_by(knot => -knot.size)
 }
 
-// Keeps only poles that are this many degrees apart, so that a large survey doesn't have to compare
-// every reading with every other.
-fn thinned(poles: [Pole], degrees: F64) -> List<Pole> {
-  too_alike = likeness_at(degrees)
-  var kept = List<Pole>()
-  for pole in poles {
-    if kept.all(other => likeness(pole, other) < too_alike) { kept.push(pole) }
+// Families count ahead of members, so two sets are never joined just to take in a stray.
+fn merit(centers: [Pole], grains: [Crowd], least: Int) -> (Int, Int) {
+  (centers.size, gather(centers, grains, least).sum(crowd => crowd.size))
+}
+
+// Suggests a center for each knot of the poles that no center gets.
+fn Search.seeds(self, centers: [Pole]) -> List<Pole> {
+  least = likeness_at(@spread)
+  families = gather(centers, @grains, least)
+  strays = @grains.filter(grain => nearest_center(grain.center, centers, least) is none)
+  knots = @knots_in(strays)
+  knots
+    .filter(knot => {
+      can_win_members = not near(knot.center, families, @likeness_within(2.0)).is_empty()
+      can_win_members or @has_quorum_near(knot, knots)
+    })
+    .map(knot => knot.center)
+}
+
+fn Search.has_quorum_near(self, knot: Crowd, knots: [Crowd]) -> Bool {
+  near(knot.center, knots, likeness_at(@spread)).sum(other => other.size) >= @quorum
+}
+
+// Returns the centers that a seed leads to, if they're better. Only those within `reach` spreads
+// of it may move.
+fn Search.trial(self, seed: Pole, centers: [Pole], reach: F64) -> List<Pole>? {
+  (least, in_reach) = (likeness_at(@spread), @likeness_within(reach))
+  movable = centers.filter(center => likeness(center, seed) >= in_reach)
+  fixed = centers.filter(center => likeness(center, seed) < in_reach)
+  free = near(seed, @grains, @likeness_within(reach + 1.0)).filter(grain => {
+    at = nearest_center(grain.center, centers, least) else return true
+    likeness(centers[at], seed) >= in_reach
+  })
+
+  moved = settle(movable + [seed], free, @spread, @quorum, rounds_to_part)
+  if merit(moved, free, least) > merit(movable, free, least) { fixed + moved } else { none }
+}
+
+// No two planes are more than a right angle apart.
+fn Search.likeness_within(self, spreads: F64) -> Int { likeness_at(min(spreads * @spread, 90.0)) }
+
+fn near(pole: Pole, crowds: [Crowd], least: Int) -> List<Crowd> {
+  crowds.filter(crowd => likeness(crowd.center, pole) >= least)
+}
+
+// Joins grains into bunches, each within this many degrees of its first grain.
+fn bunch(grains: [Crowd], degrees: F64) -> List<Crowd> {
+  least = likeness_at(degrees)
+  var bunches = List<Crowd>()
+  for grain in grains {
+    if edit bunches.last_where(crowd => likeness(crowd.center, grain.center) >= least)
+        is some(found) {
+      found = found.plus(grain)
+    } else {
+      bunches.push(grain)
+    }
   }
 
-  kept
+  bunches.map(crowd => Crowd { ..crowd, center: crowd.mean() })
 }
 
-// Moves from a seed to the middle of the crowd around it, as long as that keeps a quorum.
-fn climb(seed: Pole, poles: [Pole], least: Int, quorum: Quorum) -> Pole {
-  var center = seed
-  for _ in 0..max_rounds {
-    moved = mean(poles.filter(pole => likeness(pole, center) >= least), center)
-    if moved == center or count_near(moved, poles, least) < quorum { break }
-    center = moved
+// Lets neighboring crowds trade poles until each center is the mean of those that it gets, or for
+// `patience` rounds. It joins crowds that are too near each other, and drops those without a
+// quorum.
+fn settle(
+  take centers: List<Pole>,
+  grains: [Crowd],
+  spread: Spread,
+  quorum: Quorum,
+  patience: Size,
+) -> List<Pole> {
+  claim every at in 0..result.size { share(at, result, grains, likeness_at(spread)) >= quorum }
+  claim every next in 1..result.size {
+    share(next, result, grains, likeness_at(spread))
+      <= share(next - 1, result, grains, likeness_at(spread))
   }
 
-  center
-}
+  claim are_apart(result, most_likeness_at(1.5 * spread))
 
-// Lets neighboring crowds trade poles until each center is the mean of those that it gets, and
-// drops any center that's left without a quorum.
-fn settle(take centers: List<Center>, poles: [Pole], least: Int, quorum: Quorum) -> List<Center> {
-  claim have_quorums(result, poles, least, quorum)
-  claim are_largest_first(result, poles, least)
-
+  (least, most) = (likeness_at(spread), most_likeness_at(1.5 * spread))
   var rounds = 0
   loop {
-    var crowds = centers.map(center => Crowd { center })
-    for done, pole in poles {
-      invariant every at, crowd in crowds {
-        crowd.poles.size == crowd_size(at, centers, poles[..done], least)
-      }
-
-      if center_for(pole, centers, least) is some(at) { crowds[at].poles.push(pole) }
-    }
-
-    smallest = crowds.find_min_by(crowd => crowd.poles.size) else return centers
-    if crowds[smallest].poles.size < quorum {
+    crowds = gather(centers, grains, least)
+    smallest = crowds.find_min_by(crowd => crowd.size) else return centers
+    if crowds[smallest].size == 0 {
       _ = centers.remove(smallest)
       continue
     }
 
-    // A pole that's midway between two centers goes to the first, so a new order needs a new count.
-    // That only moves poles to larger crowds, so it can't go on for ever.
-    if not crowds.map(crowd => -crowd.poles.size).is_sorted() {
-      centers = crowds.sorted_by(crowd => -crowd.poles.size).map(crowd => crowd.center)
-      continue
+    means = crowds.map(crowd => crowd.mean())
+    is_at_rest = means == centers
+    if is_at_rest or rounds >= rounds_to_part {
+      if find_too_near(centers, most) is some((first, second)) {
+        centers[first] = crowds[first].plus(crowds[second]).mean()
+        _ = centers.remove(second)
+        rounds = 0
+        continue
+      }
+
+      if crowds[smallest].size < quorum {
+        _ = centers.remove(smallest)
+        rounds = 0
+        continue
+      }
+
+      if is_at_rest or rounds >= patience {
+        if crowds.map(crowd => -crowd.size).is_sorted() { return centers }
+
+        // A pole that's midway between two centers goes to the first, so a new order needs a new
+        // count. That only moves poles to larger crowds, so it can't go on for ever.
+        centers = crowds.sorted_by(crowd => -crowd.size).map(crowd => crowd.center)
+        continue
+      }
     }
 
-    for edit crowd in crowds { crowd.center.pole = mean(crowd.poles, crowd.center.pole) }
-    is_at_rest = crowds.map(crowd => crowd.center) == centers
-    if is_at_rest or rounds >= rounds_to_part { defer_splinters(edit crowds, least) }
-
-    moved = crowds.map(crowd => crowd.center)
-    if moved == centers or rounds == max_rounds { return centers }
-    centers = moved
+    centers = means
     rounds += 1
   }
 }
 
-type Crowd { center: Center, poles: List<Pole> = [] }
+// Returns the positions of two centers that are too alike to be the means of different families.
+fn find_too_near(centers: [Pole], most: Int) -> (Size, Size)? {
+  claim if result is none { are_apart(centers, most) }
 
-// Where two centers have shared out one crowd, the smaller has to wait for a later turn. The larger
-// can then move to the middle. `crowds` has the largest first.
-fn defer_splinters(edit crowds: [Crowd], least: Int) {
-  for at in 1..crowds.size {
-    is_splinter = crowds[..at].any(larger => {
-      larger.competes_with(crowds[at], least) and larger.blends_into(crowds[at], least)
-    })
-
-    if is_splinter { crowds[at].center.turn += 1 }
+  for second, center in centers {
+    first = centers[..second].find_max_by(other => likeness(other, center)) else continue
+    if likeness(centers[first], center) > most { return (first, second) }
   }
+
+  none
 }
 
-fn Crowd.competes_with(self, other: Crowd, least: Int) -> Bool {
-  @center.turn == other.center.turn and count_near(@center.pole, other.poles, least) > 0
+// Returns the crowd that each center gets.
+fn gather(centers: [Pole], grains: [Crowd], least: Int) -> List<Crowd> {
+  claim result.size == centers.size
+  claim every at, crowd in result { crowd.size == share(at, centers, grains, least) }
+
+  var crowds = centers.map(center => Crowd { center })
+  for done, grain in grains {
+    invariant every at, crowd in crowds { crowd.size == share(at, centers, grains[..done], least) }
+
+    if nearest_center(grain.center, centers, least) is some(at) {
+      crowds[at] = crowds[at].plus(grain)
+    }
+  }
+
+  crowds
 }
 
-// Two crowds are distinct if their means are this many standard deviations apart. The halves of one
-// bell-shaped crowd are 2.7 apart, and those of an even one 3.5.
-const distinct_deviations = 4.0
+// Some poles around a center: how many there are, and the sum of their unit vectors.
+type Crowd { center: Pole, size: Size = 0, sum: Vec3<F64> = Vec3.zero() }
 
-fn Crowd.blends_into(self, other: Crowd, least: Int) -> Bool {
-  // A small crowd can have a gap by chance, so means that are themselves alike need no more test.
-  if likeness(@center.pole, other.center.pole) >= least { return true }
+fn Crowd.of(pole: Pole) -> Crowd { Crowd { center: pole, size: 1, sum: pole.vector() } }
 
-  gap = @center.pole.vector() - turned_to(other.center.pole, @center.pole).vector()
-  axis = gap / gap.length()
-  scatter = @scatter_along(axis) + other.scatter_along(axis)
-  deviation = (scatter / F64(@poles.size + other.poles.size)).sqrt()
-  gap.length() < distinct_deviations * deviation
+// The other poles are first turned to this crowd's side. Otherwise steep planes that slope opposite
+// ways would cancel out, and leave a flat mean.
+fn Crowd.plus(self, other: Crowd) -> Crowd {
+  turned = if other.center.dot(@center) < 0 { -other.sum } else { other.sum }
+  Crowd { center: @center, size: @size + other.size, sum: @sum + turned }
 }
 
-// Adds up the squares of the poles' distances from their center along `axis`.
-fn Crowd.scatter_along(self, axis: Vec3<F64>) -> F64 {
-  middle = @center.pole
-  @poles.sum(pole => (turned_to(pole, middle).vector() - middle.vector()).dot(axis).powi(2))
-}
-
-fn turned_to(pole: Pole, guide: Pole) -> Pole {
-  if pole.dot(guide) < 0 { pole.opposite() } else { pole }
-}
-
-// Each pole is first turned to the side that `guide` is on. Otherwise steep planes that slope
-// opposite ways would cancel out, and leave a flat mean.
-fn mean(poles: [Pole], guide: Pole) -> Pole {
-  turned = poles.map(pole => turned_to(pole, guide))
-  upper_side(
-    Pole.along(
-      vec3(
-        F64(turned.sum(pole => pole.east)),
-        F64(turned.sum(pole => pole.north)),
-        F64(turned.sum(pole => pole.up)),
-      )
-    )
-  )
-}
+fn Crowd.mean(self) -> Pole { upper_side(Pole.along(@sum)) }

@@ -1,12 +1,12 @@
 // Sorts fractures into families of similar orientation. A fracture is named by its position in the
 // list of readings.
-import ./clusters { Center, Quorum, Spread }
+import ./clusters { Quorum, Spread }
 import ./orientation { Orientation, Pole, likeness, likeness_at, most_likeness_at }
 
 pub type Group = family(Size) | ungrouped
 
 pub type Grouping {
-  pub readonly centers: List<Center>,  // of each family, largest family first
+  pub readonly centers: List<Pole>,    // of each family, largest family first
   pub readonly group_of: List<Group>,  // for each fracture
 }
   claim every group in @group_of {
@@ -48,24 +48,22 @@ pub fn Grouping.of(poles: [Pole], spread: Spread, quorum: Quorum) -> Grouping {
 
 // A member is within the spread of its family's middle, and no other family's is nearer. A fracture
 // is ungrouped only if it's within the spread of none.
-pub spec fn belongs(pole: Pole, group: Group, centers: [Center], least: Int) -> Bool {
+pub spec fn belongs(pole: Pole, group: Group, centers: [Pole], least: Int) -> Bool {
   match group {
     :family(index) => index < centers.size
-      and likeness(pole, centers[index].pole) >= least
-      and every other in centers {
-        likeness(pole, other.pole) <= likeness(pole, centers[index].pole)
-      }
-    :ungrouped => every center in centers { likeness(pole, center.pole) < least }
+      and likeness(pole, centers[index]) >= least
+      and every other in centers { likeness(pole, other) <= likeness(pole, centers[index]) }
+    :ungrouped => every center in centers { likeness(pole, center) < least }
   }
 }
 
-fn group_for(pole: Pole, centers: [Center], least: Int) -> Group {
+fn group_for(pole: Pole, centers: [Pole], least: Int) -> Group {
   claim belongs(pole, result, centers, least)
 
-  if clusters.center_for(pole, centers, least) is some(at) { :family(at) } else { :ungrouped }
+  if clusters.nearest_center(pole, centers, least) is some(at) { :family(at) } else { :ungrouped }
 }
 
-pub fn Grouping.mean(self, family: Size) -> Orientation { @centers[family].pole.orientation() }
+pub fn Grouping.mean(self, family: Size) -> Orientation { @centers[family].orientation() }
 
 // Returns each family, and then the ungrouped.
 pub fn Grouping.groups(self) -> List<Group> {

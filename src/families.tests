@@ -1,5 +1,5 @@
 import random
-import vectors { vec3 }
+import vectors { Vec3, vec3 }
 
 type WholeDip = Int where 0 <= it <= 90
 type WholeBearing = Int where 0 <= it <= 360
@@ -13,9 +13,7 @@ fn grouped(planes: [Plane], quorum: Quorum = 3) -> Grouping {
   Grouping.of(planes.map(pole_of), 20.0, quorum)
 }
 
-fn Grouping.means(self) -> List<Text> {
-  @centers.map(center => center.pole.orientation().notation())
-}
+fn Grouping.means(self) -> List<Text> { @centers.map(center => center.orientation().notation()) }
 
 fn Grouping.listing(self) -> List<List<Size>> { @groups().map(group => @members(group)) }
 
@@ -55,6 +53,21 @@ fn degrees_between(plane: Plane, other: Orientation) -> F64 {
   min((a.cos() * b.cos() + a.sin() * b.sin() * turn.cos()).abs(), 1.0).acos().to_degrees()
 }
 
+fn degrees_apart(a: Vec3<F64>, b: Vec3<F64>) -> F64 { min(a.dot(b).abs(), 1.0).acos().to_degrees() }
+
+fn Grouping.degrees_to_nearest(self, pole: Vec3<F64>) -> F64 {
+  @centers.map(center => degrees_apart(pole, center.vector())).min() else F64.infinity()
+}
+
+fn mean_of(poles: [Vec3<F64>], side: Vec3<F64>) -> Vec3<F64> {
+  var sum = vec3(0.0, 0.0, 0.0)
+  for pole in poles {
+    sum += if pole.dot(side) < 0.0 { -pole } else { pole }
+  }
+
+  sum.normalize() else panic("a mean needs a pole")
+}
+
 test "each fracture is listed once, and each family is tight and has a quorum" (
   planes: List<Plane>,
 ) {
@@ -64,7 +77,7 @@ test "each fracture is listed once, and each family is tight and has a quorum" (
   for index, center in grouping.centers {
     members = grouping.members(:family(index))
     expect members.size >= 3
-    expect members.all(at => degrees_between(planes[at], center.pole.orientation()) < 20.001)
+    expect members.all(at => degrees_between(planes[at], center.orientation()) < 20.001)
   }
 }
 
@@ -92,7 +105,7 @@ test "three scattered families are found among strays" {
 expect [0, 60, 61, 1000].map(count => usual_quorum(count)) == [3, 3, 4, 50]
 
 // The first family takes the last plane in, and then moves away from it as it settles.
-test "fractures that a family leaves behind can make their own" {
+test "fractures that a family leaves behind make their own, unless they're too near" {
   planes: List<Plane> = [
     (0, 38),
     (40, 74),
@@ -105,8 +118,11 @@ test "fractures that a family leaves behind can make their own" {
     (0, 22),
     (55, 40),
   ]
-  expect grouped(planes, quorum: 1).members(:ungrouped) == []
-  expect grouped(planes + planes + planes).members(:ungrouped) == []
+  for grouping in [grouped(planes, quorum: 1), grouped(planes + planes + planes)] {
+    expect grouping.members(:ungrouped).all(at => {
+      grouping.degrees_to_nearest(pole_of(planes[at % planes.size]).vector()) < 30.0
+    })
+  }
 }
 
 // These are close enough together that families compete for them.
@@ -126,21 +142,50 @@ test "where families compete, each has a quorum, is no larger than the last, and
 
     var sum = vec3(0.0, 0.0, 0.0)
     for plane in members {
-      expect degrees_between(plane, center.pole.orientation()) < 20.001
+      expect degrees_between(plane, center.orientation()) < 20.001
       pole = pole_of(plane).vector()
-      sum += if pole.dot(center.pole.vector()) < 0.0 { -pole } else { pole }
+      sum += if pole.dot(center.vector()) < 0.0 { -pole } else { pole }
     }
 
-    expect sum.cross(center.pole.vector()).length() < 1e-6
+    expect sum.cross(center.vector()).length() < 1e-6
   }
 }
 
-test "no tight crowd with a quorum is left ungrouped" {
+// A plain model. It gives each plane to the nearest mean within 20 degrees, and moves each mean to
+// that of its members, until they rest. Returns whether the rules allow the families that result.
+fn can_be_families(starts: [Pole], planes: [Plane], quorum: Quorum) -> Bool {
+  poles = planes.map(plane => pole_of(plane).vector())
+  var means = starts.map(start => start.vector())
+  loop {
+    var members = means.map(_ => List<Vec3<F64>>())
+    for pole in poles {
+      at = means.find_min_by(mean => degrees_apart(pole, mean)) else panic("there's a mean")
+      if degrees_apart(pole, means[at]) < 20.0001 { members[at].push(pole) }
+    }
+
+    if members.any(family => family.is_empty()) { return false }
+    moved = List.filled_by(means.size, at => mean_of(members[at], means[at]))
+    if moved == means {
+      return members.all(family => family.size >= quorum) and are_apart_by(means, 30.0)
+    }
+
+    means = moved
+  }
+}
+
+fn are_apart_by(means: [Vec3<F64>], degrees: F64) -> Bool {
+  means.all(mean => means.count(other => degrees_apart(mean, other) < degrees - 1e-4) == 1)
+}
+
+test "a tight crowd with a quorum is left ungrouped only if it can't be a family beside the others" {
   (planes, quorum) = (crowded_planes(each(0..400)), each(1, 2, 3))
-  strays = grouped(planes, quorum).members(:ungrouped).map(at => planes[at])
-  expect strays.all(stray => {
-    strays.count(other => degrees_between(other, pole_of(stray).orientation()) < 17.0) < quorum
-  })
+  grouping = grouped(planes, quorum)
+  strays = grouping.members(:ungrouped).map(at => planes[at])
+  for stray in strays {
+    crowd = strays.count(other => degrees_between(other, pole_of(stray).orientation()) < 17.0)
+    expect crowd < quorum
+      or not can_be_families(grouping.centers + [pole_of(stray)], planes, quorum)
+  }
 }
 
 test "neither the rows' order nor the side that a vertical fracture is read from changes a family" {
@@ -183,7 +228,7 @@ fn scattered(edit rng: random.Rng, middle: Plane, degrees: F64, count: Size) -> 
 
 // Returns the family that has all the poles within 8 degrees of `middle`, and its mean there.
 fn Grouping.family_at(self, middle: Plane, poles: [Pole]) -> Size {
-  family = @centers.find_where(center => degrees_between(middle, center.pole.orientation()) < 6.0)
+  family = @centers.find_where(center => degrees_between(middle, center.orientation()) < 6.0)
     else panic("no family has its mean in the middle of the crowd")
   for at, pole in poles {
     if degrees_between(middle, pole.orientation()) < 8.0 { expect @group_of[at] == :family(family) }
@@ -230,10 +275,7 @@ test "fractures that dip 80 degrees opposite ways are alike, whatever their stri
 test "no two families are nearer than one and a half spreads" {
   (planes, spread) = (crowded_planes(each(0..100)), each(5.0, 12.5, 20.0, 45.0, 61.0, 89.0))
   grouping = Grouping.of(planes.map(pole_of), spread, each(1, 3))
-  means = grouping.centers.map(center => center.pole.vector())
-  for at, mean in means {
-    expect means[..at].all(other => mean.dot(other).abs().acos().to_degrees() > 1.5 * spread - 1e-4)
-  }
+  expect are_apart_by(grouping.centers.map(center => center.vector()), 1.5 * spread)
 }
 
 // Draws 100 surveys, and returns how many families each has with the usual options.
@@ -258,4 +300,43 @@ test "two scattered sets 40 degrees apart make two families in 95 of 100 surveys
   })
 
   expect counts.count(families => families == 2) >= 95
+}
+
+// A plane that has tipped past the vertical slopes the other way.
+fn tipped(direction: Int, degrees: Int) -> Plane {
+  if degrees <= 90 { (direction, degrees) } else { ((direction + 180) % 360, 180 - degrees) }
+}
+
+test "two tight sets that are just far enough apart stay two families, whatever their strike" {
+  (direction, dip, spread) = (each(0..360), each(25, 75), each(2, 20, 60))
+  apart = spread * 3 / 2
+  planes = [dip - 1, dip, dip + 1, dip + apart, dip + apart, dip + apart].map(
+    degrees => tipped(direction, degrees)
+  )
+  expect Grouping.of(planes.map(pole_of), F64(spread), 3).listing().sorted()
+    == [[], [0, 1, 2], [3, 4, 5]]
+}
+
+// Either set could take the last plane, but it would draw the farther one too near to the other.
+test "a stray between two sets doesn't join them" {
+  (nearer, farther, stray) = each((40, 74, 55), (74, 40, 59))
+  planes = [nearer, nearer, nearer, farther, farther, farther, stray].map(dip => tipped(0, dip))
+  expect grouped(planes).listing() == [[0, 1, 2, 6], [3, 4, 5], []]
+}
+
+test "a large survey keeps its sets apart, and doesn't lose a small one" {
+  var rng = random.new(each(0..3))
+  poles = scattered(edit rng, (40, 90), 9.0, 3000)
+    + scattered(edit rng, (80, 90), 9.0, 1000)
+    + scattered(edit rng, (0, 0), 1.0, 20)
+  grouping = Grouping.of(poles, 20.0, 20)
+  expect grouping.centers.size == 3
+  middles: List<Plane> = [(40, 90), (80, 90), (0, 0)]
+  for index, middle in middles {
+    expect grouping.family_at(middle, poles) == index
+    members = grouping.members(:family(index)).map(at => poles[at].vector())
+    expect mean_of(members, members[0]).cross(grouping.centers[index].vector()).length() < 1e-8
+  }
+
+  expect Grouping.of(poles.reversed(), 20.0, 20).group_of == grouping.group_of.reversed()
 }

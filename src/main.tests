@@ -295,6 +295,25 @@ test "a fracture between two families is listed with the nearer" with scenarios 
   })
 }
 
+test "two tight sets are two families only if they're one and a half spreads apart" with scenarios {
+  (dip, options, expected) = each(
+    (40, "", "Family 1, mean 100/70: 1 2 3 4; Family 2, mean 100/40: 5 6 7"),
+    (42, "", "Family 1, mean 100/58: 1 2 3 4 5 6 7"),
+    (42, "--spread 15", "Family 1, mean 100/70: 1 2 3 4; Family 2, mean 100/42: 5 6 7"),
+  )
+  orientations = "100/70 ".repeat(4) + "100/{dip} ".repeat(3)
+  with_tool(() => {
+    expect groups_of(orientations, options).join("; ") == expected
+  })
+}
+
+test "a fracture that's too near a family isn't one, even with --min-family 1" with scenarios {
+  with_tool(() => {
+    expect groups_of("100/40 ".repeat(6) + "100/66 280/60", "--min-family 1")
+      == ["Family 1, mean 100/40: 1 2 3 4 5 6", "Family 2, mean 280/60: 8", "Ungrouped: 7"]
+  })
+}
+
 // Returns how each group looks in a sheet's legend, having checked its size against the list.
 fn Outcome.legend(self, page: [Mark]) -> Map<Text, Look> {
   texts = page.filter(mark => mark.tag.name == "text" and mark.region() == :legend)

@@ -28,8 +28,8 @@ fn toward(bearing: F64, distance: F64) -> Spot {
 pub fn backdrop(survey: Survey) -> Html {
   var plot = net()
   plot.add(heading_arrow(survey.tunnel.heading))
-  for index, family in survey.grouping.centers {
-    (pole, color) = (family.pole, symbols.color(:family(index)))
+  for index, pole in survey.grouping.centers {
+    color = symbols.color(:family(index))
     plot.add(svg.stroke(cone(pole.vector(), 90.0), color, 0.5))
 
     // A steep family's limit runs off the rim, and comes back on the other side.
