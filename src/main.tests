@@ -314,6 +314,12 @@ test "a fracture that's too near a family isn't one, even with --min-family 1" w
   })
 }
 
+test "two pairs of steep fractures that slope opposite ways make one family" with scenarios {
+  with_tool(() => {
+    expect groups_of("090/77 270/79 090/77 270/79") == ["Family 1, mean 090/89: 1 2 3 4"]
+  })
+}
+
 // Returns how each group looks in a sheet's legend, having checked its size against the list.
 fn Outcome.legend(self, page: [Mark]) -> Map<Text, Look> {
   texts = page.filter(mark => mark.tag.name == "text" and mark.region() == :legend)
