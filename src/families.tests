@@ -340,3 +340,51 @@ test "a large survey keeps its sets apart, and doesn't lose a small one" {
 
   expect Grouping.of(poles.reversed(), 20.0, 20).group_of == grouping.group_of.reversed()
 }
+
+test "two sets that are too near for two families are taken together, or else the larger is kept" {
+  (direction, dip, apart) = (each(0, 45, 237), each(10, 77), each(15, 21, 24, 27, 29))
+  (count, other_count, quorum) = (each(1, 2, 3, 9), each(1, 2, 4, 7), each(1, 3, 5, 10))
+  planes = List.filled(count, tipped(direction, dip))
+    + List.filled(other_count, tipped(direction, dip + apart))
+  poles = planes.map(plane => pole_of(plane).vector())
+  fits = poles.map(pole => degrees_apart(pole, mean_of(poles, poles[0])) <= 20.0)
+  are_enough = fits.count(does_fit => does_fit) >= quorum
+  expect grouped(planes, quorum).group_of
+    == fits.map(does_fit => if does_fit and are_enough { Group.family(0) } else { :ungrouped })
+}
+
+test "two small sets that are far enough apart aren't taken together" {
+  (direction, apart) = (each(0..360), each(30, 35))
+  planes: List<Plane> = [tipped(direction, 75), tipped(direction, 75 + apart)]
+  expect grouped(planes + planes).listing() == [[0, 1, 2, 3]]
+}
+
+test "three sets that are near each other make a family, though no two are enough" {
+  planes: List<Plane> = [(0, 16), (120, 16), (240, 16)]
+  expect grouped(planes + planes, quorum: 5).listing() == [[0, 1, 2, 3, 4, 5], []]
+}
+
+// The pair at 44 is nearest to the large set, whose mean they can't move enough to join it.
+test "what one family leaves over goes to another that can take it" {
+  count = each(1, 2, 3, 4)
+  dips = List.filled(20, 20) + [44, 44] + List.filled(count, 70)
+  expect grouped(dips.map(dip => tipped(100, dip))).listing().map(members => members.size)
+    == [20, 2 + count, 0]
+}
+
+test "a tight set is never kept out by families that are all smaller" {
+  var rng = random.new(each(0..1000))
+  sets = List.filled_by(rng.between(2, 7), _ => {
+    List.filled(rng.between(1, 13), tipped(rng.below(70), rng.between(30, 100)))
+  })
+
+  planes = sets.flat_map(set => set)
+  grouping = grouped(planes, each(1, 3))
+  for at in grouping.members(:ungrouped) {
+    // The families are in order, so this is the largest whose spread overlaps the set's.
+    rival = grouping.centers.find_where(
+      center => degrees_between(planes[at], center.orientation()) < 40.0
+    ) else continue
+    expect grouping.members(:family(rival)).size >= planes.count(plane => plane == planes[at])
+  }
+}
