@@ -103,6 +103,9 @@ fn upper_side(pole: Pole) -> Pole {
 // Finds centers by trial and error. A grain is a pole, or a few that are never parted.
 type Search { grains: [Crowd], spread: Spread, quorum: Quorum }
 
+// A center to try, either beside the others, or in place of those that it's too near.
+type Seed { pole: Pole, displaces: Bool }
+
 fn Search.run(self) -> List<Pole> {
   least = likeness_at(@spread)
   var centers = settle(@first_centers(), @grains, @spread, @quorum, rounds_to_part)
@@ -145,18 +148,45 @@ fn merit(centers: [Pole], grains: [Crowd], least: Int) -> (Int, Int) {
   (centers.size, gather(centers, grains, least).sum(crowd => crowd.size))
 }
 
-// Suggests a center for each knot of the poles that no center gets.
-fn Search.seeds(self, centers: [Pole]) -> List<Pole> {
+// Suggests a center for each knot of the poles that no center gets, and then for each way of taking
+// a knot together with what's near it.
+fn Search.seeds(self, centers: [Pole]) -> List<Seed> {
   least = likeness_at(@spread)
   families = gather(centers, @grains, least)
   strays = @grains.filter(grain => nearest_center(grain.center, centers, least) is none)
   knots = @knots_in(strays)
-  knots
-    .filter(knot => {
-      can_win_members = not near(knot.center, families, @likeness_within(2.0)).is_empty()
-      can_win_members or @has_quorum_near(knot, knots)
-    })
-    .map(knot => knot.center)
+  alone = knots.filter(knot => {
+    can_win_members = not near(knot.center, families, @likeness_within(2.0)).is_empty()
+    can_win_members or @has_quorum_near(knot, knots)
+  })
+
+  together = knots
+    .flat_map(knot => @crowds_with(knot, knots, families))
+    .filter(crowd => crowd.size >= @quorum)
+    .sorted_by(crowd => -crowd.size)
+  alone.map(knot => Seed { pole: knot.center, displaces: false })
+    + together.map(crowd => Seed { pole: crowd.mean(), displaces: true })
+}
+
+// Returns the crowds that could come of a knot and those that it's too near to stand beside.
+fn Search.crowds_with(self, knot: Crowd, knots: [Crowd], families: [Crowd]) -> List<Crowd> {
+  too_alike = most_likeness_at(1.5 * @spread) + 1
+  var crowds = List<Crowd>()
+  for family in near(knot.center, families, too_alike) {
+    crowds.push(family.plus(knot))
+    if knot.size > family.size { crowds.push(knot) }
+  }
+
+  neighbors = near(knot.center, knots, too_alike)
+  if @has_quorum_near(knot, neighbors) { return crowds }
+
+  var whole = copy knot
+  for other in neighbors.filter(neighbor => neighbor != knot) {
+    crowds.push(knot.plus(other))
+    whole = whole.plus(other)
+  }
+
+  crowds + [whole]
 }
 
 fn Search.has_quorum_near(self, knot: Crowd, knots: [Crowd]) -> Bool {
@@ -165,16 +195,18 @@ fn Search.has_quorum_near(self, knot: Crowd, knots: [Crowd]) -> Bool {
 
 // Returns the centers that a seed leads to, if they're better. Only those within `reach` spreads
 // of it may move.
-fn Search.trial(self, seed: Pole, centers: [Pole], reach: F64) -> List<Pole>? {
+fn Search.trial(self, seed: Seed, centers: [Pole], reach: F64) -> List<Pole>? {
   (least, in_reach) = (likeness_at(@spread), @likeness_within(reach))
-  movable = centers.filter(center => likeness(center, seed) >= in_reach)
-  fixed = centers.filter(center => likeness(center, seed) < in_reach)
-  free = near(seed, @grains, @likeness_within(reach + 1.0)).filter(grain => {
+  movable = centers.filter(center => likeness(center, seed.pole) >= in_reach)
+  fixed = centers.filter(center => likeness(center, seed.pole) < in_reach)
+  free = near(seed.pole, @grains, @likeness_within(reach + 1.0)).filter(grain => {
     at = nearest_center(grain.center, centers, least) else return true
-    likeness(centers[at], seed) >= in_reach
+    likeness(centers[at], seed.pole) >= in_reach
   })
 
-  moved = settle(movable + [seed], free, @spread, @quorum, rounds_to_part)
+  most = most_likeness_at(1.5 * @spread)
+  kept = movable.filter(center => not seed.displaces or likeness(center, seed.pole) <= most)
+  moved = settle(kept + [seed.pole], free, @spread, @quorum, rounds_to_part)
   if merit(moved, free, least) > merit(movable, free, least) { fixed + moved } else { none }
 }
 
