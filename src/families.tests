@@ -254,8 +254,17 @@ test "two crowds with a gap between them are each kept whole, and apart" {
   expect grouping.family_at(one, poles) != grouping.family_at(other, poles)
 }
 
-// These fan out ever more thinly, so their centers are still creeping when the search gives up.
-test "families are numbered from the largest even if they never come to rest" {
+fn Grouping.has_true_means(self, poles: [Pole]) -> Bool {
+  for index, center in @centers {
+    members = @members(:family(index)).map(at => poles[at].vector())
+    if mean_of(members, members[0]).cross(center.vector()).length() > 1e-8 { return false }
+  }
+
+  true
+}
+
+// These fan out ever more thinly, so their centers creep for a long time.
+test "families are numbered from the largest even if they're slow to come to rest" {
   poles = List.filled_by(10_000, at => {
     share = F64(at) / 10_000.0
     Orientation { direction: 90.0 * share * (1.0 + share), dip: 90.0 }.pole()
@@ -264,6 +273,7 @@ test "families are numbered from the largest even if they never come to rest" {
   grouping = Grouping.of(poles, 5.0, 3)
   sizes = grouping.listing()[..grouping.centers.size].map(members => members.size)
   expect sizes == sizes.sorted().reversed()
+  expect grouping.has_true_means(poles)
 }
 
 test "fractures that dip 80 degrees opposite ways are alike, whatever their strike" {
@@ -324,6 +334,15 @@ test "a stray between two sets doesn't join them" {
   expect grouped(planes).listing() == [[0, 1, 2, 6], [3, 4, 5], []]
 }
 
+// If the larger set took all three, its mean would leave no room for the smaller.
+test "two sets with several strays between them stay two families" {
+  planes = List.filled(8, tipped(100, 75))
+    + List.filled(6, tipped(100, 40))
+    + [tipped(100, 58), tipped(100, 54), tipped(116, 59)]
+  expect grouped(planes).group_of[..14]
+    == List.filled(8, Group.family(0)) + List.filled(6, Group.family(1))
+}
+
 test "a large survey keeps its sets apart, and doesn't lose a small one" {
   var rng = random.new(each(0..3))
   poles = scattered(edit rng, (40, 90), 9.0, 3000)
@@ -332,12 +351,8 @@ test "a large survey keeps its sets apart, and doesn't lose a small one" {
   grouping = Grouping.of(poles, 20.0, 20)
   expect grouping.centers.size == 3
   middles: List<Plane> = [(40, 90), (80, 90), (0, 0)]
-  for index, middle in middles {
-    expect grouping.family_at(middle, poles) == index
-    members = grouping.members(:family(index)).map(at => poles[at].vector())
-    expect mean_of(members, members[0]).cross(grouping.centers[index].vector()).length() < 1e-8
-  }
-
+  for index, middle in middles { expect grouping.family_at(middle, poles) == index }
+  expect grouping.has_true_means(poles)
   expect Grouping.of(poles.reversed(), 20.0, 20).group_of == grouping.group_of.reversed()
 }
 
@@ -387,4 +402,13 @@ test "a tight set is never kept out by families that are all smaller" {
     ) else continue
     expect grouping.members(:family(rival)).size >= planes.count(plane => plane == planes[at])
   }
+}
+
+// The set of three has room only once the first family has moved away, to take in 016/41.
+test "a set takes the place of a smaller one when there's room for either" {
+  planes = List.filled(9, tipped(15, 61))
+    + [tipped(16, 41)]
+    + List.filled(3, tipped(30, 86))
+    + List.filled(2, tipped(48, 73))
+  expect grouped(planes, quorum: 1).listing()[1..] == [[10, 11, 12], [13, 14]]
 }
