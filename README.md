@@ -6,7 +6,7 @@ Draws where measured rock fractures cut a tunnel's walls and roof, unrolled flat
     tmp/main examples/north-drive.csv --out tmp/sheets \
       --heading 25 --width 10 --height 8 --face 1238 --title "North drive"
 
-That saves sheet-001.svg to sheet-003.svg. **An earlier run's sheets in that folder are removed first,** so rename any that you've edited.
+That saves sheet-001.svg to sheet-003.svg. **Any file in that folder that's named like a sheet is removed first,** whoever made it and whatever it holds, so rename any that you want to keep.
 
 ## Readings
 A CSV file, separated by commas, semicolons or tabs, with a row for each fracture. Other columns are ignored. Lengths are in meters and angles in degrees.
@@ -30,9 +30,17 @@ A CSV file, separated by commas, semicolons or tabs, with a row for each fractur
 | `--ahead` | how far beyond the face to predict | 20 |
 | `--from` | the chainage to start at | the start of the sheet with the first reading |
 | `--scale` | draw at 1:N | the largest of 1:50, 1:100, 1:200, 1:500 … that fits |
-| `--spread` | the largest angle between a fracture and its family's mean | 20 |
+| `--spread` | the largest angle between a fracture and its family's mean. Two families are at least one and a half times this apart | 20 |
 | `--min-family` | the fewest fractures in a family | 3, or 5% of the readings if that's more |
 | `--title` | the heading of each sheet | Tunnel geology |
+
+## Families
+- A fracture is in the family whose mean is nearest to it, if that's within `--spread`. Otherwise it's ungrouped.
+- The means of two families are at least one and a half times `--spread` apart, which is usually 30 degrees. Angles are between planes, so steep fractures that slope opposite ways are close.
+- Sets that are nearer than that are taken together. Those within `--spread` of the resulting mean are one family, if there are `--min-family` of them. Where only one of the sets can be kept, it's the larger.
+- What's left over goes to another family that can take it, or is ungrouped. So a tight crowd that's too near a family to be one stays ungrouped, even with `--min-family 1`.
+
+Readings alone can't always tell a set's fringe from a second set. A smaller `--spread` parts sets that are close, and a widely scattered set can still need a larger one.
 
 ## Reading a sheet
 The lining is seen from above, with the digging going to the right, the left wall at the top and the crown along the middle. A symbol marks where each fracture was measured. Traces are solid up to the face, and beyond it they're dashed, on a tinted ground. The plot shows poles on an equal-area net of the lower hemisphere. Orientations are written as dip direction/dip.
@@ -41,7 +49,7 @@ The lining is seen from above, with the digging going to the right, the left wal
 The proofs stop where floating-point arithmetic and the writing of text begin, and they don't rule out a crash.
 
 - **Readings.** Each row that's found below the header gives one reading, or the file is refused. No two readings share an id, and none is beyond the face. Finding the rows that aren't blank, and reading their cells, are only tested.
-- **Families.** Each reading is in exactly one group: a family, or the ungrouped. A member is within the spread of its family's mean, and a reading is ungrouped only if it's within the spread of none. Families choose in turns, and a reading goes to the earliest that can take it, or to the nearest of those that share that turn. No family has fewer members than the search was asked for, or more than the family before it. That the search finds the families that are there is only tested.
+- **Families.** Each reading is in exactly one group: a family, or the ungrouped. A reading is in the family whose mean is nearest to it, if that's within the spread, and is otherwise ungrouped. No two families' means are nearer than one and a half times the spread. No family has fewer members than the search was asked for, or more than the family before it. That the search finds the families that are there, that each mean is its members' mean, and turning degrees into these limits are only tested.
 - **Steep fractures.** A plane gets the same group whichever way its pole points. Turning it to slope the opposite way changes its likeness to any other plane by no more than a limit, which shrinks to nothing as it nears the vertical. Turning degrees into poles and likenesses is only tested.
 - **What each sheet is given to draw.** That's every fracture whose trace reaches the sheet, each with its own reading and family. Cutting a trace for a sheet loses no branch of it, and moves none by more than a millimeter. The observed part never goes beyond the face, and the predicted part never goes behind it. Working out the trace, and drawing it, are only tested.
 - **Joins.** The sheets cover the stretch with no gap or overlap, on strips of one scale and width, and no sheet's stretch is longer than its strip. Two neighboring sheets are given exactly the same points of each fracture on the edge that they share.
@@ -49,7 +57,7 @@ The proofs stop where floating-point arithmetic and the writing of text begin, a
 
 ## What's only tested
 - The geometry: that traces are complete and within 2 mm of their planes. Some tests run the whole command for level, rising and falling tunnels, and measure the saved sheets against a separate model (src/model.tests).
-- Finding families: that a scattered crowd keeps its middle in one family, that two crowds with a gap between them stay apart, that each mean is its members' mean, that the rows' order doesn't matter, and that no tight crowd is left ungrouped.
+- Finding families: that one scattered set gives one family, and two that are 40 degrees apart give two, in at least 95 of 100 surveys. Also that a set's middle stays whole, that tight sets stay apart or are taken together as above, that the rows' order doesn't matter, and that no tight crowd is left ungrouped where there's room for it as a family.
 - The drawing, which the tests read back from the SVG: the scale and rulers, the joins, visible dashes and tint beyond the face and nowhere else, even where predictions run together, the labels, the legend and the plot.
 - That the printed list has each fracture once, in the family that the sheets show, and with the right forecast.
 - The options and their defaults, the messages, and saving when the disk fails or two runs overlap.

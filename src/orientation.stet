@@ -14,7 +14,7 @@ const pole_length = 1_000_000_000
 type Component = Int where -pole_length <= it <= pole_length
 
 // A line at right angles to a plane. It may point out of either side of the plane. Its components
-// are whole numbers, so that a sum of poles doesn't depend on their order.
+// are whole numbers, so that likenesses are exact, and claims about them can be proved.
 pub data Pole { east: Component, north: Component, up: Component }
 
 // `vector` is (east, north, up), and can have any length but zero.
