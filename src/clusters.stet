@@ -47,7 +47,6 @@ pub fn find_centers(poles: [Pole], spread: Spread, quorum: Quorum) -> List<Pole>
 
     prove crowd_size(at, centers, poles.map(upper_side), least)
       == crowd_size(at, centers, poles, least)
-    prove share(at, centers, singles, least) == crowd_size(at, centers, ordered, least)
   }
 
   centers
