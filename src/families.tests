@@ -412,3 +412,7 @@ test "a set takes the place of a smaller one when there's room for either" {
     + List.filled(2, tipped(48, 73))
   expect grouped(planes, quorum: 1).listing()[1..] == [[10, 11, 12], [13, 14]]
 }
+
+test "a set that straddles the vertical is taken together with its neighbor" {
+  expect grouped([(90, 90), (270, 88), (90, 67), (90, 67)]).means() == ["090/79"]
+}
