@@ -416,3 +416,11 @@ test "a set takes the place of a smaller one when there's room for either" {
 test "a set that straddles the vertical is taken together with its neighbor" {
   expect grouped([(90, 90), (270, 88), (90, 67), (90, 67)]).means() == ["090/79"]
 }
+
+test "near sets make the same family however far they're all tipped over" {
+  (direction, tilt) = (each(0, 90, 217), each(0..150))
+  planes = [0, 1, 5, 24, 28, 29].map(dip => tipped(direction, tilt + dip))
+  grouping = grouped(planes, quorum: 6)
+  expect grouping.listing() == [[0, 1, 2, 3, 4, 5], []]
+  expect grouping.has_true_means(planes.map(pole_of))
+}
