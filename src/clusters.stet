@@ -328,7 +328,7 @@ fn Crowd.of(pole: Pole) -> Crowd { Crowd { center: pole, size: 1, sum: pole.vect
 // The other poles are first turned to this crowd's side. Otherwise steep planes that slope opposite
 // ways would cancel out, and leave a flat mean.
 fn Crowd.plus(self, other: Crowd) -> Crowd {
-  turned = if other.center.dot(@center) < 0 { -other.sum } else { other.sum }
+  turned = if other.sum.dot(@center.vector()) < 0.0 { -other.sum } else { other.sum }
   Crowd { center: @center, size: @size + other.size, sum: @sum + turned }
 }
 
