@@ -1,10 +1,10 @@
 # Notes
 
 ## Open questions
-- **How far does a fracture run?** A reading has no length, so each fracture is taken as an endless flat plane. Its trace is solid wherever the tunnel is dug, even far from where it was measured, and a symbol marks the one point that was really measured. So when `--face` moves on, a dashed trace turns solid, whether or not anyone saw it there. The alternative is a column for the stretch in which each fracture was seen. The owner will ask for this separately.
+None.
 
 ## Rules that must always hold
-1. A trace is drawn where its fracture really cuts the lining, all of it, and to the scale on the sheet.
+1. A trace is drawn wherever its fracture's disc, or its endless plane, cuts the lining on a sheet, and nowhere else. It's to the scale on the sheet.
 2. Every fracture is in exactly one family, or is listed as ungrouped.
 3. Nearly vertical fractures that were recorded as sloping opposite ways count as alike.
 4. A trace that leaves one sheet enters the next at the same position.
@@ -12,6 +12,10 @@
 6. A reading that makes no sense is refused, with its line. It's never dropped or guessed at.
 7. No two families' means are nearer than one and a half times the spread.
 8. Every fracture is in the family whose mean is nearest to it, if that's within the spread, and is otherwise ungrouped.
+9. A trace is solid only where it was seen, and dotted everywhere else up to the face.
+10. Dots look like neither solid lines nor dashes, even where traces run together, and never hide or break a solid trace.
+11. A label never hides the place where its fracture dies out, or turns from solid to dotted.
+12. A persistence or a seen stretch never changes a family. A run that gives neither has no sign of them in its list or on its sheets.
 
 ## Other rules
 - The heading and the dip directions are measured from the same north. Nothing corrects for magnetic declination.
@@ -23,8 +27,10 @@
 - Every reading needs an id of its own. Headers may be in any case and order, blank rows are skipped, and a decimal comma is read only between semicolons.
 - A row needs as many cells as the header. Only a column that's ignored may appear twice.
 - A quoted cell may have several lines. But if it also has a whole row's separators, with a number between them, it's refused as rows caught between stray quotes or ditto marks.
-- A fracture that lies exactly in the face counts as observed.
+- A trace that lies exactly in the face is in dug rock, so it's solid or dotted, and never dashed.
 - A fracture that lies exactly in a wall is drawn there as one line through its reading.
+- Where a disc's rim only touches the lining at a single point, nothing is drawn.
+- A blank `seen_to` sets no limit, so that fracture's dashes turn solid when the face moves on.
 - A sheet holds 250 mm of strip and begins at a multiple of that length, so its edges stay put as the digging goes on. The page grows taller than A3 if its strip or legend needs that.
 - Readings before `--from` still count toward the families, and their traces are drawn where they reach the sheets.
 - Families are numbered from the largest, so new readings may change their numbers and colors. The order of the rows doesn't.
@@ -32,8 +38,10 @@
 - Where the rules allow several groupings, more families are preferred, and then fewer ungrouped fractures. The search doesn't try every grouping, so among evenly scattered readings it can miss a better one.
 - An angle of exactly `--spread` is within it, and means exactly one and a half times that apart are far enough. With a `--spread` over 60, there's at most one family.
 - After 35 families, their colors and symbols repeat. A title is cut short in the sheet's header after 70 characters.
-- Where predictions run together, only the uppermost one's dashes show. A prediction that's shorter than a dash is told by its thin line and the tinted ground.
+- Where predictions or inferred traces run together, only the uppermost one's dashes or dots show, and a solid trace covers dots. A prediction that's shorter than a dash is told by its thin line and the tinted ground.
 - A label is shortened to its id, or left out, if it would hide another trace. A prediction's label ends in a question mark. In a browser, pointing at any trace shows its id.
+- A label goes beside its trace only if not even its id fits on it. It's then next to a place where the trace dies out or turns dotted, and is left out if there's no room there either.
+- In the list, a length halfway between two tenths is rounded up. One under 0.05 m is written as 0, though it's drawn.
 - The list says how far each trace is predicted, rounded up to 0.1 m, with "or further" if it reaches the end of what's drawn.
 - Any file in `--out` with a name like sheet-007.svg is the program's to remove, even the one that holds the readings.
 - A run that fails while saving may leave too few sheets, but never old ones mixed with new. Two runs on one folder take turns.
