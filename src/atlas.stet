@@ -92,6 +92,8 @@ fn Atlas.crossings(self, sheet: Sheet) -> List<Crossing> {
     }
   }
 
+  claim every crossing in result { not crossing.piece.is_empty() }
+
   // No fracture that reaches the sheet is left off it, wherever it was measured.
   claim every fracture in 0..@survey.readings.size {
     if @due(fracture, sheet) returns due { due.is_empty() or @shows(result, fracture, due) }
@@ -108,6 +110,7 @@ fn Atlas.crossings(self, sheet: Sheet) -> List<Crossing> {
     // Every sheet cuts its piece from the same whole trace. That's why the pieces meet.
     whole = trace_of(reading, @survey.tunnel, @drawn)
     piece = Piece.cut(whole, sheet.drawn, @survey.tunnel.face)
+    if piece.is_empty() { continue }  // The sheet falls between two parts of the trace.
     crossings.push(Crossing { reading, group: @survey.grouping.group_of[fracture], piece })
   }
 

@@ -279,3 +279,12 @@ test "a label hides no other trace, symbol or label" {
     }
   }
 }
+
+// The part on the left ends at 113.47 m, and the part on the right begins a meter further on.
+test "a sheet that falls between two parts of a trace doesn't mark its pole" {
+  reading = Reading { ..fracture(110_000, -10_000, 335.0, 80.0), persistence: :disc(22_000) }
+  survey = Survey(north_tunnel(), [reading], 20.0, none)
+  atlas = Atlas(survey, Span { from: 113_000, to: 114_500 }, 2)
+  expect atlas.sheets.map(sheet => pages.symbols_in(marks(atlas.draw(sheet, "")), :plot).size)
+    == [1, 0, 1]
+}

@@ -20,13 +20,13 @@ fn main() -> u8 {
   // Lost output is never passed off as a success.
   claim if output.replace_sheets failed { result == 3 }
   claim if result == 0 {
-    after readings.parse(_, _) returned _ { output.replace_sheets returned _ }
+    after readings.parse(_, _, _) returned _ { output.replace_sheets returned _ }
   }
 
   options = cli.read<Options>("tunnelsheet") catch e { return cli.report(e) }
   tunnel = options.tunnel() catch e { return cli.report(e) }
   text = io.read_text(options.readings.path()) catch e { return stop(2, "{e}") }
-  measured = readings.parse(text, tunnel) catch e {
+  measured = readings.parse(text, tunnel, options.persistence else :endless) catch e {
     return stop(1, "{options.readings.text()}: {e}")
   }
 

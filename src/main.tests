@@ -211,6 +211,9 @@ test "an option that's out of range is named" with scenarios {
     ("--face", "1e9"),
     ("--ahead", "-1"),
     ("--from", "141"),
+    ("--persistence", "0"),
+    ("--persistence", "10001"),
+    ("--persistence", "high"),
     ("--scale", "0"),
     ("--spread", "90"),
     ("--min-family", "0"),
@@ -439,6 +442,32 @@ test "the sheets show each plane where it cuts the tunnel that the options descr
   })
 }
 
+test "the sheets show each disc where it cuts the lining, and nowhere else" with scenarios {
+  (site, seed) = (each(sites), each(0..4))
+  rows = model.with_limits(random_rows(1, site, 14), seed)
+  with_tool(() => {
+    for page in run_survey(site, rows).sheets {
+      strip = Strip.of(page, site)
+      for row in rows {
+        check_trace(page.filter(mark => mark.id() == row.id), strip, site, row)
+      }
+    }
+  })
+}
+
+test "--persistence is the size of each fracture that has none of its own" with scenarios {
+  rows = model.with_limits(random_rows(1, Site {}, 14), 0)
+  filled = rows.map(row => Row { ..row, persistence: row.persistence else 7.5 })
+  with_tool(() => {
+    _ = run_survey(Site {}, filled, "--scale 1000")
+    expected = read_file("sheets/sheet-001.svg")
+    for (option, is_same) in [("7.5", true), ("ENDLESS", false)] {
+      _ = run_survey(Site {}, rows, "--scale 1000 --persistence {option}")
+      expect (read_file("sheets/sheet-001.svg") == expected) == is_same
+    }
+  })
+}
+
 fn check_trace(paths: [Mark], strip: Strip, site: Site, row: Row) {
   meters_per_mm = strip.caption.scale / 1000.0
   rounding = 0.01 * meters_per_mm
@@ -446,13 +475,15 @@ fn check_trace(paths: [Mark], strip: Strip, site: Site, row: Row) {
     for spot in path.lines().flat_map(line => line) {
       point = vec2(strip.caption.from, 0.0) + (spot - strip.crown) * meters_per_mm
       expect site.distance(row, point.x, point.y).abs() < 0.002 + rounding
+      expect site.past_rim(row, point.x, point.y) < 0.002 + rounding
       past_face = point.x - site.face
       expect if path.is_dashed() { past_face > -rounding } else { past_face < rounding }
     }
   }
 
   // No part of it is missing.
-  for point in site.trace(row, 24) {
+  for point in site.trace(row, if row.persistence is none { 24 } else { 240 }) {
+    if site.past_rim(row, point.x, point.y) > -0.002 { continue }
     if not (strip.caption.from + 0.01 < point.x < strip.caption.to - 0.01) { continue }
     expect paths.any(path => path.distance_to(strip.place(point.x, point.y)) < 0.1)
   }

@@ -13,16 +13,35 @@ pub data Site {
   ahead: F64 = 20.0,
 }
 
-pub data Row { id: Text, chainage: F64, place: Text, dip: F64, direction: F64 }
+pub data Row {
+  id: Text,
+  chainage: F64,
+  place: Text,
+  dip: F64,
+  direction: F64,
+  persistence: F64? = none,
+}
 
 pub fn Site.options(self) -> Text {
   "--heading {@heading} --gradient {@gradient} --width {@width} --height {@height} --wall {@wall}"
     + " --face {@face} --ahead {@ahead}"
 }
 
+// The table has the optional columns only if some row needs one.
 pub fn table_of(rows: [Row]) -> Text {
-  lines = rows.map(row => "{row.id},{row.chainage},{row.place},{row.dip},{row.direction}\n")
-  "id,chainage,place,dip,dip_direction\n" + lines.join("")
+  is_wide = rows.any(row => row.optional_cells().any(cell => cell != ""))
+  var text = "id,chainage,place,dip,dip_direction"
+  if is_wide { text.add(",persistence") }
+  for row in rows {
+    text.add("\n{row.id},{row.chainage},{row.place},{row.dip},{row.direction}")
+    if is_wide { text.add(",{row.optional_cells().join(",")}") }
+  }
+
+  text + "\n"
+}
+
+fn Row.optional_cells(self) -> List<Text> {
+  [@persistence].map(cell => cell.map(meters => "{meters}") else "")
 }
 
 // Returns the height of the arch's center, which is as far from the crown as from a wall's top.
@@ -68,6 +87,12 @@ pub fn Site.distance(self, row: Row, chainage: F64, offset: F64) -> F64 {
   step.dot(strike.cross(downhill))
 }
 
+// Returns how far a point of a row's plane is outside its disc. That's negative for one inside.
+pub fn Site.past_rim(self, row: Row, chainage: F64, offset: F64) -> F64 {
+  step = @in_mountain(chainage, offset) - @in_mountain(row.chainage, @offset(row))
+  step.length() - (row.persistence else F64.infinity()) / 2.0
+}
+
 // Returns (chainage, offset) at even steps around a trace. Its plane mustn't run along the tunnel.
 pub fn Site.trace(self, row: Row, steps: Size) -> List<Vec2<F64>> {
   List.filled_by(steps + 1, step => {
@@ -104,5 +129,14 @@ pub fn random_rows(seed: Int, site: Site, count: Size) -> List<Row> {
       dip: F64(dip + rng.below(9)),
       direction: F64(direction + rng.below(9)),
     }
+  })
+}
+
+// Gives most of the rows a persistence.
+pub fn with_limits(rows: [Row], seed: Int) -> List<Row> {
+  var rng = random.new(seed)
+  rows.map(row => {
+    size = F64(rng.between(1, [20, 250, 600][rng.below(3)])) / 10.0
+    Row { ..row, persistence: if rng.chance(0.8) { size } else { none } }
   })
 }

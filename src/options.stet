@@ -5,6 +5,7 @@ import ./layout { Scale }
 import ./lengths { Meters, from_meters }
 import ./lining { Span }
 import ./orientation { Bearing }
+import ./persistence { Persistence }
 import ./readings { Reading }
 import ./section { Section }
 import ./tunnel { Gradient, Tunnel }
@@ -24,6 +25,7 @@ pub data Options {
   face: Meters,  // the chainage that the digging has reached
   ahead: Distance = 20.0,  // how far beyond the face to predict
   from: Meters?,  // the chainage to start at (default: the sheet with the first reading)
+  persistence: Persistence?,  // the size of a fracture whose row gives none (default: endless)
   scale: Scale?,  // draw at 1:N (default: the largest usual scale that fits on A3)
   title: Text = "Tunnel geology",  // the heading of each sheet
   spread: Spread = 20.0,  // the largest angle between a fracture and its family's mean
@@ -41,6 +43,7 @@ pub Options is cli.Cli {
   face as "--face METERS",
   ahead as "--ahead METERS",
   from as "--from METERS",
+  persistence as "--persistence METERS",
   spread as "--spread DEGREES"
 }
 

@@ -3,13 +3,21 @@ import csv
 import unicode
 import ./lengths { Meters, Millimeters }
 import ./orientation { Bearing, Dip, Orientation }
+import ./persistence { Persistence }
 import ./section { Section }
 import ./tunnel { Tunnel }
 
 // One fracture, and the point on the lining where it was measured.
-pub data Reading { id: Text, chainage: Millimeters, offset: Millimeters, orientation: Orientation }
+pub data Reading {
+  id: Text,
+  chainage: Millimeters,
+  offset: Millimeters,
+  orientation: Orientation,
+  persistence: Persistence = :endless,
+}
 
 const columns: List<Text> = ["id", "chainage", "place", "dip", "dip_direction"]
+const optional_columns: List<Text> = ["persistence"]
 
 const separators: List<csv.Separator> = [',', ';', '\t']
 
@@ -24,6 +32,7 @@ pub table Mistake | message: Str {
   off_lining      | "the place isn't on the walls or the roof"
   bad_dip         | "the dip has to be from 0 to 90"
   bad_direction   | "the dip direction has to be from 0 to 360"
+  bad_persistence | "the persistence has to be from 0.1 to 10000 meters, or endless"
 }
 
 pub type InvalidTable =
@@ -41,16 +50,22 @@ pub InvalidTable is Shown {
   }
 }
 
-// Returns a reading for each row of a CSV file, in order.
-pub fn parse(text: Str, tunnel: Tunnel) -> List<Reading> {
+// Returns a reading for each row of a CSV file, in order. A row that gives no persistence gets
+// the `usual` one.
+pub fn parse(text: Str, tunnel: Tunnel, usual: Persistence = :endless) -> List<Reading> {
   claim if succeeds {
     last parse_separated returned readings and identical(result, readings)
   }
 
-  parse_separated(text, find_separator(text), tunnel)
+  parse_separated(text, find_separator(text), tunnel, usual)
 }
 
-fn parse_separated(text: Str, separator: csv.Separator, tunnel: Tunnel) -> List<Reading> {
+fn parse_separated(
+  text: Str,
+  separator: csv.Separator,
+  tunnel: Tunnel,
+  usual: Persistence,
+) -> List<Reading> {
   // Nothing counts as measured in rock that hasn't been dug.
   claim if succeeds {
     every reading in result { reading.chainage <= tunnel.face }
@@ -70,7 +85,7 @@ fn parse_separated(text: Str, separator: csv.Separator, tunnel: Tunnel) -> List<
     invariant have_different_ids(readings) and every earlier in readings { ids.has(earlier.id) }
 
     if rows.row.size != header.size { fail InvalidTable.bad_row(rows.line, :uneven_row) }
-    reading = parse_row(Row { header, cells: rows.row }, separator, tunnel) catch mistake {
+    reading = parse_row(Row { header, cells: rows.row }, separator, tunnel, usual) catch mistake {
       fail InvalidTable.bad_row(rows.line, mistake)
     }
 
@@ -126,8 +141,8 @@ fn holds_a_row(cell: Str, row_size: Size, separator: csv.Separator) -> Bool {
 fn read_header(edit rows: csv.Reader, separator: csv.Separator) -> List<Text> {
   if not next_filled(edit rows, separator) { fail InvalidTable.missing_column(columns[0]) }
   header = rows.row.map(name => unicode.trim(name).lower_ascii().replace(" ", "_"))
-  for name in columns {
-    if not header.has(name) { fail InvalidTable.missing_column(name) }
+  for name in columns + optional_columns {
+    if columns.has(name) and not header.has(name) { fail InvalidTable.missing_column(name) }
     if header.count(other => other == name) > 1 { fail InvalidTable.repeated_column(name) }
   }
 
@@ -136,7 +151,7 @@ fn read_header(edit rows: csv.Reader, separator: csv.Separator) -> List<Text> {
 
 type Row { header: [Text], cells: [Text] } where cells.size == header.size
 
-fn parse_row(row: Row, separator: csv.Separator, tunnel: Tunnel) -> Reading {
+fn parse_row(row: Row, separator: csv.Separator, tunnel: Tunnel, usual: Persistence) -> Reading {
   claim if succeeds { result.chainage <= tunnel.face }
 
   id = cell(row, "id")
@@ -157,7 +172,14 @@ fn parse_row(row: Row, separator: csv.Separator, tunnel: Tunnel) -> Reading {
       dip: Dip.of(dip) else fail Mistake.bad_dip,
       direction: Bearing.of(direction) else fail Mistake.bad_direction,
     },
+    persistence: parse_persistence(row, separator) else usual,
   }
+}
+
+// Returns none if the row gives no persistence.
+fn parse_persistence(row: Row, separator: csv.Separator) -> Persistence? {
+  text = with_decimal_point(try optional_cell(row, "persistence"), separator)
+  Persistence.read(text) else fail Mistake.bad_persistence
 }
 
 // A place is "crown", a side and a height above the floor, or an offset from the crown.
@@ -180,9 +202,19 @@ fn cell(row: Row, column: Str) -> Text {
   unicode.trim(row.cells[row.header.find(column) else panic("the header has been checked")])
 }
 
+// Returns none for a blank cell or a missing column.
+fn optional_cell(row: Row, column: Str) -> Text? {
+  text = unicode.trim(row.cells[try row.header.find(column)])
+  if text.is_empty() { none } else { text }
+}
+
 // Spreadsheets that put semicolons between cells mostly write a decimal comma.
+fn with_decimal_point(text: Str, separator: csv.Separator) -> Text {
+  if separator == ';' { text.replace(",", ".") } else { text }
+}
+
 fn number(text: Str, separator: csv.Separator) -> F64? {
-  if separator == ';' { text.replace(",", ".").to_float() } else { text.to_float() }
+  with_decimal_point(text, separator).to_float()
 }
 
 fn length(text: Str, separator: csv.Separator) -> Millimeters? {

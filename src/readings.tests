@@ -159,3 +159,29 @@ test "a damaged table is read or refused, without a panic" (position: u16, new_b
   readings = parse(bytes.utf8_lossy(), north_tunnel()) catch _ { return }
   expect readings.all(reading => reading.offset.abs() <= 10_854)
 }
+
+test "a persistence is in meters or endless, and a blank one is the usual one" {
+  (written, expected) = each(
+    ("0.1", Persistence.disc(100)),
+    ("2,6", Persistence.disc(2600)),
+    (" 10000\u{a0}", Persistence.disc(10_000_000)),
+    ("EndLess", Persistence.endless),
+    (" ", Persistence.disc(7000)),
+  )
+  text = " Persistence;{header.replace(",", ";")}{written};a;100;0;10;10"
+  expect parse(text, north_tunnel(), :disc(7000))[0].persistence == expected
+}
+
+expect parse("{header}a,100,0,10,10", north_tunnel(), :disc(7000))[0].persistence == :disc(7000)
+
+test "any other persistence is refused with its line" {
+  written = each("0", "0.0999", "10000.001", "-5", "3-10", "high", "nan", "inf", "5 m", "\"2,6\"")
+  text = "persistence,{header}{written},a,100,0,10,10"
+  expect parse(text, north_tunnel()) fails InvalidTable.bad_row(2, :bad_persistence)
+}
+
+test "an optional column can't be repeated" {
+  name = each(optional_columns)
+  text = "{name},{name.upper_ascii()},{header},,a,100,0,10,10"
+  expect parse(text, north_tunnel()) fails InvalidTable.repeated_column(_)
+}

@@ -1,7 +1,9 @@
-// Finds a fracture's *trace*: the curve along which its plane cuts the lining.
+// Finds a fracture's *trace*: the curve along which it cuts the lining.
+import vectors { Vec3 }
 import ./lengths { Millimeters, nearest }
 import ./lining { Point, Segment, Span }
 import ./readings { Reading }
+import ./section { Section }
 import ./tunnel { Tunnel }
 
 // A plane whose angle to the tunnel's axis is below this, in radians, runs along it. The angle and
@@ -18,7 +20,51 @@ type Sample { offset: Millimeters, distance: F64 }
 fn Sample.touches(self) -> Bool { @distance.abs() < touching_distance }
 
 // Returns the part of the trace that's within `span`, in order from the left foot to the right.
+// It may have gaps.
 pub fn trace_of(reading: Reading, tunnel: Tunnel, span: Span) -> List<Segment> {
+  endless = trace_of_plane(reading, tunnel, span)
+  :disc(diameter) = reading.persistence else return endless
+  center = in_space(Point { chainage: reading.chainage, offset: reading.offset }, tunnel.section)
+  endless.filter_map(segment => part_near(segment, center, F64(diameter) / 2.0, tunnel.section))
+}
+
+// Returns a point of the lining as the tunnel's own (right, up, forward).
+fn in_space(point: Point, section: Section) -> Vec3<F64> {
+  Vec3.of(section.position(point.offset), F64(point.chainage))
+}
+
+// Returns the part of a segment that's within `radius` of `center`. A segment lies on one facet, so
+// it's straight in space too.
+fn part_near(segment: Segment, center: Vec3<F64>, radius: F64, section: Section) -> Segment? {
+  (start, end) =
+    (in_space(segment.start, section) - center, in_space(segment.end, section) - center)
+  if max(start.length(), end.length()) <= radius { return segment }
+
+  // The segment's line is within the radius for the same distance on each side of its nearest
+  // point.
+  (along, length) = (try (end - start).normalize(), (end - start).length())
+  to_nearest = -start.dot(along)
+  spare = radius * radius - (start + along * to_nearest).length_squared()
+  if spare < 0.0 { return none }
+  (entry, exit) = (max(to_nearest - spare.sqrt(), 0.0), min(to_nearest + spare.sqrt(), length))
+  if entry > exit { return none }
+
+  part = Segment {
+    start: point_along(segment, entry / length),
+    end: point_along(segment, exit / length),
+  }
+
+  if part.start == part.end { none } else { part }
+}
+
+fn point_along(segment: Segment, share: F64) -> Point {
+  Point {
+    chainage: between(segment.start.chainage, segment.end.chainage, share),
+    offset: between(segment.start.offset, segment.end.offset, share),
+  }
+}
+
+fn trace_of_plane(reading: Reading, tunnel: Tunnel, span: Span) -> List<Segment> {
   normal = tunnel.to_local(reading.orientation.pole().vector())
   measured = tunnel.section.position(reading.offset)
 

@@ -149,3 +149,33 @@ test "wherever the lining passes through the plane, there's a trace" {
     }
   }
 }
+
+// Returns the parts of a flat disc that was measured on the right wall at 120 m.
+fn flat_disc(diameter: Millimeters) -> List<(Int, Int, Int)> {
+  reading = Reading { ..fracture(120_000, 9000, 0.0, 0.0), persistence: :disc(diameter) }
+  trace_of(reading, north_tunnel(), span)
+    .map(segment => (segment.start.offset, segment.start.chainage, segment.end.chainage))
+}
+
+test "a disc reaches the other wall straight across the tunnel, and not around the lining" {
+  expect flat_disc(100) == [(9000, 119_950, 120_050)]
+  expect flat_disc(26_000) == [(-9000, 111_693, 128_307), (9000, 107_000, 133_000)]
+}
+
+test "a disc whose rim only touches the other wall isn't drawn there" {
+  expect flat_disc(20_000) == [(9000, 110_000, 130_000)]
+}
+
+test "a disc that's larger than all that's drawn has the trace of its plane" {
+  (reading, tunnel) = random_case(each(0..100))
+  expect trace_of(Reading { ..reading, persistence: :disc(10_000_000) }, tunnel, span)
+    == trace_of(reading, tunnel, span)
+}
+
+test "even the smallest disc is drawn where it was measured, on the shortest stretch" {
+  (reading, tunnel) = random_case(each(0..200))
+  here = Span { from: reading.chainage, to: reading.chainage + each(0, 1000) }
+  measured = Point { chainage: reading.chainage, offset: reading.offset }
+  expect trace_of(Reading { ..reading, persistence: :disc(100) }, tunnel, here)
+    .any(segment => segment.start == measured or segment.end == measured)
+}
