@@ -2,7 +2,7 @@
 // can agree exactly about a position.
 
 // Ten thousand kilometers, which is more than any tunnel and keeps products of lengths in range.
-const longest = 10_000_000_000
+pub const longest = 10_000_000_000
 
 pub type Millimeters = Int where -longest <= it <= longest
 

@@ -9,6 +9,9 @@ pub data Segment { start: Point, end: Point }
 // A stretch of the tunnel, including both of its ends.
 pub data Span { from: Millimeters, to: Millimeters } where from <= to
 
+// The stretch that has every chainage.
+pub const everywhere = Span { from: -lengths.longest, to: lengths.longest }
+
 pub fn Span.has(self, chainage: Millimeters) -> Bool { @from <= chainage <= @to }
 
 pub fn Span.meets(self, other: Span) -> Bool { @from <= other.to and other.from <= @to }

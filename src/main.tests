@@ -186,6 +186,20 @@ test "a table that can't be understood is refused with the reason" with scenario
   })
 }
 
+test "a wrong persistence or seen stretch is refused with its line" with scenarios {
+  (rest, line) = each(
+    ("persistence\nK1,98,L1.5,55,174,5\nK2,99,R2,60,170,3-10", 3),
+    ("seen_from,seen_to\nK1,98,L1.5,55,174,98,100\nK2,97,R2,60,170,,\nK3,99,R2,60,170,95,100.5", 4),
+    ("seen_from,seen_to\nK1,90,L1.5,55,174,92,96", 2),
+  )
+  with_tool(() => {
+    write_file("in.csv", "{survey_file.lines()[0]},{rest}\n")
+    outcome = run_command("{basic} --heading 100 --face 100")
+    expect outcome.exit_code == 1 and outcome.stdout == "" and saved_titles().is_empty()
+    expect outcome.stderr.contains("line {line}: ")
+  })
+}
+
 test "a file that isn't UTF-8" with scenarios {
   with_tool(() => {
     write_file("in.csv", concat([survey_file, "\n", [0xfc], ",120,0,10,10"]))

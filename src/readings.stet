@@ -2,6 +2,7 @@
 import csv
 import unicode
 import ./lengths { Meters, Millimeters }
+import ./lining { Span, everywhere }
 import ./orientation { Bearing, Dip, Orientation }
 import ./persistence { Persistence }
 import ./section { Section }
@@ -14,10 +15,11 @@ pub data Reading {
   offset: Millimeters,
   orientation: Orientation,
   persistence: Persistence = :endless,
+  seen: Span = everywhere,  // the stretch in which the geologist followed its trace
 }
 
 const columns: List<Text> = ["id", "chainage", "place", "dip", "dip_direction"]
-const optional_columns: List<Text> = ["persistence"]
+const optional_columns: List<Text> = ["persistence", "seen_from", "seen_to"]
 
 const separators: List<csv.Separator> = [',', ';', '\t']
 
@@ -33,6 +35,9 @@ pub table Mistake | message: Str {
   bad_dip         | "the dip has to be from 0 to 90"
   bad_direction   | "the dip direction has to be from 0 to 360"
   bad_persistence | "the persistence has to be from 0.1 to 10000 meters, or endless"
+  bad_seen        | "seen_from and seen_to have to be numbers of meters, within a million of 0"
+  seen_elsewhere  | "the stretch from seen_from to seen_to has to include the reading's chainage"
+  seen_ahead      | "seen_to is beyond the face, where nothing can have been seen"
 }
 
 pub type InvalidTable =
@@ -71,6 +76,10 @@ fn parse_separated(
     every reading in result { reading.chainage <= tunnel.face }
   }
 
+  claim if succeeds {
+    every reading in result { can_have_been_seen(reading, tunnel.face) }
+  }
+
   // No row is dropped. Of the two calls that give no reading, one finds the header and one the end.
   claim if succeeds {
     result.size == next_filled.calls.size - 2 and last next_filled returned false
@@ -95,6 +104,12 @@ fn parse_separated(
   }
 
   readings
+}
+
+// A fracture was seen where it was measured, and no end that's given is beyond the face.
+spec fn can_have_been_seen(reading: Reading, face: Millimeters) -> Bool {
+  reading.seen.from <= reading.chainage <= reading.seen.to
+    and (reading.seen.to <= face or reading.seen.to == everywhere.to)
 }
 
 spec fn have_different_ids(readings: [Reading]) -> Bool {
@@ -152,7 +167,9 @@ fn read_header(edit rows: csv.Reader, separator: csv.Separator) -> List<Text> {
 type Row { header: [Text], cells: [Text] } where cells.size == header.size
 
 fn parse_row(row: Row, separator: csv.Separator, tunnel: Tunnel, usual: Persistence) -> Reading {
-  claim if succeeds { result.chainage <= tunnel.face }
+  claim if succeeds {
+    result.chainage <= tunnel.face and can_have_been_seen(result, tunnel.face)
+  }
 
   id = cell(row, "id")
   if id.is_empty() or id.chars.any(c => c.is_unsafe_to_print() or c < ' ') { fail Mistake.bad_id }
@@ -173,6 +190,7 @@ fn parse_row(row: Row, separator: csv.Separator, tunnel: Tunnel, usual: Persiste
       direction: Bearing.of(direction) else fail Mistake.bad_direction,
     },
     persistence: parse_persistence(row, separator) else usual,
+    seen: parse_seen(row, separator, chainage, tunnel.face),
   }
 }
 
@@ -180,6 +198,25 @@ fn parse_row(row: Row, separator: csv.Separator, tunnel: Tunnel, usual: Persiste
 fn parse_persistence(row: Row, separator: csv.Separator) -> Persistence? {
   text = with_decimal_point(try optional_cell(row, "persistence"), separator)
   Persistence.read(text) else fail Mistake.bad_persistence
+}
+
+fn parse_seen(
+  row: Row,
+  separator: csv.Separator,
+  chainage: Millimeters,
+  face: Millimeters,
+) -> Span {
+  from = parse_limit(row, "seen_from", separator)
+  to = parse_limit(row, "seen_to", separator)
+  if not ((from else chainage) <= chainage <= (to else chainage)) { fail Mistake.seen_elsewhere }
+  if (to else face) > face { fail Mistake.seen_ahead }
+  Span { from: from else everywhere.from, to: to else everywhere.to }
+}
+
+// Returns none if the row sets no limit in that column.
+fn parse_limit(row: Row, column: Str, separator: csv.Separator) -> Millimeters? {
+  text = try optional_cell(row, column)
+  length(text, separator) else fail Mistake.bad_seen
 }
 
 // A place is "crown", a side and a height above the floor, or an offset from the crown.

@@ -185,3 +185,36 @@ test "an optional column can't be repeated" {
   text = "{name},{name.upper_ascii()},{header},,a,100,0,10,10"
   expect parse(text, north_tunnel()) fails InvalidTable.repeated_column(_)
 }
+
+test "a seen stretch may end at the reading or the face, and a blank cell sets no limit" {
+  (cells, seen) = each(
+    ("-2,5;140", Span { from: -2500, to: 140_000 }),
+    ("100;100", Span { from: 100_000, to: 100_000 }),
+    ("99.5; ", Span { ..everywhere, from: 99_500 }),
+    (";120", Span { ..everywhere, to: 120_000 }),
+    (";", everywhere),
+  )
+  text = "Seen From;SEEN_TO;{header.replace(",", ";")}{cells};a;100;0;10;10"
+  expect parse(text, north_tunnel())[0].seen == seen
+}
+
+test "a stretch that can't have been seen is refused with its line" {
+  (cells, mistake) = each(
+    ("start,", Mistake.bad_seen),
+    (",face", Mistake.bad_seen),
+    ("-1e7,", Mistake.bad_seen),
+    (",nan", Mistake.bad_seen),
+    ("\"99,5\",", Mistake.bad_seen),
+    ("100.001,", Mistake.seen_elsewhere),
+    (",99.999", Mistake.seen_elsewhere),
+    ("110,90", Mistake.seen_elsewhere),
+    ("90,140.001", Mistake.seen_ahead),
+  )
+  text = "seen_from,seen_to,{header}{cells},a,100,0,10,10"
+  _ = parse(text, north_tunnel()) catch InvalidTable(invalid) {
+    expect invalid == :bad_row(2, mistake)
+    return
+  }
+
+  panic("the row was accepted")
+}
