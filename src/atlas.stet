@@ -58,8 +58,9 @@ fn Atlas.due(self, fracture: Size, sheet: Sheet) -> Piece {
 
   claim result.is_empty() or (@extents[fracture] is some(span) and span.meets(sheet.drawn))
 
-  whole = trace_of(@survey.readings[fracture], @survey.tunnel, @drawn)
-  Piece.cut(whole, sheet.drawn, @survey.tunnel.face)
+  reading = @survey.readings[fracture]
+  whole = trace_of(reading, @survey.tunnel, @drawn)
+  Piece.cut(whole, sheet.drawn, @survey.tunnel.face, reading.seen)
 }
 
 // Each fracture leaves a sheet at just the points where it enters the next.
@@ -109,7 +110,7 @@ fn Atlas.crossings(self, sheet: Sheet) -> List<Crossing> {
 
     // Every sheet cuts its piece from the same whole trace. That's why the pieces meet.
     whole = trace_of(reading, @survey.tunnel, @drawn)
-    piece = Piece.cut(whole, sheet.drawn, @survey.tunnel.face)
+    piece = Piece.cut(whole, sheet.drawn, @survey.tunnel.face, reading.seen)
     if piece.is_empty() { continue }  // The sheet falls between two parts of the trace.
     crossings.push(Crossing { reading, group: @survey.grouping.group_of[fracture], piece })
   }

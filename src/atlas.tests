@@ -104,6 +104,44 @@ test "any bundle of predictions looks dashed, whatever their families" {
   }))
 }
 
+fn seen_only_where_measured(reading: Reading) -> Reading {
+  Reading { ..reading, seen: Span { from: reading.chainage, to: reading.chainage } }
+}
+
+// Returns dotted traces that run together down the right wall, at about 133 m.
+fn dotted_bundle(seed: Int, count: Size) -> List<Reading> {
+  var rng = random.new(seed)
+  List.filled_by(count, _ => {
+    chainage = 133_000 + rng.between(-10, 10)
+    seen_only_where_measured(meeting_right_wall(chainage, F64(rng.between(125, 160))))
+  })
+}
+
+// Returns the ink down the right wall of the second sheet, a twentieth of a millimeter at a time.
+fn ink_on_wall(readings: [Reading], x: F64) -> List<Text> {
+  near = marks(drawings(readings)[1]).filter(mark => mark.distance_to(vec2(x, 250.0)) < 1.0)
+  List.filled_by(300, step => pages.stroke_at(near, vec2(x, 240.0 + F64(step) / 20.0)) else "white")
+}
+
+fn expect_dots(inks: [Text]) {
+  runs =
+    inks.map(ink => ink != "white").chunks_by(is_inked => is_inked).map(run => (run[0], run.size))
+  expect runs.size >= 20
+  for (is_inked, twentieths) in runs[1..runs.size - 1] {
+    expect if is_inked { 6 <= twentieths <= 11 } else { twentieths >= 12 }
+  }
+}
+
+test "any bundle of inferred traces looks dotted" {
+  expect_dots(ink_on_wall(dotted_bundle(each(0..5), each(1, 2, 8)), 108.0))
+}
+
+test "dots never hide or break a solid line, whichever row comes first" {
+  var readings = dotted_bundle(each(0..3), 8)
+  readings.insert(each(0, 8), fracture(133_000, 0, 0.0, 90.0))
+  expect ink_on_wall(readings, 108.0).all(ink => ink != "white")
+}
+
 test "a prediction is thinner than an observation, the key shows both, and nothing else is dashed" {
   page = marks(drawings([fracture(137_000, 0, 135.0, 90.0)])[1])
   [dashed, solid] = page.filter(mark => mark.fracture is not none) else panic("there are two lines")
@@ -133,6 +171,8 @@ test "a sheet uses only the parts of SVG that these tests understand" {
       "svg" => "xmlns width height viewbox font-family stroke-linejoin"
       "title" => ""
       "g" => if tag.get("class") == "fracture" { "class" } else { "transform" }
+      "path" if tag.get("class") == "inferred" =>
+        "class d fill stroke stroke-width stroke-dasharray stroke-linecap"
       "path" => "class d fill stroke stroke-width stroke-dasharray"
       "circle" => "cx cy r fill stroke stroke-width"
       "text" => "x y font-size text-anchor fill font-weight font-style"

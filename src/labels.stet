@@ -45,7 +45,7 @@ fn Paper.new(sheet: Sheet, face: Millimeters, crossings: [Crossing]) -> Paper {
   opposite = vec2(sheet.x(sheet.drawn.to), sheet.bottom())
   var paper = Paper { strip: Area { corner, opposite }, face_x: sheet.x(face) }
   for owner, crossing in crossings {
-    for segment in crossing.piece.observed + crossing.piece.predicted {
+    for segment in crossing.piece.observed + crossing.piece.inferred + crossing.piece.predicted {
       paper.add_line(sheet.place(segment.start), sheet.place(segment.end), owner)
     }
 
@@ -144,7 +144,7 @@ fn arrange(sheet: Sheet, face: Millimeters, crossings: [Crossing]) -> List<Label
   var paper = Paper(sheet, face, crossings), labels = List<Label>()
   for owner, crossing in crossings {
     (id, measured) = (crossing.reading.id, crossing.measured_spot(sheet))
-    dug = spots_along(sheet, crossing.piece.observed)
+    dug = spots_along(sheet, crossing.piece.observed + crossing.piece.inferred)
     in_full = if measured is none {
       none
     } else {

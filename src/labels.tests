@@ -11,7 +11,7 @@ const span = Span { from: 125_000, to: 150_000 }
 fn labels_for(readings: [Reading]) -> List<Label> {
   tunnel = north_tunnel()
   crossings = readings.map(reading => {
-    piece = Piece.cut(trace_of(reading, tunnel, span), span, tunnel.face)
+    piece = Piece.cut(trace_of(reading, tunnel, span), span, tunnel.face, reading.seen)
     Crossing { reading, group: :ungrouped, piece }
   })
 

@@ -456,9 +456,10 @@ test "the sheets show each plane where it cuts the tunnel that the options descr
   })
 }
 
-test "the sheets show each disc where it cuts the lining, and nowhere else" with scenarios {
+test "the sheets show each disc where it cuts the lining, and solid just where it was seen"
+    with scenarios {
   (site, seed) = (each(sites), each(0..4))
-  rows = model.with_limits(random_rows(1, site, 14), seed)
+  rows = model.with_limits(random_rows(1, site, 14), site, seed)
   with_tool(() => {
     for page in run_survey(site, rows).sheets {
       strip = Strip.of(page, site)
@@ -470,7 +471,7 @@ test "the sheets show each disc where it cuts the lining, and nowhere else" with
 }
 
 test "--persistence is the size of each fracture that has none of its own" with scenarios {
-  rows = model.with_limits(random_rows(1, Site {}, 14), 0)
+  rows = model.with_limits(random_rows(1, Site {}, 14), Site {}, 0)
   filled = rows.map(row => Row { ..row, persistence: row.persistence else 7.5 })
   with_tool(() => {
     _ = run_survey(Site {}, filled, "--scale 1000")
@@ -492,6 +493,11 @@ fn check_trace(paths: [Mark], strip: Strip, site: Site, row: Row) {
       expect site.past_rim(row, point.x, point.y) < 0.002 + rounding
       past_face = point.x - site.face
       expect if path.is_dashed() { past_face > -rounding } else { past_face < rounding }
+      if path.is_dotted() {
+        expect row.past_seen(point.x) > -rounding
+      } else if not path.is_dashed() {
+        expect path.dash_pattern().is_empty() and row.past_seen(point.x) < rounding
+      }
     }
   }
 

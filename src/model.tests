@@ -20,6 +20,8 @@ pub data Row {
   dip: F64,
   direction: F64,
   persistence: F64? = none,
+  seen_from: F64? = none,
+  seen_to: F64? = none,
 }
 
 pub fn Site.options(self) -> Text {
@@ -31,7 +33,7 @@ pub fn Site.options(self) -> Text {
 pub fn table_of(rows: [Row]) -> Text {
   is_wide = rows.any(row => row.optional_cells().any(cell => cell != ""))
   var text = "id,chainage,place,dip,dip_direction"
-  if is_wide { text.add(",persistence") }
+  if is_wide { text.add(",persistence,seen_from,seen_to") }
   for row in rows {
     text.add("\n{row.id},{row.chainage},{row.place},{row.dip},{row.direction}")
     if is_wide { text.add(",{row.optional_cells().join(",")}") }
@@ -41,7 +43,7 @@ pub fn table_of(rows: [Row]) -> Text {
 }
 
 fn Row.optional_cells(self) -> List<Text> {
-  [@persistence].map(cell => cell.map(meters => "{meters}") else "")
+  [@persistence, @seen_from, @seen_to].map(cell => cell.map(meters => "{meters}") else "")
 }
 
 // Returns the height of the arch's center, which is as far from the crown as from a wall's top.
@@ -93,6 +95,11 @@ pub fn Site.past_rim(self, row: Row, chainage: F64, offset: F64) -> F64 {
   step.length() - (row.persistence else F64.infinity()) / 2.0
 }
 
+// Returns how far a chainage is outside the stretch that was seen. That's negative for one inside.
+pub fn Row.past_seen(self, chainage: F64) -> F64 {
+  max((@seen_from else -F64.infinity()) - chainage, chainage - (@seen_to else F64.infinity()))
+}
+
 // Returns (chainage, offset) at even steps around a trace. Its plane mustn't run along the tunnel.
 pub fn Site.trace(self, row: Row, steps: Size) -> List<Vec2<F64>> {
   List.filled_by(steps + 1, step => {
@@ -132,11 +139,18 @@ pub fn random_rows(seed: Int, site: Site, count: Size) -> List<Row> {
   })
 }
 
-// Gives most of the rows a persistence.
-pub fn with_limits(rows: [Row], seed: Int) -> List<Row> {
+// Gives most of the rows a persistence, and one or both ends of a seen stretch.
+pub fn with_limits(rows: [Row], site: Site, seed: Int) -> List<Row> {
   var rng = random.new(seed)
   rows.map(row => {
     size = F64(rng.between(1, [20, 250, 600][rng.below(3)])) / 10.0
-    Row { ..row, persistence: if rng.chance(0.8) { size } else { none } }
+    from = row.chainage - F64(rng.below(8)) / 2.0
+    to = min(row.chainage + F64(rng.below(8)) / 2.0, site.face)
+    Row {
+      ..row,
+      persistence: if rng.chance(0.8) { size } else { none },
+      seen_from: if rng.chance(0.7) { from } else { none },
+      seen_to: if rng.chance(0.7) { to } else { none },
+    }
   })
 }

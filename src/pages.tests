@@ -55,7 +55,16 @@ pub fn Mark.dash_pattern(self) -> List<F64> { @text("stroke-dasharray").words().
 
 // A pattern only counts if a reader can see both its dashes and its gaps, even on a short trace.
 pub fn Mark.is_dashed(self) -> Bool {
-  not @dash_pattern().is_empty() and @dash_pattern().all(length => 1.0 <= length <= 3.0)
+  not @dash_pattern().is_empty()
+    and @dash_pattern().all(length => 1.0 <= length <= 3.0)
+    and @text("stroke-linecap") == ""
+}
+
+// Dots only count if they're round and large enough to see, with more than a dot between them.
+pub fn Mark.is_dotted(self) -> Bool {
+  [dash, gap] = @dash_pattern() else return false
+  width = @number("stroke-width")
+  @text("stroke-linecap") == "round" and dash < 0.05 and width >= 0.4 and gap > 2.0 * width
 }
 
 // One unbroken line of a trace.
@@ -90,7 +99,11 @@ pub fn Mark.region(self) -> Region {
 }
 
 pub fn symbols_in(page: [Mark], region: Region) -> List<Mark> {
-  page.filter(mark => mark.text("stroke") == "white" and mark.region() == region)
+  page.filter(
+    mark => mark.text("stroke") == "white"
+      and mark.text("fill") != "none"
+      and mark.region() == region
+  )
 }
 
 // What tells symbols apart, whatever their size: a color, and which way each corner points.
@@ -125,7 +138,7 @@ pub fn Mark.distance_to(self, spot: Spot) -> F64 {
   nearest
 }
 
-// Returns the color of the uppermost line at a spot, not counting the gaps between dashes.
+// Returns the color of the uppermost line at a spot, not counting the gaps between dashes or dots.
 pub fn stroke_at(page: [Mark], spot: Spot) -> Text? {
   page.last_where(mark => mark.strokes(spot))?.text("stroke")
 }
@@ -139,7 +152,11 @@ fn Mark.strokes(self, spot: Spot) -> Bool {
       (ahead, aside) = (away.dot(unit), away.dot(unit.perpendicular()).abs())
       if 0.0 <= ahead <= along.length() and aside <= @number("stroke-width") / 2.0 {
         [dash, gap] = @dash_pattern() else return true
-        if (done + ahead).floor_mod(dash + gap) < dash { return true }
+        phase = (done + ahead).floor_mod(dash + gap)
+        if phase < dash { return true }
+        from_dash = vec2(min(phase - dash, dash + gap - phase), aside).length()
+        is_round = @text("stroke-linecap") == "round"
+        if is_round and from_dash <= @number("stroke-width") / 2.0 { return true }
       }
 
       done += along.length()

@@ -18,8 +18,9 @@ pub fn Crossing.measured_spot(self, sheet: Sheet) -> Spot? {
 }
 
 pub fn draw(sheet: Sheet, crossings: [Crossing]) -> Html {
-  // Predictions come first, so that their clearings can't cut a gap in an observation.
-  var drawing = Html.join(crossings.map(crossing => draw_predicted(sheet, crossing)))
+  // Dots and dashes come first, so that their clearings can't cut a gap in an observation.
+  var drawing = Html.join(crossings.map(crossing => draw_inferred(sheet, crossing)))
+  for crossing in crossings { drawing.add(draw_predicted(sheet, crossing)) }
   for crossing in crossings { drawing.add(draw_observed(sheet, crossing)) }
   for crossing in crossings {
     if crossing.measured_spot(sheet) is some(spot) {
@@ -28,6 +29,13 @@ pub fn draw(sheet: Sheet, crossings: [Crossing]) -> Html {
   }
 
   drawing
+}
+
+fn draw_inferred(sheet: Sheet, crossing: Crossing) -> Html {
+  if crossing.piece.inferred.is_empty() { return "" }
+  path = path_of(sheet, crossing.piece.inferred)
+  line = symbols.inferred_line(path, crossing.group)
+  Html.join([symbols.clearing_for_dots(path), with_title(crossing.reading, line)])
 }
 
 fn draw_predicted(sheet: Sheet, crossing: Crossing) -> Html {

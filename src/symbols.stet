@@ -1,4 +1,4 @@
-// How families, observations and predictions look, on the strip and in the legend alike.
+// How families and traces of each kind look, on the strip and in the legend alike.
 import markup
 import vectors { vec2 }
 import ./families { Group }
@@ -52,6 +52,18 @@ pub fn predicted_line(path: Str, group: Group) -> Html {
 
 // Goes under a predicted line, so that no line below it can fill its gaps.
 pub fn clearing(path: Str) -> Html { svg.stroke(path, undug_tint, 0.6) }
+
+// A dot is a dash of almost no length, with round ends.
+pub fn inferred_line(path: Str, group: Group) -> Html {
+  """
+    <path class='inferred' d='{path}' fill='none' stroke='{color(group)}' stroke-width='0.5'
+     stroke-dasharray='0.01 1.19' stroke-linecap='round'/>
+
+    """
+}
+
+// Goes under an inferred line. It's wide enough to part its dots from those of a line beside it.
+pub fn clearing_for_dots(path: Str) -> Html { svg.stroke(path, "white", 0.9) }
 
 // Shows the direction of the digging.
 pub fn arrow(tail: Spot, tip: Spot) -> Html {
