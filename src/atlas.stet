@@ -7,13 +7,15 @@ import ./labels
 import ./layout { Scale, Sheet, strip_left }
 import ./legend { Legend }
 import ./lengths { in_meters }
-import ./lining { Point, Segment, Span }
+import ./lining { Point, Segment, Span, everywhere }
 import ./pieces { Piece, reaches }
+import ./readings { Reading }
 import ./stereonet
 import ./strip { Crossing }
 import ./survey { Survey }
 import ./svg
 import ./traces { trace_of }
+import ./tunnel { Tunnel }
 
 pub type Atlas {
   pub readonly survey: Survey,
@@ -37,8 +39,18 @@ pub fn Atlas.new(take survey: Survey, drawn: Span, scale: Scale) -> Atlas {
   sheets = layout.sheets(drawn, scale, survey.tunnel.section)
   extents = survey.readings.map(reading => extent(trace_of(reading, survey.tunnel, drawn)))
   plot_backdrop = stereonet.backdrop(survey)
-  legend = Legend.of(survey)
+  has_dots = survey.readings.any(reading => {
+    reading.seen != everywhere
+      and not whole_piece(reading, survey.tunnel, drawn).inferred.is_empty()
+  })
+
+  legend = Legend.of(survey, has_dots)
   Atlas { survey, drawn, sheets, extents, plot_backdrop, legend }
+}
+
+// Returns what all the sheets together show of a fracture.
+fn whole_piece(reading: Reading, tunnel: Tunnel, drawn: Span) -> Piece {
+  Piece.cut(trace_of(reading, tunnel, drawn), drawn, tunnel.face, reading.seen)
 }
 
 fn extent(segments: [Segment]) -> Span? {

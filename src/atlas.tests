@@ -162,6 +162,23 @@ test "a prediction is thinner than an observation, the key shows both, and nothi
   }
 }
 
+test "the key on every sheet explains dots, just if some sheet has any" {
+  (from, has_dots) = each((109_000, true), (108_000, false), (50_000, false))
+  seen = Span { from, to: 112_000 }
+  along = Reading { ..fracture(110_000, 0, 90.0, 90.0), persistence: :disc(4000), seen }
+  sheets = drawings([along]).map(drawing => marks(drawing))
+  expect sheets[0].any(mark => mark.is_dotted() and mark.fracture is not none) == has_dots
+  for page in sheets {
+    rows = page.filter(mark => mark.words.contains("inferred"))
+    lines = page.filter(mark => mark.is_dotted() and mark.region() == :legend)
+    if has_dots {
+      expect rows is [row] and lines is [line] and line.spot().y.is_near(row.spot().y, 2.0)
+    } else {
+      expect rows.is_empty() and lines.is_empty()
+    }
+  }
+}
+
 // Round caps would narrow the gaps between dashes, and a style or an inherited pattern could undo
 // the dashes altogether. Teach the pages module about a new attribute before you add it here.
 test "a sheet uses only the parts of SVG that these tests understand" {

@@ -16,10 +16,10 @@ const row_height = 5.2
 // It's the same on every sheet, and grows downward as rows are added.
 pub type Legend { pub readonly drawing: Html, pub readonly bottom: F64 }
 
-pub fn Legend.of(survey: Survey) -> Legend {
+pub fn Legend.of(survey: Survey, has_dots: Bool) -> Legend {
   var legend = Legend { drawing: "", bottom: top }
   legend.add_families(survey)
-  legend.add_key()
+  legend.add_key(has_dots)
   legend.add_tunnel(survey.tunnel)
   legend
 }
@@ -47,13 +47,20 @@ fn Legend.add_families(edit self, survey: Survey) {
   }
 }
 
-fn Legend.add_key(edit self) {
+fn Legend.add_key(edit self, has_dots: Bool) {
   @add_heading("Key")
   var y = @add_row("Where a fracture was measured")
   @drawing.add(symbols.marker(:ungrouped, vec2(left + 6.0, y), 1.5))
 
-  y = @add_row("Its trace in rock that has been dug")
+  y = @add_row(
+    if has_dots { "Its trace where it was seen" } else { "Its trace in rock that has been dug" }
+  )
   @drawing.add(symbols.observed_line(sample_line(y), :ungrouped))
+
+  if has_dots {
+    y = @add_row("Its inferred trace, in dug rock where it wasn't seen")
+    @drawing.add(symbols.inferred_line(sample_line(y), :ungrouped))
+  }
 
   y = @add_row("Its predicted trace, in rock not yet dug")
   @drawing.add(svg.rectangle(vec2(left, y - 1.8), vec2(left + 12.0, y + 1.8), symbols.undug_tint))
