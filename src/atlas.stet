@@ -49,7 +49,7 @@ pub fn Atlas.new(take survey: Survey, drawn: Span, scale: Scale) -> Atlas {
 }
 
 // Returns what all the sheets together show of a fracture.
-fn whole_piece(reading: Reading, tunnel: Tunnel, drawn: Span) -> Piece {
+pub fn whole_piece(reading: Reading, tunnel: Tunnel, drawn: Span) -> Piece {
   Piece.cut(trace_of(reading, tunnel, drawn), drawn, tunnel.face, reading.seen)
 }
 

@@ -20,6 +20,11 @@ pub fn Segment.span(self) -> Span {
   Span { from: min(@start.chainage, @end.chainage), to: max(@start.chainage, @end.chainage) }
 }
 
+// Returns the length along the lining, in millimeters.
+pub fn Segment.length(self) -> F64 {
+  F64(@end.chainage - @start.chainage).hypot(F64(@end.offset - @start.offset))
+}
+
 // Returns the part of the segment that's within `span`, which may be a single point.
 pub fn Segment.clip(self, span: Span) -> Segment? {
   // It keeps all that's within the span, and nothing else.

@@ -30,14 +30,15 @@ fn main() -> u8 {
     return stop(1, "{options.readings.text()}: {e}")
   }
 
-  survey = Survey(tunnel, measured, options.spread, options.min_family)
+  survey = Survey(tunnel, measured.readings, options.spread, options.min_family)
   scale = options.scale else layout.fitting_scale(tunnel.section)
   atlas = Atlas(survey, options.drawn(survey.readings, scale), scale)
   output.replace_sheets(options.out.path(), atlas, options.title) catch e {
     return stop(3, "the sheets are incomplete: {e}")
   }
 
-  io.with_stdout(add => add(report.write(atlas))) catch e {
+  with_lengths = measured.has_optional_columns or options.persistence is not none
+  io.with_stdout(add => add(report.write(atlas, with_lengths))) catch e {
     return stop(3, "the list is incomplete: {e}")
   }
 

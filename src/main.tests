@@ -247,7 +247,7 @@ test "a reader that goes away ends the tool with 141" with scenarios {
 }
 
 // A row of the printed list. `group` is its heading, as in "Family 1, mean 040/89".
-data Listed { group: Text, forecast: Text }
+data Listed { group: Text, lengths: List<Text>, forecast: Text }
 
 // All that a run makes: the list, by id, and the marks on each sheet.
 data Outcome { listed: Map<Text, Listed> = Map(), sheets: List<List<Mark>> = [] }
@@ -257,22 +257,32 @@ fn run_survey(site: Site, rows: [Row], more_options: Str = "") -> Outcome {
   ran = run_command("in.csv --out sheets {site.options()} {more_options}")
   expect ran.exit_code == 0
 
-  var outcome = Outcome {}
+  var outcome = Outcome { sheets: saved_sheets() }
+  forecast_at = if ran.stdout.contains("inferred") { 5 } else { 3 }
   for block in ran.stdout.split_text("\n\n") {
     for at, line in block.lines() {
       if at < 2 { continue }
       cells = line.words().list()
       expect not outcome.listed.has(cells[0])
-      outcome.listed[cells[0]] = Listed { group: block.cut(':').0, forecast: cells[3..].join(" ") }
+      outcome.listed[cells[0]] = Listed {
+        group: block.cut(':').0,
+        lengths: cells[3..forecast_at].map(cell => Text(cell)),
+        forecast: cells[forecast_at..].join(" "),
+      }
     }
   }
 
   expect outcome.listed.keys().sorted() == rows.map(row => row.id).sorted()
-  while read_file("sheets/sheet-{(outcome.sheets.size + 1).zero_pad(3)}.svg") is some(drawing) {
-    outcome.sheets.push(pages.marks(drawing))
+  outcome
+}
+
+fn saved_sheets() -> List<List<Mark>> {
+  var sheets = List<List<Mark>>()
+  while read_file("sheets/sheet-{(sheets.size + 1).zero_pad(3)}.svg") is some(drawing) {
+    sheets.push(pages.marks(drawing))
   }
 
-  outcome
+  sheets
 }
 
 // Runs the command on orientations such as "091/57 095/59", whose ids count up from 1. Returns each
@@ -354,7 +364,8 @@ fn Outcome.legend(self, page: [Mark]) -> Map<Text, Look> {
 test "a fracture's trace, labels and symbol show the family that the list puts it in"
     with scenarios {
   site = each(sites)
-  rows = random_rows(each(0..3), site, 28)
+  var rows = random_rows(each(0..3), site, 28)
+  if each(false, true) { rows = model.with_limits(rows, site, 0) }
   with_tool(() => {
     outcome = run_survey(site, rows, "--from {site.face - 30.0}")
     for page in outcome.sheets {
@@ -567,4 +578,167 @@ test "the rulers, the scale bar and the face are to the traces' scale" with scen
 
 fn has_line(page: [Mark], from: Spot, to: Spot) -> Bool {
   page.any(mark => mark.lines() is [[start, end]] and is_at(start, from) and is_at(end, to))
+}
+
+// Checks the whole list, and that the sheets hold the lengths that it gives.
+fn expect_listing(contents: Str, options: Str, listing: Str) {
+  write_file("in.csv", contents)
+  ran = run_command("in.csv --out sheets --heading 100 --width 10 --height 8 {options}")
+  expect ran.exit_code == 0 and ran.stdout == listing
+
+  drawn = saved_sheets().flat_map(page => page)
+  for line in listing.lines() {
+    [id, _, lie, seen, inferred, _, ..] = line.words().list() else continue
+    if not lie[0].is_digit() { continue }
+    expect_lengths(drawn.filter(mark => mark.id() == id), seen, inferred)
+  }
+}
+
+// The paths have to be at 1:100.
+fn expect_lengths(paths: [Mark], seen: Str, inferred: Str) {
+  solid = paths.filter(path => path.dash_pattern().is_empty())
+  dotted = paths.filter(path => path.is_dotted())
+  for (listed, lines) in [(seen, solid), (inferred, dotted)] {
+    meters = lines.sum(line => line.length()) / 10.0
+    expect listed.to_float() is some(rounded) and (rounded - meters).abs() < 0.052
+  }
+}
+
+test "the list gives the length of all of a disc's parts" with scenarios {
+  contents = """
+    id,chainage,place,dip,dip_direction,persistence
+    K1,98,L1.5,0,0,4
+    K2,98,L1,0,0,10
+    K3,98,L2,0,0,26
+    K4,98,L2.5,0,0,
+    K5,90,crown,90,100,10
+    K6,92,crown,90,280,endless
+    """
+  listing = """
+    Family 1, mean 000/00: 4 fractures
+      id  chainage  dir/dip  seen  inferred  predicted
+      K1  98        000/00   4     0         -
+      K2  98        000/00   7     0         to 103
+      K3  98        000/00   25.3  0         to 111
+      K4  98        000/00   50    0         to 120 or further
+
+    Ungrouped: 2 fractures
+      id  chainage  dir/dip  seen  inferred  predicted
+      K5  90        100/90   10.5  0         -
+      K6  92        280/90   21.7  0         -
+
+    """
+  with_tool(() => expect_listing(contents, "--face 100", listing))
+}
+
+test "--persistence alone adds the lengths to the list" with scenarios {
+  contents = """
+    id,chainage,place,dip,dip_direction
+    K1,60,L1,80,15
+    K2,98,L2,79,20
+    K3,99,crown,82,18
+    K4,40,R1.5,3,190
+    K5,97,L3,35,275
+    """
+  listing = """
+    Family 1, mean 018/80: 3 fractures
+      id  chainage  dir/dip  seen  inferred  predicted
+      K1  60        015/80   16.4  0         -
+      K2  98        020/79   10    0         to 101.6
+      K3  99        018/82   7     0         to 105
+
+    Ungrouped: 2 fractures
+      id  chainage  dir/dip  seen  inferred  predicted
+      K4  40        190/03   12    0         -
+      K5  97        275/35   8.9   0         to 101.9
+
+    """
+  with_tool(() => expect_listing(contents, "--face 100 --persistence 12", listing))
+}
+
+test "the lengths are of what's drawn, and a fracture that reaches no sheet is still listed"
+    with scenarios {
+  contents = """
+    ID;Chainage;Place;Dip;Dip Direction;Seen To;Persistence
+    K1;99,5;L1,5;0;0;;2,6
+    K2;99;R2;0;0;99,5;
+    F1;70;crown;90;10;95;Endless
+    K3;80;L1;60;150;;
+    """
+  listing = """
+    Ungrouped: 4 fractures
+      id  chainage  dir/dip  seen  inferred  predicted
+      K1  99.5      000/00   1.8   0         to 100.8
+      K2  99        000/00   3.5   0.5       to 102
+      F1  70        010/90   5     5         to 120 or further
+      K3  80        150/60   0     0         -
+
+    """
+  with_tool(() => expect_listing(contents, "--face 100 --from 90 --persistence 6", listing))
+}
+
+const followed_file = """
+  id,chainage,place,dip,dip_direction,persistence,seen_from,seen_to
+  K1,98,L1.5,0,0,16,95,100
+  K2,98,R2,0,0,16,,
+  K3,90,crown,90,190,,88,93
+  K4,96,crown,90,100,10,96,96
+  K5,97,R1,60,150,18,93,97
+  """
+
+test "the list parts what was seen from what's inferred" with scenarios {
+  listing = """
+    Ungrouped: 5 fractures
+      id  chainage  dir/dip  seen  inferred  predicted
+      K1  98        000/00   5     5         to 106
+      K2  98        000/00   10    0         to 106
+      K3  90        190/90   5     20        to 120 or further
+      K4  96        100/90   10.5  0         -
+      K5  97        150/60   12.4  2         -
+
+    """
+  with_tool(() => expect_listing(followed_file, "--face 100", listing))
+}
+
+test "when the face moves on past what was seen, dashes turn into dots" with scenarios {
+  listing = """
+    Ungrouped: 5 fractures
+      id  chainage  dir/dip  seen  inferred  predicted
+      K1  98        000/00   5     11        -
+      K2  98        000/00   16    0         -
+      K3  90        190/90   5     30        to 130 or further
+      K4  96        100/90   10.5  0         -
+      K5  97        150/60   12.4  2         -
+
+    """
+  with_tool(() => expect_listing(followed_file, "--face 110", listing))
+}
+
+test "a blank optional column, or --persistence endless, adds the lengths and changes no sheet"
+    with scenarios {
+  (column, option) =
+    each(("persistence", ""), ("seen_from", ""), ("seen_to", ""), ("note", "--persistence endless"))
+  with_tool(() => {
+    _ = run_command(basic)
+    plain = read_file("sheets/sheet-002.svg")
+    write_file("in.csv", "{column}," + survey_file.replace("\n", "\n,"))
+    expect run_command("{basic} {option}").stdout.count("seen  inferred  predicted") == 2
+    expect read_file("sheets/sheet-002.svg") == plain
+  })
+}
+
+test "sizes and seen stretches change no family, and the sheets hold the listed lengths"
+    with scenarios {
+  (site, seed) = (each(sites), each(0..3))
+  (rows, options) = (random_rows(seed, site, 28), "--scale 100 --from {site.face - 25.0}")
+  with_tool(() => {
+    endless = run_survey(site, rows, options)
+    limited = run_survey(site, model.with_limits(rows, site, seed), options)
+    drawn = limited.sheets.flat_map(page => page)
+    for id, listed in limited.listed {
+      expect listed.group == endless.listed[id].group
+      [seen, inferred] = listed.lengths else panic("the list has both lengths")
+      expect_lengths(drawn.filter(mark => mark.id() == id), seen, inferred)
+    }
+  })
 }

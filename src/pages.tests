@@ -45,6 +45,15 @@ pub fn Mark.lines(self) -> List<List<Spot>> {
   @text("d").trim_suffix("Z").split('M').list()[1..].map(line => line.words().map(read_spot))
 }
 
+pub fn Mark.length(self) -> F64 {
+  var total = 0.0
+  for line in @lines() {
+    for at in 1..line.size { total += (line[at] - line[at - 1]).length() }
+  }
+
+  total
+}
+
 fn read_spot(pair: Str) -> Spot {
   [x, y] = pair.split(',').map(read_number) else panic("a spot has two numbers")
   vec2(x, y)

@@ -18,6 +18,8 @@ pub data Reading {
   seen: Span = everywhere,  // the stretch in which the geologist followed its trace
 }
 
+pub data Table { readings: List<Reading>, has_optional_columns: Bool }
+
 const columns: List<Text> = ["id", "chainage", "place", "dip", "dip_direction"]
 const optional_columns: List<Text> = ["persistence", "seen_from", "seen_to"]
 
@@ -57,9 +59,9 @@ pub InvalidTable is Shown {
 
 // Returns a reading for each row of a CSV file, in order. A row that gives no persistence gets
 // the `usual` one.
-pub fn parse(text: Str, tunnel: Tunnel, usual: Persistence = :endless) -> List<Reading> {
+pub fn parse(text: Str, tunnel: Tunnel, usual: Persistence = :endless) -> Table {
   claim if succeeds {
-    last parse_separated returned readings and identical(result, readings)
+    last parse_separated returned found and identical(result, found)
   }
 
   parse_separated(text, find_separator(text), tunnel, usual)
@@ -70,22 +72,22 @@ fn parse_separated(
   separator: csv.Separator,
   tunnel: Tunnel,
   usual: Persistence,
-) -> List<Reading> {
+) -> Table {
   // Nothing counts as measured in rock that hasn't been dug.
   claim if succeeds {
-    every reading in result { reading.chainage <= tunnel.face }
+    every reading in result.readings { reading.chainage <= tunnel.face }
   }
 
   claim if succeeds {
-    every reading in result { can_have_been_seen(reading, tunnel.face) }
+    every reading in result.readings { can_have_been_seen(reading, tunnel.face) }
   }
 
   // No row is dropped. Of the two calls that give no reading, one finds the header and one the end.
   claim if succeeds {
-    result.size == next_filled.calls.size - 2 and last next_filled returned false
+    result.readings.size == next_filled.calls.size - 2 and last next_filled returned false
   }
 
-  claim if succeeds { have_different_ids(result) }
+  claim if succeeds { have_different_ids(result.readings) }
 
   var rows = csv.reader(text, separator)
   header = read_header(edit rows, separator)
@@ -103,7 +105,7 @@ fn parse_separated(
     readings.push(reading)
   }
 
-  readings
+  Table { readings, has_optional_columns: optional_columns.any(name => header.has(name)) }
 }
 
 // A fracture was seen where it was measured, and no end that's given is beyond the face.

@@ -9,7 +9,7 @@ test "a table may come from a spreadsheet in any of the usual forms" {
     "id\tchainage\tplace\tdip\tdip_direction\n\n K1 \t120.5\t-9.354\t62.5\t045",
   )
   lie = Orientation { dip: 62.5, direction: 45.0 }
-  expect parse(text, north_tunnel())
+  expect parse(text, north_tunnel()).readings
     == [Reading { id: "K1", chainage: 120_500, offset: -9354, orientation: lie }]
 }
 
@@ -19,12 +19,12 @@ test "a blank row is skipped wherever it is, but counts as a line" {
   var lines: List<Text> = [header.trim(), "a,100,0,10,10", "b,110,0,10,10"]
   lines.insert(at, blank)
   text = lines.join("\n").replace(",", separator)
-  expect parse(text, north_tunnel()).map(reading => reading.id) == ["a", "b"]
+  expect parse(text, north_tunnel()).readings.map(reading => reading.id) == ["a", "b"]
   expect parse(text + "00", north_tunnel()) fails InvalidTable.bad_row(4, :bad_direction)
 }
 
 test "only a column that's ignored may be repeated" {
-  expect parse("note,Note,{header}wet,open,a,100,0,10,10", north_tunnel()).size == 1
+  expect parse("note,Note,{header}wet,open,a,100,0,10,10", north_tunnel()).readings.size == 1
   expect parse("Dip,{header}20,a,100,0,10,10", north_tunnel()) fails InvalidTable.repeated_column(
     "dip"
   )
@@ -73,13 +73,13 @@ test "a note may have several lines, or many numbers" {
   var notes = List.filled(5, Text("dry"))
   notes[each(0..5)] =
     each("\"wet, open, rough,\nclay, 3 mm, rusty, long\"", "\"1,2,3,4,5,6,7\"", "\"2\n3\"")
-  expect parse(with_notes(notes, each(0..6), each(",", "\t")), north_tunnel()).size == 4
+  expect parse(with_notes(notes, each(0..6), each(",", "\t")), north_tunnel()).readings.size == 4
 }
 
 test "commas in a heading don't hide the semicolons between the cells" {
   fill = "fill (clay, calcite, quartz, chlorite, gouge, none, other)"
   text = "id;chainage;place;dip;dip_direction;{fill}\na;100,5;L1,5;10;10;clay\n"
-  expect parse(text, north_tunnel()).map(reading => reading.chainage) == [100_500]
+  expect parse(text, north_tunnel()).readings.map(reading => reading.chainage) == [100_500]
 }
 
 test "another separator in an ignored column never changes the readings" {
@@ -106,7 +106,7 @@ test "a no-break space around a cell is like any other space" {
 test "each kind of place" {
   (place, offset) =
     each(("crown", 0), ("R8", 0), ("R3", 7854), ("L0", -10_854), ("+2", 2000), ("10.854", 10_854))
-  expect parse("{header}a,140,{place},90,360", north_tunnel())[0].offset == offset
+  expect parse("{header}a,140,{place},90,360", north_tunnel()).readings[0].offset == offset
 }
 
 test "a reading that makes no sense is refused with its line" {
@@ -145,7 +145,7 @@ test "a reading that makes no sense is refused with its line" {
   panic("the row was accepted")
 }
 
-expect parse(header, north_tunnel()).is_empty()
+expect parse(header, north_tunnel()).readings.is_empty()
 expect parse("", north_tunnel()) fails InvalidTable.missing_column("id")
 
 expect parse("id,chainage,place,dip\n", north_tunnel()) fails InvalidTable.missing_column(
@@ -156,8 +156,8 @@ test "a damaged table is read or refused, without a panic" (position: u16, new_b
   var bytes = concat([header, "K1,120.5,L1.5,62.5,45\nK2,99,-3,0,360\n"])
   at = Int(position) % bytes.size
   if new_byte is some(byte) { bytes[at] = byte } else { bytes.truncate(at) }
-  readings = parse(bytes.utf8_lossy(), north_tunnel()) catch _ { return }
-  expect readings.all(reading => reading.offset.abs() <= 10_854)
+  found = parse(bytes.utf8_lossy(), north_tunnel()) catch _ { return }
+  expect found.readings.all(reading => reading.offset.abs() <= 10_854)
 }
 
 test "a persistence is in meters or endless, and a blank one is the usual one" {
@@ -169,10 +169,11 @@ test "a persistence is in meters or endless, and a blank one is the usual one" {
     (" ", Persistence.disc(7000)),
   )
   text = " Persistence;{header.replace(",", ";")}{written};a;100;0;10;10"
-  expect parse(text, north_tunnel(), :disc(7000))[0].persistence == expected
+  expect parse(text, north_tunnel(), :disc(7000)).readings[0].persistence == expected
 }
 
-expect parse("{header}a,100,0,10,10", north_tunnel(), :disc(7000))[0].persistence == :disc(7000)
+expect parse("{header}a,100,0,10,10", north_tunnel(), :disc(7000)).readings[0].persistence
+  == :disc(7000)
 
 test "any other persistence is refused with its line" {
   written = each("0", "0.0999", "10000.001", "-5", "3-10", "high", "nan", "inf", "5 m", "\"2,6\"")
@@ -195,7 +196,7 @@ test "a seen stretch may end at the reading or the face, and a blank cell sets n
     (";", everywhere),
   )
   text = "Seen From;SEEN_TO;{header.replace(",", ";")}{cells};a;100;0;10;10"
-  expect parse(text, north_tunnel())[0].seen == seen
+  expect parse(text, north_tunnel()).readings[0].seen == seen
 }
 
 test "a stretch that can't have been seen is refused with its line" {

@@ -1,34 +1,50 @@
 // The printed list of fractures, by family.
 import unicode
-import ./atlas { Atlas }
+import ./atlas { Atlas, whole_piece }
 import ./lengths { in_meters }
+import ./lining { Segment }
 
-pub fn write(atlas: Atlas) -> Text {
+pub fn write(atlas: Atlas, with_lengths: Bool) -> Text {
   survey = atlas.survey
   var blocks = List<Text>()
   for group in survey.grouping.groups() {
     members = survey.grouping.members(group)
     heading = "{survey.describe(group)}: {members.size.with_noun("fracture", "fractures")}\n"
-    blocks.push(if members.is_empty() { heading } else { heading + table_of(atlas, members) })
+    blocks.push(
+      if members.is_empty() { heading } else { heading + table_of(atlas, members, with_lengths) }
+    )
   }
 
   blocks.join("\n")
 }
 
-fn table_of(atlas: Atlas, members: [Size]) -> Text {
-  var rows: List<List<Text>> = [["", "id", "chainage", "dir/dip", "predicted"]]
+fn table_of(atlas: Atlas, members: [Size], with_lengths: Bool) -> Text {
+  var header: List<Text> = ["", "id", "chainage", "dir/dip"]
+  if with_lengths { header += ["seen", "inferred"] }
+  var rows: List<List<Text>> = [header + ["predicted"]]
   for fracture in members {
     reading = atlas.survey.readings[fracture]
-    rows.push([
+    var row: List<Text> = [
       "",
       reading.id,
       in_meters(reading.chainage),
       reading.orientation.notation(),
-      forecast(atlas, fracture),
-    ])
+    ]
+    if with_lengths {
+      piece = whole_piece(reading, atlas.survey.tunnel, atlas.drawn)
+      row += [total_length(piece.observed), total_length(piece.inferred)]
+    }
+
+    rows.push(row + [forecast(atlas, fracture)])
   }
 
   unicode.format_table(rows, [])
+}
+
+// Writes the length in meters, to the nearest tenth.
+fn total_length(segments: [Segment]) -> Text {
+  tenths = segments.sum(segment => segment.length()) / 100.0
+  in_meters(lengths.nearest(100.0 * tenths.round()))
 }
 
 // Says how far beyond the face a fracture's trace goes, if it gets past it.
