@@ -40,7 +40,8 @@ None.
 - After 35 families, their colors and symbols repeat. A title is cut short in the sheet's header after 70 characters.
 - Where predictions or inferred traces run together, only the uppermost one's dashes or dots show, and a solid trace covers dots. A prediction that's shorter than a dash is told by its thin line and the tinted ground.
 - A label is shortened to its id, or left out, if it would hide another trace. A prediction's label ends in a question mark. In a browser, pointing at any trace shows its id.
-- A label goes beside its trace only if not even its id fits on it. It's then next to a place where the trace dies out or turns dotted, and is left out if there's no room there either.
+- A label goes beside a short trace only if not even its id fits on it. It's then within 5 mm of the trace, on the same side of the face and with no other trace between, or else it's left out.
+- On each sheet, a fracture has at most one label on each side of the face, however many parts its trace has.
 - In the list, a length halfway between two tenths is rounded up. One under 0.05 m is written as 0, though it's drawn.
 - The list says how far each trace is predicted, rounded up to 0.1 m, with "or further" if it reaches the end of what's drawn.
 - Any file in `--out` with a name like sheet-007.svg is the program's to remove, even the one that holds the readings.

@@ -28,6 +28,17 @@ fn random_readings(seed: Int, face: Millimeters) -> List<Reading> {
   })
 }
 
+// Gives each reading a persistence and a seen stretch, which are often round numbers too.
+fn with_limits(readings: [Reading], face: Millimeters) -> List<Reading> {
+  var rng = random.new(0)
+  readings.map(reading => {
+    length = [100, 1000, 5000][rng.below(3)]
+    from = reading.chainage - length * rng.below(4)
+    to = min(reading.chainage + length * rng.below(4), face)
+    Reading { ..reading, persistence: :disc(length * rng.between(1, 20)), seen: Span { from, to } }
+  })
+}
+
 test "a trace is to scale, and turns dashed at the face" {
   sheets = drawings([fracture(137_000, 0, 135.0, 90.0)])
   expect trace_lines(sheets[0]).is_empty() and trace_lines(sheets[2]).is_empty()
@@ -59,6 +70,14 @@ test "each trace enters a sheet just where it left the one before" {
   for at in 1..sheets.size {
     leaving = meeting_edge(sheets[at - 1], 278.0)
     expect not leaving.is_empty() and leaving == meeting_edge(sheets[at], 28.0)
+  }
+}
+
+test "discs and dotted traces join up from sheet to sheet too" {
+  face = each(125_000, 137_777, 150_000)
+  sheets = drawings(with_limits(random_readings(each(0..10), face), face), face)
+  for at in 1..sheets.size {
+    expect meeting_edge(sheets[at - 1], 278.0) == meeting_edge(sheets[at], 28.0)
   }
 }
 
@@ -321,7 +340,24 @@ test "a label is on its own trace, and has a question mark and a tint just if th
 
 // With seed 33, a trace cuts only the corner of a square that a label would otherwise take.
 test "a label hides no other trace, symbol or label" {
-  for drawing in drawings(random_readings(each(0..40), 140_000)) {
+  expect_nothing_hidden(random_readings(each(0..40), 140_000))
+}
+
+test "nor does a label that's on a dotted trace, or beside a short one" {
+  expect_nothing_hidden(with_limits(random_readings(each(0..20), 140_000), 140_000))
+}
+
+test "a label never hides where a trace dies out, or turns from solid to dotted" {
+  for drawing in drawings(with_limits(random_readings(each(0..20), 140_000), 140_000)) {
+    ends = trace_lines(drawing).flat_map(line => [line.spots[0], line.spots[line.spots.size - 1]])
+    for label in read_labels(marks(drawing)) {
+      expect not ends.any(end => label.overlaps(end - 1.2, end + 1.2))
+    }
+  }
+}
+
+fn expect_nothing_hidden(readings: [Reading]) {
+  for drawing in drawings(readings) {
     (page, lines) = (marks(drawing), trace_lines(drawing))
     (all_labels, symbols) = (read_labels(page), pages.symbols_in(page, :strip))
     for at, label in all_labels {

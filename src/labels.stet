@@ -1,16 +1,22 @@
 // Writes each fracture's id on its trace, as a height is written on a contour. A label never hides
 // another trace, a symbol, the face or the strip's edge, and is left out if it would have to.
+//
+// Nor does it hide a *landmark*, which is where a trace dies out, or turns from solid to dotted. A
+// short trace may have no room between those, and then its label goes beside it.
 import markup
 import vectors { vec2 }
 import ./layout { Sheet }
 import ./lengths { Millimeters }
-import ./lining { Segment }
+import ./lining { Point, Segment }
 import ./strip { Crossing }
 import ./svg { Emphasis, Spot }
 import ./symbols
 
 const font_size = 2.5
 const line_height = 2.7
+
+// The paper that's kept clear around a symbol or a landmark.
+const clearance = vec2(3.0, 3.0)
 
 // A letter is no wider than this in Helvetica or Arial.
 table letter_width(letter: Char) -> F64 {
@@ -28,6 +34,8 @@ fn Area.around(middle: Spot, size: Spot) -> Area {
   Area { corner: middle - size / 2.0, opposite: middle + size / 2.0 }
 }
 
+fn Area.nearest_to(self, spot: Spot) -> Spot { spot.max(@corner).min(@opposite) }
+
 // A square millimeter of the paper, by its column and row.
 type Cell = (Int, Int)
 
@@ -38,23 +46,50 @@ fn whole_part(length: F64) -> Int { length.floor().to_int() else panic("a spot i
 // A cell that only one trace passes through may be covered by that trace's own label.
 type Use = only_trace(Size) | taken
 
-type Paper { strip: Area, face_x: F64, cells: Map<Cell, Use> = Map() }
+type Paper {
+  strip: Area,
+  face_x: F64,
+  cells: Map<Cell, Use> = Map(),
+  traced: Map<Cell, Use> = Map(),  // the cells as they are with nothing on them but traces
+}
 
 fn Paper.new(sheet: Sheet, face: Millimeters, crossings: [Crossing]) -> Paper {
   corner = vec2(sheet.x(sheet.drawn.from), sheet.top())
   opposite = vec2(sheet.x(sheet.drawn.to), sheet.bottom())
   var paper = Paper { strip: Area { corner, opposite }, face_x: sheet.x(face) }
+  var kept_clear = List<Spot>()
   for owner, crossing in crossings {
-    for segment in crossing.piece.observed + crossing.piece.inferred + crossing.piece.predicted {
-      paper.add_line(sheet.place(segment.start), sheet.place(segment.end), owner)
+    for segments in [
+      crossing.piece.observed[..],
+      crossing.piece.inferred[..],
+      crossing.piece.predicted[..],
+    ] {
+      for segment in segments {
+        paper.add_line(sheet.place(segment.start), sheet.place(segment.end), owner)
+      }
+
+      kept_clear += landmarks(sheet, face, segments)
     }
 
-    if crossing.measured_spot(sheet) is some(spot) {
-      paper.reserve(Area.around(spot, vec2(3.0, 3.0)))
-    }
+    if crossing.measured_spot(sheet) is some(spot) { kept_clear.push(spot) }
   }
 
+  paper.traced = paper.cells
+  for spot in kept_clear { paper.reserve(Area.around(spot, clearance)) }
   paper
+}
+
+// Returns where lines of one kind stop, other than at the face or the strip's edge.
+fn landmarks(sheet: Sheet, face: Millimeters, segments: [Segment]) -> List<Spot> {
+  var ends = List<Point>()
+  for at, segment in segments {
+    if segments.get(at - 1)?.end != segment.start { ends.push(segment.start) }
+    if segments.get(at + 1)?.start != segment.end { ends.push(segment.end) }
+  }
+
+  cuts = [sheet.drawn.from, sheet.drawn.to, face]
+  ends.retain(end => not cuts.has(end.chainage) and end.offset.abs() < sheet.foot)
+  ends.map(end => sheet.place(end))
 }
 
 fn Paper.add_line(edit self, start: Spot, end: Spot, owner: Size) {
@@ -87,7 +122,8 @@ fn Paper.reserve(edit self, area: Area) {
   }
 }
 
-fn Paper.has_room(self, area: Area, owner: Size) -> Bool {
+// The area may cover the `owner`'s trace, if one is given.
+fn Paper.has_room(self, area: Area, owner: Size?) -> Bool {
   (near, far) = (area.corner - 1.5, area.opposite + 1.5)
   if near.min(@strip.corner) != @strip.corner or far.max(@strip.opposite) != @strip.opposite {
     return false
@@ -98,7 +134,8 @@ fn Paper.has_room(self, area: Area, owner: Size) -> Bool {
   (first, last) = (cell_at(area.corner), cell_at(area.opposite))
   for column in first.0..=last.0 {
     for row in first.1..=last.1 {
-      if @cells.get((column, row)) is some(use) and use != :only_trace(owner) { return false }
+      use = @cells.get((column, row)) else continue
+      if not (use is :only_trace(trace) and owner == trace) { return false }
     }
   }
 
@@ -121,40 +158,118 @@ fn spots_along(sheet: Sheet, segments: [Segment]) -> List<Spot> {
 
 data Label { owner: Size, lines: List<Text>, area: Area }
 
-// Reserves the free one of `spots` that's nearest to `wanted`, or else to the middle one.
-fn Paper.place(
-  edit self,
-  owner: Size,
-  take lines: List<Text>,
-  spots: [Spot],
-  wanted: Spot? = none,
-) -> Label? {
-  goal = wanted else try spots.get(spots.size / 2)
-  width = try lines.map(line => line.char_list().sum(letter_width)).max()
-  size = vec2(width + 0.6, F64(lines.size) * line_height + 0.4)
-  middle = try spots
-    .filter(spot => @has_room(Area.around(spot, size), owner))
+fn size_of(lines: [Text]) -> Spot {
+  width =
+    lines.map(line => line.char_list().sum(letter_width)).max() else panic("a label has a line")
+  vec2(width + 0.6, F64(lines.size) * line_height + 0.4)
+}
+
+// The part of a trace that's on one side of the face, which gets one label.
+data Side { owner: Size, is_ahead: Bool, spots: List<Spot>, landmarks: List<Spot> }
+
+// Reserves room for the first of `wordings` that fits on the trace, or else beside it. That's as
+// near as can be to `wanted`, or else to the trace's middle.
+fn Paper.place(edit self, side: Side, wordings: [List<Text>], wanted: Spot? = none) -> Label? {
+  goal = wanted else try side.spots.get(side.spots.size / 2)
+  for is_beside in [false, true] {
+    for lines in wordings {
+      size = size_of(lines)
+      found = if is_beside { @room_beside(side, size, goal) } else { @room_on(side, size, goal) }
+      middle = found else continue
+      area = Area.around(middle, size)
+      @reserve(area)
+      return Label { owner: side.owner, lines, area }
+    }
+  }
+
+  none
+}
+
+fn Paper.room_on(self, side: Side, size: Spot, goal: Spot) -> Spot? {
+  side.spots
+    .filter(spot => @has_room(Area.around(spot, size), side.owner))
     .min_by(spot => (spot - goal).length_squared())
-  area = Area.around(middle, size)
-  @reserve(area)
-  Label { owner, lines, area }
+}
+
+fn Paper.room_beside(self, side: Side, size: Spot, goal: Spot) -> Spot? {
+  if not side.is_short(size) { return none }
+
+  // A label off the trace's tip looks as if it hid more of the trace, so that counts as further.
+  along = (side.spots[side.spots.size - 1] - side.spots[0]).normalize_or_zero()
+  choices = (side.landmarks + [goal])
+    .flat_map(anchor => middles_around(anchor, size).map(middle => (anchor, middle)))
+    .sorted_by(((_, middle)) => (middle - goal).length() + 2.0 * (middle - goal).dot(along).abs())
+  for (anchor, middle) in choices {
+    if (middle.x > @face_x) != side.is_ahead { continue }
+    area = Area.around(middle, size)
+    if @has_room(area, none) and @is_in_sight(area, anchor, side.owner) { return middle }
+  }
+
+  none
+}
+
+// With another trace between a label and its own, it would seem to belong to that one.
+fn Paper.is_in_sight(self, area: Area, anchor: Spot, owner: Size) -> Bool {
+  edge = area.nearest_to(anchor)
+  steps = step_count(anchor, edge)
+  for step in 1..=steps {
+    cell = cell_at(anchor.mix(edge, F64(step) / F64(steps)))
+    if cell == cell_at(anchor) { continue }
+    if @traced.get(cell) is some(use) and use != :only_trace(owner) { return false }
+  }
+
+  true
+}
+
+// A trace that gets further than this from its landmarks has room for a label next to its symbol.
+fn Side.is_short(self, size: Spot) -> Bool {
+  reach = 2.0 * (size + clearance).length()
+  @spots.all(spot => @landmarks.any(landmark => (spot - landmark).length() <= reach))
+}
+
+// Returns where the middle of a label can go, to be just outside the clearance around `anchor`.
+fn middles_around(anchor: Spot, size: Spot) -> List<Spot> {
+  var middles = List<Spot>()
+  for gap in [0.5, 1.0, 2.0] {
+    step = (size + clearance) / 2.0 + vec2(gap, gap)
+    for across in [-1.0, 1.0] {
+      for slide in [0.0, -0.5, 0.5, -1.0, 1.0] {
+        middles.push(anchor + step.times(vec2(slide, across)))
+        middles.push(anchor + step.times(vec2(across, slide)))
+      }
+    }
+  }
+
+  middles
 }
 
 fn arrange(sheet: Sheet, face: Millimeters, crossings: [Crossing]) -> List<Label> {
   var paper = Paper(sheet, face, crossings), labels = List<Label>()
   for owner, crossing in crossings {
     (id, measured) = (crossing.reading.id, crossing.measured_spot(sheet))
-    dug = spots_along(sheet, crossing.piece.observed + crossing.piece.inferred)
-    in_full = if measured is none {
-      none
-    } else {
-      paper.place(owner, [id, crossing.reading.orientation.notation()], dug, measured)
+    piece = crossing.piece
+    dug = Side {
+      owner,
+      is_ahead: false,
+      spots: spots_along(sheet, piece.observed) + spots_along(sheet, piece.inferred),
+      landmarks: landmarks(sheet, face, piece.observed) + landmarks(sheet, face, piece.inferred),
     }
 
-    if (in_full else paper.place(owner, [id], dug, measured)) is some(label) { labels.push(label) }
+    var wordings: List<List<Text>> = [[id]]
+    if measured is not none {
+      wordings.insert(0, [id, crossing.reading.orientation.notation()])
+    }
 
-    ahead = spots_along(sheet, crossing.piece.predicted)
-    if paper.place(owner, ["{id}?"], ahead) is some(label) { labels.push(label) }
+    if paper.place(dug, wordings, measured) is some(label) { labels.push(label) }
+
+    ahead = Side {
+      owner,
+      is_ahead: true,
+      spots: spots_along(sheet, piece.predicted),
+      landmarks: landmarks(sheet, face, piece.predicted),
+    }
+
+    if paper.place(ahead, [["{id}?"]]) is some(label) { labels.push(label) }
   }
 
   labels

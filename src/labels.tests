@@ -70,3 +70,51 @@ test "a label is as wide as its id, whatever the letters" {
   area = labels_for([Reading { ..across(132_000), id }])[0].area
   expect area.opposite.x - area.corner.x >= 20.0 * font_size * width / 1000.0
 }
+
+fn Area.distance_to(self, spot: Spot) -> F64 { (@nearest_to(spot) - spot).length() }
+
+fn with_size(reading: Reading, diameter: Millimeters) -> Reading {
+  Reading { ..reading, persistence: :disc(diameter) }
+}
+
+test "a short trace has its whole label beside it, and not off its tip" {
+  [label] = labels_for([with_size(across(130_000), each(100, 1000))]) else panic("it has a label")
+  expect label.lines == ["K130", "000/90"]
+  expect label.area.corner.y < 156.54 < label.area.opposite.y
+  expect 1.5 <= label.area.distance_to(vec2(78.0, 156.54)) < 3.0
+}
+
+test "a label is on a dotted trace that has room for it" {
+  along = fracture(130_000, 0, 90.0, 90.0)
+  reading = Reading { ..with_size(along, 8000), seen: Span { from: 129_500, to: 130_500 } }
+  [label] = labels_for([reading]) else panic("it has a label")
+  expect label.area.corner.y < 156.54 < label.area.opposite.y
+  expect [38.0, 73.0, 83.0, 118.0].all(x => label.area.distance_to(vec2(x, 156.54)) >= 1.5)
+  expect 38.0 < label.area.corner.x < 118.0
+}
+
+test "a trace that's alone has a label, whatever its size and however little was seen" {
+  (direction, followed) = (each(0.0, 45.0, 80.0, 90.0), each(0, 400, 900))
+  reading = Reading {
+    ..with_size(
+      fracture(each(126_200, 132_000), each(0, 10_000), direction, 90.0),
+      100 + 400 * each(0..12),
+    ),
+    id: each("1", "Fault-12b"),
+  }
+
+  seen = Span { from: reading.chainage - followed, to: reading.chainage + followed }
+  expect labels_for([Reading { ..reading, seen }]).size == 1
+}
+
+test "labels beside a short trace keep to their sides of the face" {
+  reading = with_size(fracture(139_900, 0, each(45.0, 90.0), 90.0), 600)
+  [seen, ahead] = labels_for([reading]) else panic("there are two labels")
+  expect seen.area.opposite.x < 178.0 < ahead.area.corner.x and ahead.lines == ["K139?"]
+}
+
+test "a label isn't put beside a long trace, or where other traces leave no room" {
+  expect labels_for([130_000, 130_100].map(at => with_size(across(at), 10_000))).is_empty()
+  hemmed_in = [with_size(across(130_000), 500), across(129_700), across(130_300)]
+  expect labels_for(hemmed_in).all(label => label.owner != 0)
+}
