@@ -136,8 +136,7 @@ pub fn Atlas.draw(self, sheet: Sheet, title: Str) -> Text {
   height = max(layout.usual_page_height, max(sheet.bottom() + 27.0, @legend.bottom + 10.0))
   svg.document("{title}, {caption(sheet)}", vec2(layout.page_width, height), [
     header(sheet, title),
-    frame.draw(sheet, @survey.tunnel),
-    strip.draw(sheet, crossings),
+    strip.draw(sheet, @survey.tunnel, crossings),
     labels.draw(sheet, @survey.tunnel.face, crossings),
     footer(sheet),
     @plot_backdrop,

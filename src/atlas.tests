@@ -161,6 +161,16 @@ test "dots never hide or break a solid line, whichever row comes first" {
   expect ink_on_wall(readings, 108.0).all(ink => ink != "white")
 }
 
+test "dots that reach the face or the strip's edge don't break its line" {
+  (at, x) = each((0, 277.9), (1, 177.7))
+  page = marks(drawings([seen_only_where_measured(fracture(130_000, 0, 90.0, 90.0))])[at])
+  expect pages.stroke_at(page, vec2(x, 156.9)) == svg.ink
+}
+
+test "the face's line doesn't hide a dotted trace that lies in the face" {
+  expect_dots(ink_on_wall([seen_only_where_measured(meeting_right_wall(140_000, 135.0))], 178.0))
+}
+
 test "a prediction is thinner than an observation, the key shows both, and nothing else is dashed" {
   page = marks(drawings([fracture(137_000, 0, 135.0, 90.0)])[1])
   [dashed, solid] = page.filter(mark => mark.fracture is not none) else panic("there are two lines")

@@ -8,13 +8,15 @@ import ./svg { faint_ink, ink, soft_ink }
 import ./symbols
 import ./tunnel { Tunnel }
 
-pub fn draw(sheet: Sheet, tunnel: Tunnel) -> Html {
+// `underlay` goes over the rulers' faint lines, and under the strip's outline and the face.
+pub fn draw(sheet: Sheet, tunnel: Tunnel, underlay: Html) -> Html {
   corner = vec2(sheet.x(sheet.drawn.from), sheet.top())
   opposite = vec2(sheet.x(sheet.drawn.to), sheet.bottom())
   Html.join([
     undug_ground(sheet, tunnel.face),
     chainage_ruler(sheet),
     section_ruler(sheet, tunnel.section),
+    underlay,
     svg.rectangle(corner, opposite, "none", outline: ink),
     face_line(sheet, tunnel.face),
   ])

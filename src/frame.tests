@@ -6,7 +6,7 @@ import ./samples { north_tunnel }
 fn frames(scale: layout.Scale) -> List<Text> {
   tunnel = north_tunnel()
   sheets = layout.sheets(Span { from: 103_000, to: 160_000 }, scale, tunnel.section)
-  sheets.map(sheet => draw(sheet, tunnel).xml())
+  sheets.map(sheet => draw(sheet, tunnel, "").xml())
 }
 
 test "only rock beyond the face is tinted and called predicted" {

@@ -1,12 +1,15 @@
-// Draws the traces on a sheet's strip.
+// Draws a sheet's strip, with the traces on it.
 import markup
 import ./families { Group }
+import ./frame
 import ./layout { Sheet }
-import ./lining { Point, Segment }
+import ./lengths { Millimeters }
+import ./lining { Point, Segment, Span }
 import ./pieces { Piece }
 import ./readings { Reading }
 import ./svg { Spot }
 import ./symbols
+import ./tunnel { Tunnel }
 
 // A fracture whose trace crosses a sheet, wherever it was measured.
 pub data Crossing { reading: Reading, group: Group, piece: Piece }
@@ -17,9 +20,22 @@ pub fn Crossing.measured_spot(self, sheet: Sheet) -> Spot? {
   sheet.place(Point { chainage: @reading.chainage, offset: @reading.offset })
 }
 
-pub fn draw(sheet: Sheet, crossings: [Crossing]) -> Html {
+pub fn draw(sheet: Sheet, tunnel: Tunnel, crossings: [Crossing]) -> Html {
+  // Dots go under the strip's outline and the face, unless the face's line would hide a row of
+  // them.
+  var under: Html = "", over: Html = ""
+  for crossing in crossings {
+    edit layer = if runs_along_face(sheet, tunnel.face, crossing.piece.inferred) {
+      over
+    } else {
+      under
+    }
+
+    layer.add(draw_inferred(sheet, crossing))
+  }
+
   // Dots and dashes come first, so that their clearings can't cut a gap in an observation.
-  var drawing = Html.join(crossings.map(crossing => draw_inferred(sheet, crossing)))
+  var drawing = Html.join([frame.draw(sheet, tunnel, under), over])
   for crossing in crossings { drawing.add(draw_predicted(sheet, crossing)) }
   for crossing in crossings { drawing.add(draw_observed(sheet, crossing)) }
   for crossing in crossings {
@@ -29,6 +45,13 @@ pub fn draw(sheet: Sheet, crossings: [Crossing]) -> Html {
   }
 
   drawing
+}
+
+// That's for 3 mm of paper or more, within half a millimeter of it.
+fn runs_along_face(sheet: Sheet, face: Millimeters, segments: [Segment]) -> Bool {
+  near = Span { from: face - sheet.scale / 2, to: face }
+  segments.filter_map(segment => segment.clip(near)).sum(part => part.length())
+    >= F64(3 * sheet.scale)
 }
 
 fn draw_inferred(sheet: Sheet, crossing: Crossing) -> Html {
