@@ -30,6 +30,7 @@ pub fn Piece.cut(trace: [Segment], sheet: Span, face: Millimeters, seen: Span) -
 
   // Nothing within that stretch is inferred, even if it lies in one of its ends.
   claim every segment in result.inferred { is_outside(segment, seen) }
+  claim if seen == lining.everywhere { result.inferred.is_empty() }
 
   // What lies in the face itself can be seen.
   claim every segment in result.predicted {

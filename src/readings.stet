@@ -94,6 +94,7 @@ fn parse_separated(
   var readings = List<Reading>(), ids = Set<Text>()
   while next_filled(edit rows, separator) {
     invariant have_different_ids(readings) and every earlier in readings { ids.has(earlier.id) }
+    invariant readings.size == next_filled.calls.size - 1
 
     if rows.row.size != header.size { fail InvalidTable.bad_row(rows.line, :uneven_row) }
     reading = parse_row(Row { header, cells: rows.row }, separator, tunnel, usual) catch mistake {
