@@ -27,7 +27,8 @@ None.
 - Every reading needs an id of its own. Headers may be in any case and order, blank rows are skipped, and a decimal comma is read only between semicolons.
 - A row needs as many cells as the header. Only a column that's ignored may appear twice.
 - A quoted cell may have several lines. But if it also has a whole row's separators, with a number between them, it's refused as rows caught between stray quotes or ditto marks.
-- A trace that lies exactly in the face is in dug rock, so it's solid or dotted, and never dashed. If it's dotted, its dots take the place of the face's line there.
+- A trace that lies exactly in the face is in dug rock, so it's solid or dotted, and never dashed.
+- Dots that run along the face or the strip's outline take the place of that line there.
 - A fracture that lies exactly in a wall is drawn there as one line through its reading.
 - Where a disc's rim only touches the lining at a single point, nothing is drawn.
 - A blank `seen_to` sets no limit, so that fracture's dashes turn solid when the face moves on.

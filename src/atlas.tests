@@ -171,6 +171,15 @@ test "the face's line doesn't hide a dotted trace that lies in the face" {
   expect_dots(ink_on_wall([seen_only_where_measured(meeting_right_wall(140_000, 135.0))], 178.0))
 }
 
+test "the strip's outline doesn't hide a dotted trace that runs along it" {
+  expect_dots(ink_on_wall([seen_only_where_measured(meeting_right_wall(125_000, 135.0))], 28.0))
+
+  page = marks(drawings([seen_only_where_measured(fracture(110_000, 10_854, 0.0, 0.0))])[1])
+  expect_dots(List.filled_by(300, step => {
+    pages.stroke_at(page, vec2(40.0 + F64(step) / 20.0, 48.0)) else "white"
+  }))
+}
+
 test "a prediction is thinner than an observation, the key shows both, and nothing else is dashed" {
   page = marks(drawings([fracture(137_000, 0, 135.0, 90.0)])[1])
   [dashed, solid] = page.filter(mark => mark.fracture is not none) else panic("there are two lines")

@@ -21,16 +21,11 @@ pub fn Crossing.measured_spot(self, sheet: Sheet) -> Spot? {
 }
 
 pub fn draw(sheet: Sheet, tunnel: Tunnel, crossings: [Crossing]) -> Html {
-  // Dots go under the strip's outline and the face, unless the face's line would hide a row of
-  // them.
+  // Dots go under the strip's outline and the face, unless that would hide a row of them.
   var under: Html = "", over: Html = ""
   for crossing in crossings {
-    edit layer = if runs_along_face(sheet, tunnel.face, crossing.piece.inferred) {
-      over
-    } else {
-      under
-    }
-
+    is_over = runs_along_edge(sheet, tunnel.face, crossing.piece.inferred)
+    edit layer = if is_over { over } else { under }
     layer.add(draw_inferred(sheet, crossing))
   }
 
@@ -47,11 +42,19 @@ pub fn draw(sheet: Sheet, tunnel: Tunnel, crossings: [Crossing]) -> Html {
   drawing
 }
 
-// That's for 3 mm of paper or more, within half a millimeter of it.
-fn runs_along_face(sheet: Sheet, face: Millimeters, segments: [Segment]) -> Bool {
-  near = Span { from: face - sheet.scale / 2, to: face }
-  segments.filter_map(segment => segment.clip(near)).sum(part => part.length())
-    >= F64(3 * sheet.scale)
+// A trace runs along the face or the outline if it's within half a millimeter of it for 3 mm.
+fn runs_along_edge(sheet: Sheet, face: Millimeters, segments: [Segment]) -> Bool {
+  margin = sheet.scale / 2
+  var near = segments.filter(segment => {
+    min(segment.start.offset.abs(), segment.end.offset.abs()) >= sheet.foot - margin
+  })
+
+  for edge in [sheet.drawn.from, min(sheet.drawn.to, face)] {
+    band = Span { from: edge - margin, to: edge + margin }
+    near += segments.filter_map(segment => segment.clip(band))
+  }
+
+  near.sum(part => part.length()) >= F64(3 * sheet.scale)
 }
 
 fn draw_inferred(sheet: Sheet, crossing: Crossing) -> Html {
