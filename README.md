@@ -18,6 +18,31 @@ A CSV file, separated by commas, semicolons or tabs, with a row for each fractur
 - `place` is where that point is on the lining, looking toward the face. `L1.5` and `R4` are a side and a height above the floor, `crown` is the top, and a plain number is the distance along the lining from the crown, negative to the left.
 - `dip` is the steepness, from 0 to 90, and `dip_direction` is the compass direction in which the fracture slopes down.
 
+## How far a fracture runs, and how much was seen
+Without more columns, a fracture is an endless plane, and its trace is solid wherever the tunnel is dug. Three optional ones say more:
+
+    id,chainage,place,dip,dip_direction,persistence,seen_from,seen_to
+    K9,1211.4,R1.6,68,104,endless,1208,1216
+    K19,1229.9,crown,80,049,,,
+    K23,1234.2,L3.5,35,334,16,1233,1236
+
+- `persistence` is the fracture's size, from 0.1 to 10,000 m, or `endless`. A blank cell or a missing column takes `--persistence`.
+- `seen_from` and `seen_to` are the chainages between which the trace was followed. A blank cell or a missing column sets no limit on that side. The stretch has to include the reading's own chainage, and `seen_to` can't be beyond the face. It may be longer than the trace, but never lengthens it.
+
+A fracture with a size is drawn as a flat disc of that diameter, centered on the measured point. **The disc is an assumption.** A real fracture needn't be round or flat, and was seldom measured at its middle, so it may stop sooner or run further than the sheet shows. The trace is every point of the plane's trace within half the persistence of the measured point, in a straight line and not around the lining. So it can have separate parts, such as one on each wall.
+
+Up to the face, a trace is solid within the stretch that was seen, its ends included. The rest of it is *inferred*, and dotted. So when the face moves on past `seen_to`, dashes turn into dots.
+
+    tmp/main examples/north-drive-mapped.csv --out tmp/mapped --persistence 8 \
+      --heading 25 --width 10 --height 8 --face 1238 --title "North drive"
+
+When the file has any of the three columns, or `--persistence` is given, the list has two more columns:
+
+    id   chainage  dir/dip  seen  inferred  predicted
+    K23  1234.2    334/35   3.3   15        to 1241.6
+
+`seen` and `inferred` are the meters of solid and of dotted trace on all the sheets, measured along the lining, to the nearest 0.1. `predicted` goes by the furthest point that's drawn. A fracture that reaches no sheet is still listed, and none of this changes a family.
+
 ## Options
 | Option | Meaning | Default |
 |-|-|-|
@@ -29,6 +54,7 @@ A CSV file, separated by commas, semicolons or tabs, with a row for each fractur
 | `--gradient` | the rise toward the face, in percent | 0 |
 | `--ahead` | how far beyond the face to predict | 20 |
 | `--from` | the chainage to start at | the start of the sheet with the first reading |
+| `--persistence` | the size of a fracture whose row gives none, from 0.1 to 10,000 or `endless` | endless |
 | `--scale` | draw at 1:N | the largest of 1:50, 1:100, 1:200, 1:500 … that fits |
 | `--spread` | the largest angle between a fracture and its family's mean. Two families are at least one and a half times this apart | 20 |
 | `--min-family` | the fewest fractures in a family | 3, or 5% of the readings if that's more |
@@ -43,23 +69,23 @@ A CSV file, separated by commas, semicolons or tabs, with a row for each fractur
 Readings alone can't always tell a set's fringe from a second set. A smaller `--spread` parts sets that are close, and a widely scattered set can still need a larger one.
 
 ## Reading a sheet
-The lining is seen from above, with the digging going to the right, the left wall at the top and the crown along the middle. A symbol marks where each fracture was measured. Traces are solid up to the face, and beyond it they're dashed, on a tinted ground. The plot shows poles on an equal-area net of the lower hemisphere. Orientations are written as dip direction/dip.
+The lining is seen from above, with the digging going to the right, the left wall at the top and the crown along the middle. A symbol marks where each fracture was measured. Up to the face, traces are solid where they were seen and dotted where they're inferred. Beyond it they're dashed, on a tinted ground. A label is on its trace, or beside one that's too short for it, and never hides where the trace dies out or turns dotted. The plot shows poles on an equal-area net of the lower hemisphere. Orientations are written as dip direction/dip.
 
 ## What's proved
 The proofs stop where floating-point arithmetic and the writing of text begin, and they don't rule out a crash.
 
-- **Readings.** Each row that's found below the header gives one reading, or the file is refused. No two readings share an id, and none is beyond the face. Finding the rows that aren't blank, and reading their cells, are only tested.
+- **Readings.** Each row that's found below the header gives one reading, or the file is refused. No two readings share an id, and none is beyond the face. Each seen stretch includes its reading, and either ends by the face or has no end. Finding the rows that aren't blank, and reading their cells, are only tested.
 - **Families.** Each reading is in exactly one group: a family, or the ungrouped. A reading is in the family whose mean is nearest to it, if that's within the spread, and is otherwise ungrouped. No two families' means are nearer than one and a half times the spread. No family has fewer members than the search was asked for, or more than the family before it. That the search finds the families that are there, that each mean is its members' mean, and turning degrees into these limits are only tested.
 - **Steep fractures.** A plane gets the same group whichever way its pole points. Turning it to slope the opposite way changes its likeness to any other plane by no more than a limit, which shrinks to nothing as it nears the vertical. Turning degrees into poles and likenesses is only tested.
-- **What each sheet is given to draw.** That's every fracture whose trace reaches the sheet, each with its own reading and family. Cutting a trace for a sheet loses no branch of it, and moves none by more than a millimeter. The observed part never goes beyond the face, and the predicted part never goes behind it. Working out the trace, and drawing it, are only tested.
+- **What each sheet is given to draw.** That's every fracture whose trace reaches the sheet, each with its own reading and family. Cutting a trace for a sheet loses no branch of it, and moves none by more than a millimeter. The observed and inferred parts never go beyond the face, and the predicted part never goes behind it. Up to the face, the trace is observed within its reading's seen stretch and nowhere else, and inferred everywhere outside it and nowhere inside. Working out the trace, ending it at the disc's rim, and drawing it are only tested.
 - **Joins.** The sheets cover the stretch with no gap or overlap, on strips of one scale and width, and no sheet's stretch is longer than its strip. Two neighboring sheets are given exactly the same points of each fracture on the edge that they share.
 - **Saving.** Nothing is written or removed until the readings are accepted, or in a run that exits with 1 or 2. A file is removed only if its name is taken for a sheet's, and never once saving has begun. A failed save ends the run with 3, and a run that accepts its readings succeeds only after a save for each sheet. Recognizing the names, and that every old sheet goes, are only tested.
 
 ## What's only tested
-- The geometry: that traces are complete and within 2 mm of their planes. Some tests run the whole command for level, rising and falling tunnels, and measure the saved sheets against a separate model (src/model.tests).
+- The geometry: that traces are complete and within 2 mm of their planes, and end within 2 mm of their discs' rims. Some tests run the whole command for level, rising and falling tunnels, and measure the saved sheets against a separate model (src/model.tests).
 - Finding families: that one scattered set gives one family, and two that are 40 degrees apart give two, in at least 95 of 100 surveys. Also that a set's middle stays whole, that tight sets stay apart or are taken together as above, that the rows' order doesn't matter, and that no tight crowd is left ungrouped where there's room for it as a family.
-- The drawing, which the tests read back from the SVG: the scale and rulers, the joins, visible dashes and tint beyond the face and nowhere else, even where predictions run together, the labels, the legend and the plot.
-- That the printed list has each fracture once, in the family that the sheets show, and with the right forecast.
+- The drawing, which the tests read back from the SVG: the scale and rulers, the joins, visible dashes and tint beyond the face and nowhere else, even where predictions run together, dots that stay dots in a bundle and never break a solid line, the labels, the legend and the plot.
+- That the printed list has each fracture once, in the family that the sheets show, with the right forecast, and with the lengths that the sheets hold. That sizes and seen stretches change no family.
 - The options and their defaults, the messages, and saving when the disk fails or two runs overlap.
 
-A survey of 100,000 readings over 57 km took about 20 seconds, and made 2,281 sheets.
+A survey of 100,000 readings over 57 km took about 20 seconds, and made 2,281 sheets. With sizes and seen stretches it took 15 to 30 seconds.

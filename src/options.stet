@@ -15,7 +15,9 @@ type Distance = Meters where it >= 0.0, "can't be negative"
 
 // Draws where fractures cut a tunnel's walls and roof, unrolled flat, and lists their families.
 pub data Options {
-  readings: cli.File,  // a CSV file with the columns id, chainage, place, dip and dip_direction
+  // a CSV file with the columns id, chainage, place, dip and dip_direction, and optionally
+  // persistence, seen_from and seen_to
+  readings: cli.File,
   out: cli.File,  // where to save the sheets, in place of those of an earlier run
   heading: Bearing,  // the compass direction of the digging
   gradient: Gradient = 0.0,  // the rise toward the face
