@@ -220,7 +220,8 @@ test "the key on every sheet explains dots, just if some sheet has any" {
 // Round caps would narrow the gaps between dashes, and a style or an inherited pattern could undo
 // the dashes altogether. Teach the pages module about a new attribute before you add it here.
 test "a sheet uses only the parts of SVG that these tests understand" {
-  for token in html.tokens(drawings(random_readings(0, 140_000))[1]) {
+  endless = random_readings(0, 140_000)
+  for token in html.tokens(drawings(each(endless, with_limits(endless, 140_000)))[1]) {
     :start(tag) = token else continue
     understood = match tag.name {
       "svg" => "xmlns width height viewbox font-family stroke-linejoin"
