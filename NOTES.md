@@ -1,7 +1,7 @@
 # Notes
 
 ## Open questions
-None.
+- Should a fault's dots go in front of a solid joint? The ticket puts faults in front of the other traces, but rule 10 says that dots never hide or break a solid trace. The rule is kept, so there the joint is on top.
 
 ## Rules that must always hold
 1. A trace is drawn wherever its fracture's disc, or its endless plane, cuts the lining on a sheet, and nowhere else. It's to the scale on the sheet.
@@ -16,6 +16,8 @@ None.
 10. Dots look like neither solid lines nor dashes, even where traces run together, and never hide or break a solid trace.
 11. A label never hides the place where its fracture dies out, or turns from solid to dotted.
 12. A persistence or a seen stretch never changes a family. A run that gives neither has no sign of them in its list or on its sheets.
+13. Every fault that reaches a sheet is drawn heavy there, and nothing else is. Rules 5, 9 and 10 hold for it too, so it's heavy in its dots and dashes.
+14. Marking a fault changes no family, length or forecast, and moves no trace. A file without the `fault` column has no sign of faults in its list or on its sheets.
 
 ## Other rules
 - The heading and the dip directions are measured from the same north. Nothing corrects for magnetic declination.
@@ -28,7 +30,7 @@ None.
 - A row needs as many cells as the header. Only a column that's ignored may appear twice.
 - A quoted cell may have several lines. But if it also has a whole row's separators, with a number between them, it's refused as rows caught between stray quotes or ditto marks.
 - A trace that lies exactly in the face is in dug rock, so it's solid or dotted, and never dashed.
-- Dots that run along the face or the strip's outline take the place of that line there.
+- Dots that run along the face or the strip's outline take the place of that line there. On such a sheet, a fault's dots may nick those lines too.
 - A fracture that lies exactly in a wall is drawn there as one line through its reading.
 - Where a disc's rim only touches the lining at a single point, nothing is drawn.
 - A blank `seen_to` sets no limit, so that fracture's dashes turn solid when the face moves on.
@@ -39,8 +41,9 @@ None.
 - Where the rules allow several groupings, more families are preferred, and then fewer ungrouped fractures. The search doesn't try every grouping, so among evenly scattered readings it can miss a better one.
 - An angle of exactly `--spread` is within it, and means exactly one and a half times that apart are far enough. With a `--spread` over 60, there's at most one family.
 - After 35 families, their colors and symbols repeat. A title is cut short in the sheet's header after 70 characters.
-- Where predictions or inferred traces run together, only the uppermost one's dashes or dots show, and a solid trace covers dots. A prediction that's shorter than a dash is told by its thin line and the tinted ground.
-- A label is shortened to its id, or left out, if it would hide another trace. A prediction's label ends in a question mark. In a browser, pointing at any trace shows its id.
+- Where predictions or inferred traces run together, only the uppermost one's dashes or dots show, and a solid trace covers dots. A prediction that's shorter than a dash is told by its thin line and the tinted ground. A fault's isn't thin, so it has a gap however short it is.
+- Symbols go in front of every trace, even a fault's.
+- A label is shortened to its id, or left out, if it would hide another trace, or any of a fault's width. A prediction's label ends in a question mark. In a browser, pointing at any trace shows its id.
 - A label goes beside a short trace only if not even its id fits on it. It's then within 5 mm of the trace, on the same side of the face and with no other trace between, or else it's left out.
 - On each sheet, a fracture has at most one label on each side of the face, however many parts its trace has.
 - In the list, a length halfway between two tenths is rounded up. One under 0.05 m is written as 0, though it's drawn.
