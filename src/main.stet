@@ -37,8 +37,12 @@ fn main() -> u8 {
     return stop(3, "the sheets are incomplete: {e}")
   }
 
-  with_lengths = measured.has_optional_columns or options.persistence is not none
-  io.with_stdout(add => add(report.write(atlas, with_lengths))) catch e {
+  columns = report.Columns {
+    fault: measured.has_fault_column,
+    lengths: measured.has_length_columns or options.persistence is not none,
+  }
+
+  io.with_stdout(add => add(report.write(atlas, columns))) catch e {
     return stop(3, "the list is incomplete: {e}")
   }
 

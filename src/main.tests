@@ -247,7 +247,7 @@ test "a reader that goes away ends the tool with 141" with scenarios {
 }
 
 // A row of the printed list. `group` is its heading, as in "Family 1, mean 040/89".
-data Listed { group: Text, lengths: List<Text>, forecast: Text }
+data Listed { group: Text, is_fault: Bool, lengths: List<Text>, forecast: Text }
 
 // All that a run makes: the list, by id, and the marks on each sheet.
 data Outcome { listed: Map<Text, Listed> = Map(), sheets: List<List<Mark>> = [] }
@@ -257,23 +257,30 @@ fn run_survey(site: Site, rows: [Row], more_options: Str = "") -> Outcome {
   ran = run_command("in.csv --out sheets {site.options()} {more_options}")
   expect ran.exit_code == 0
 
-  var outcome = Outcome { sheets: saved_sheets() }
-  forecast_at = if ran.stdout.contains("inferred") { 5 } else { 3 }
-  for block in ran.stdout.split_text("\n\n") {
+  outcome = Outcome { listed: read_listing(ran.stdout), sheets: saved_sheets() }
+  expect outcome.listed.keys().sorted() == rows.map(row => row.id).sorted()
+  outcome
+}
+
+fn read_listing(listing: Str) -> Map<Text, Listed> {
+  var listed = Map<Text, Listed>()
+  lengths_at = if listing.contains("dir/dip  fault") { 4 } else { 3 }
+  forecast_at = if listing.contains("inferred") { lengths_at + 2 } else { lengths_at }
+  for block in listing.split_text("\n\n") {
     for at, line in block.lines() {
       if at < 2 { continue }
       cells = line.words().list()
-      expect not outcome.listed.has(cells[0])
-      outcome.listed[cells[0]] = Listed {
+      expect not listed.has(cells[0])
+      listed[cells[0]] = Listed {
         group: block.cut(':').0,
-        lengths: cells[3..forecast_at].map(cell => Text(cell)),
+        is_fault: cells[3] == "yes",
+        lengths: cells[lengths_at..forecast_at].map(cell => Text(cell)),
         forecast: cells[forecast_at..].join(" "),
       }
     }
   }
 
-  expect outcome.listed.keys().sorted() == rows.map(row => row.id).sorted()
-  outcome
+  listed
 }
 
 fn saved_sheets() -> List<List<Mark>> {
@@ -587,10 +594,9 @@ fn expect_listing(contents: Str, options: Str, listing: Str) {
   expect ran.exit_code == 0 and ran.stdout == listing
 
   drawn = saved_sheets().flat_map(page => page)
-  for line in listing.lines() {
-    [id, _, lie, seen, inferred, _, ..] = line.words().list() else continue
-    if not lie[0].is_digit() { continue }
-    expect_lengths(drawn.filter(mark => mark.id() == id), seen, inferred)
+  for id, listed in read_listing(listing) {
+    paths = drawn.filter(mark => mark.id() == id)
+    if listed.lengths is [seen, inferred] { expect_lengths(paths, seen, inferred) }
   }
 }
 
@@ -740,5 +746,107 @@ test "sizes and seen stretches change no family, and the sheets hold the listed 
       [seen, inferred] = listed.lengths else panic("the list has both lengths")
       expect_lengths(drawn.filter(mark => mark.id() == id), seen, inferred)
     }
+  })
+}
+
+test "the list marks each fault, which is grouped like any other fracture" with scenarios {
+  contents = """
+    id,chainage,place,dip,dip_direction,fault
+    F1,82,L2,70,130,yes
+    K1,80,R1,72,126,no
+    K2,97,crown,68,134,
+    K3,90,R2,20,300,No
+    """
+  listing = """
+    Family 1, mean 130/70: 3 fractures
+      id  chainage  dir/dip  fault  predicted
+      F1  82        130/70   yes    -
+      K1  80        126/72   -      -
+      K2  97        134/68   -      to 104.3
+
+    Ungrouped: 1 fracture
+      id  chainage  dir/dip  fault  predicted
+      K3  90        300/20   -      to 109.5
+
+    """
+  with_tool(() => expect_listing(contents, "--face 100", listing))
+}
+
+test "the fault column comes before the lengths" with scenarios {
+  contents = """
+    id,chainage,place,dip,dip_direction,persistence,seen_from,seen_to,fault
+    F1,90,crown,90,100,endless,,,YES
+    F2,88,crown,90,280,10,,,Yes
+    K1,98,L1,0,0,10,97,99,no
+    """
+  listing = """
+    Ungrouped: 3 fractures
+      id  chainage  dir/dip  fault  seen  inferred  predicted
+      F1  90        100/90   yes    21.7  0         -
+      F2  88        280/90   yes    10.5  0         -
+      K1  98        000/00   -      2     5         to 103
+
+    """
+  with_tool(() => expect_listing(contents, "--face 100", listing))
+}
+
+test "a fault that reaches no sheet is still marked in the list" with scenarios {
+  contents = """
+    Fault;ID;Chainage;Place;Dip;Dip Direction
+    yes;F1;60;crown;90;100
+    ;K1;99;L2;0;0
+    """
+  listing = """
+    Ungrouped: 2 fractures
+      id  chainage  dir/dip  fault  seen  inferred  predicted
+      F1  60        100/90   yes    0     0         -
+      K1  99        000/00   -      4     0         to 102
+
+    """
+  with_tool(() => expect_listing(contents, "--face 100 --from 90 --persistence 6", listing))
+}
+
+test "the list has the fault column whenever the file does" with scenarios {
+  contents = """
+    id,chainage,place,dip,dip_direction,fault
+    F1,90,crown,90,100,
+    K1,90,R2,20,300,no
+    """
+  listing = """
+    Ungrouped: 2 fractures
+      id  chainage  dir/dip  fault  predicted
+      F1  90        100/90   -      -
+      K1  90        300/20   -      to 109.5
+
+    """
+  with_tool(() => expect_listing(contents, "--face 100", listing))
+}
+
+test "a note that says fault marks nothing" with scenarios {
+  contents = """
+    id,chainage,place,dip,dip_direction,note
+    F1,90,crown,90,100,fault
+    """
+  listing = """
+    Ungrouped: 1 fracture
+      id  chainage  dir/dip  predicted
+      F1  90        100/90   -
+
+    """
+  with_tool(() => expect_listing(contents, "--face 100", listing))
+}
+
+test "a fault column that can't be understood is refused" with scenarios {
+  (rest, message) = each(
+    (
+      "fault\nF1,90,crown,90,100,yes\nF2,88,crown,90,280,maybe",
+      "line 3: the fault column has to be yes, no or blank",
+    ),
+    ("fault,Fault\nF1,90,crown,90,100,yes,no", "the header has more than one column named fault"),
+  )
+  with_tool(() => {
+    write_file("in.csv", "{survey_file.lines()[0]},{rest}\n")
+    expect run_command("{basic} --heading 100 --face 100")
+      == CommandResult { exit_code: 1, stderr: "tunnelsheet: in.csv: {message}\n" }
   })
 }

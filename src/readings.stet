@@ -16,12 +16,14 @@ pub data Reading {
   orientation: Orientation,
   persistence: Persistence = :endless,
   seen: Span = everywhere,  // the stretch in which the geologist followed its trace
+  is_fault: Bool = false,
 }
 
-pub data Table { readings: List<Reading>, has_optional_columns: Bool }
+pub data Table { readings: List<Reading>, has_length_columns: Bool, has_fault_column: Bool }
 
 const columns: List<Text> = ["id", "chainage", "place", "dip", "dip_direction"]
-const optional_columns: List<Text> = ["persistence", "seen_from", "seen_to"]
+const length_columns: List<Text> = ["persistence", "seen_from", "seen_to"]
+const optional_columns: List<Text> = length_columns + ["fault"]
 
 const separators: List<csv.Separator> = [',', ';', '\t']
 
@@ -40,6 +42,7 @@ pub table Mistake | message: Str {
   bad_seen        | "seen_from and seen_to have to be numbers of meters, within a million of 0"
   seen_elsewhere  | "the stretch from seen_from to seen_to has to include the reading's chainage"
   seen_ahead      | "seen_to is beyond the face, where nothing can have been seen"
+  bad_fault       | "the fault column has to be yes, no or blank"
 }
 
 pub type InvalidTable =
@@ -106,7 +109,11 @@ fn parse_separated(
     readings.push(reading)
   }
 
-  Table { readings, has_optional_columns: optional_columns.any(name => header.has(name)) }
+  Table {
+    readings,
+    has_length_columns: length_columns.any(name => header.has(name)),
+    has_fault_column: header.has("fault"),
+  }
 }
 
 // A fracture was seen where it was measured, and no end that's given is beyond the face.
@@ -194,6 +201,16 @@ fn parse_row(row: Row, separator: csv.Separator, tunnel: Tunnel, usual: Persiste
     },
     persistence: parse_persistence(row, separator) else usual,
     seen: parse_seen(row, separator, chainage, tunnel.face),
+    is_fault: parse_fault(row),
+  }
+}
+
+fn parse_fault(row: Row) -> Bool {
+  text = optional_cell(row, "fault") else return false
+  match text.lower_ascii() {
+    "yes" => true
+    "no" => false
+    else => fail Mistake.bad_fault
   }
 }
 

@@ -219,3 +219,22 @@ test "a stretch that can't have been seen is refused with its line" {
 
   panic("the row was accepted")
 }
+
+test "a fault is marked by yes in any case, and no or a blank is none" {
+  (written, is_fault) = each(
+    ("yes", true),
+    ("YES", true),
+    (" yEs\u{a0}", true),
+    ("No", false),
+    ("", false),
+    (" ", false),
+  )
+  text = " Fault,{header}{written},a,100,0,10,10"
+  expect parse(text, north_tunnel()).readings[0].is_fault == is_fault
+}
+
+test "anything else in the fault column is refused with its line" {
+  written = each("maybe", "1", "0", "y", "true", "-", "yes?", "yes no", "fault")
+  text = "fault,{header}{written},a,100,0,10,10"
+  expect parse(text, north_tunnel()) fails InvalidTable.bad_row(2, :bad_fault)
+}

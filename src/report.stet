@@ -4,23 +4,27 @@ import ./atlas { Atlas, whole_piece }
 import ./lengths { in_meters }
 import ./lining { Segment }
 
-pub fn write(atlas: Atlas, with_lengths: Bool) -> Text {
+// The columns that only some lists have.
+pub data Columns { fault: Bool, lengths: Bool }
+
+pub fn write(atlas: Atlas, columns: Columns) -> Text {
   survey = atlas.survey
   var blocks = List<Text>()
   for group in survey.grouping.groups() {
     members = survey.grouping.members(group)
     heading = "{survey.describe(group)}: {members.size.with_noun("fracture", "fractures")}\n"
     blocks.push(
-      if members.is_empty() { heading } else { heading + table_of(atlas, members, with_lengths) }
+      if members.is_empty() { heading } else { heading + table_of(atlas, members, columns) }
     )
   }
 
   blocks.join("\n")
 }
 
-fn table_of(atlas: Atlas, members: [Size], with_lengths: Bool) -> Text {
+fn table_of(atlas: Atlas, members: [Size], columns: Columns) -> Text {
   var header: List<Text> = ["", "id", "chainage", "dir/dip"]
-  if with_lengths { header += ["seen", "inferred"] }
+  if columns.fault { header.push("fault") }
+  if columns.lengths { header += ["seen", "inferred"] }
   var rows: List<List<Text>> = [header + ["predicted"]]
   for fracture in members {
     reading = atlas.survey.readings[fracture]
@@ -30,7 +34,11 @@ fn table_of(atlas: Atlas, members: [Size], with_lengths: Bool) -> Text {
       in_meters(reading.chainage),
       reading.orientation.notation(),
     ]
-    if with_lengths {
+    if columns.fault {
+      row.push(if reading.is_fault { "yes" } else { "-" })
+    }
+
+    if columns.lengths {
       piece = whole_piece(reading, atlas.survey.tunnel, atlas.drawn)
       row += [total_length(piece.observed), total_length(piece.inferred)]
     }
