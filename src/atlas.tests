@@ -39,6 +39,12 @@ fn with_limits(readings: [Reading], face: Millimeters) -> List<Reading> {
   })
 }
 
+fn as_fault(reading: Reading) -> Reading { Reading { ..reading, is_fault: true } }
+
+fn with_faults(readings: [Reading]) -> List<Reading> {
+  List.filled_by(readings.size, at => Reading { ..readings[at], is_fault: at % 3 == 0 })
+}
+
 test "a trace is to scale, and turns dashed at the face" {
   sheets = drawings([fracture(137_000, 0, 135.0, 90.0)])
   expect trace_lines(sheets[0]).is_empty() and trace_lines(sheets[2]).is_empty()
@@ -123,6 +129,13 @@ test "any bundle of predictions looks dashed, whatever their families" {
   }))
 }
 
+test "a bundle of predicted faults looks dashed too" {
+  var rng = random.new(each(0..5))
+  expect_dashes_on_wall(List.filled_by(each(1, 2, 8), _ => {
+    as_fault(meeting_right_wall(143_000 + rng.between(-10, 10), F64(rng.between(110, 145))))
+  }))
+}
+
 fn seen_only_where_measured(reading: Reading) -> Reading {
   Reading { ..reading, seen: Span { from: reading.chainage, to: reading.chainage } }
 }
@@ -153,6 +166,20 @@ fn expect_dots(inks: [Text]) {
 
 test "any bundle of inferred traces looks dotted" {
   expect_dots(ink_on_wall(dotted_bundle(each(0..5), each(1, 2, 8)), 108.0))
+}
+
+// Each dot is about 1.2 mm across, and is more than that from the next.
+fn expect_heavy_dots(inks: [Text]) {
+  runs =
+    inks.map(ink => ink != "white").chunks_by(is_inked => is_inked).map(run => (run[0], run.size))
+  expect runs.size >= 11
+  for (is_inked, twentieths) in runs[1..runs.size - 1] {
+    expect if is_inked { 22 <= twentieths <= 25 } else { twentieths >= 25 }
+  }
+}
+
+test "a bundle of inferred faults looks dotted too" {
+  expect_heavy_dots(ink_on_wall(dotted_bundle(each(0..5), each(1, 2, 8)).map(as_fault), 108.0))
 }
 
 test "dots never hide or break a solid line, whichever row comes first" {
@@ -221,7 +248,8 @@ test "the key on every sheet explains dots, just if some sheet has any" {
 // the dashes altogether. Teach the pages module about a new attribute before you add it here.
 test "a sheet uses only the parts of SVG that these tests understand" {
   endless = random_readings(0, 140_000)
-  for token in html.tokens(drawings(each(endless, with_limits(endless, 140_000)))[1]) {
+  limited = with_limits(endless, 140_000)
+  for token in html.tokens(drawings(each(endless, limited, with_faults(limited)))[1]) {
     :start(tag) = token else continue
     understood = match tag.name {
       "svg" => "xmlns width height viewbox font-family stroke-linejoin"

@@ -55,16 +55,16 @@ fn Legend.add_key(edit self, has_dots: Bool) {
   y = @add_row(
     if has_dots { "Its trace where it was seen" } else { "Its trace in rock that has been dug" }
   )
-  @drawing.add(symbols.observed_line(sample_line(y), :ungrouped))
+  @drawing.add(symbols.observed_line(sample_line(y), :ungrouped, :thin))
 
   if has_dots {
     y = @add_row("Its inferred trace, in dug rock where it wasn't seen")
-    @drawing.add(symbols.inferred_line(sample_line(y), :ungrouped))
+    @drawing.add(symbols.inferred_line(sample_line(y), :ungrouped, :thin))
   }
 
   y = @add_row("Its predicted trace, in rock not yet dug")
   @drawing.add(svg.rectangle(vec2(left, y - 1.8), vec2(left + 12.0, y + 1.8), symbols.undug_tint))
-  @drawing.add(symbols.predicted_line(sample_line(y), :ungrouped))
+  @drawing.add(symbols.predicted_line(sample_line(y), :ungrouped, :thin))
 
   y = @add_row("The direction of the digging")
   @drawing.add(symbols.arrow(vec2(left, y), vec2(left + 12.0, y)))

@@ -587,7 +587,7 @@ fn has_line(page: [Mark], from: Spot, to: Spot) -> Bool {
   page.any(mark => mark.lines() is [[start, end]] and is_at(start, from) and is_at(end, to))
 }
 
-// Checks the whole list, and that the sheets hold the lengths that it gives.
+// Checks the whole list, and that the sheets hold the faults and the lengths that it gives.
 fn expect_listing(contents: Str, options: Str, listing: Str) {
   write_file("in.csv", contents)
   ran = run_command("in.csv --out sheets --heading 100 --width 10 --height 8 {options}")
@@ -596,7 +596,15 @@ fn expect_listing(contents: Str, options: Str, listing: Str) {
   drawn = saved_sheets().flat_map(page => page)
   for id, listed in read_listing(listing) {
     paths = drawn.filter(mark => mark.id() == id)
+    expect_weight(paths, listed.is_fault)
     if listed.lengths is [seen, inferred] { expect_lengths(paths, seen, inferred) }
+  }
+}
+
+fn expect_weight(paths: [Mark], is_fault: Bool) {
+  for path in paths {
+    expected = if is_fault { 1.2 } else if path.is_dashed() { 0.3 } else { 0.5 }
+    expect path.number("stroke-width") == expected
   }
 }
 
@@ -848,5 +856,52 @@ test "a fault column that can't be understood is refused" with scenarios {
     write_file("in.csv", "{survey_file.lines()[0]},{rest}\n")
     expect run_command("{basic} --heading 100 --face 100")
       == CommandResult { exit_code: 1, stderr: "tunnelsheet: in.csv: {message}\n" }
+  })
+}
+
+test "just the faults are heavy, at any scale, and solid, dotted or dashed like any other trace"
+    with scenarios {
+  (site, scale) = (each(sites), each(50, 100, 500))
+  rows = model.with_faults(model.with_limits(random_rows(1, site, 14), site, scale), scale)
+  with_tool(() => {
+    outcome = run_survey(site, rows, "--scale {scale}")
+    for page in outcome.sheets {
+      strip = Strip.of(page, site)
+      for row in rows {
+        paths = page.filter(mark => mark.id() == row.id)
+        expect outcome.listed[row.id].is_fault == row.is_fault
+        expect_weight(paths, row.is_fault)
+        check_trace(paths, strip, site, row)
+      }
+    }
+  })
+}
+
+// Returns each trace's title, color and path, and each symbol, whatever their order.
+fn traces_and_symbols(page: [Mark]) -> List<Text> {
+  traces = page.filter_map(mark => "{try mark.fracture} {mark.text("stroke")} {mark.text("d")}")
+  symbols = symbols_in(page, :strip) + symbols_in(page, :plot)
+  (traces + symbols.map(symbol => "{symbol.look()} {symbol.spot()}")).sorted()
+}
+
+test "marking faults changes no family, length or forecast, and moves no trace" with scenarios {
+  (site, seed) = (each(sites), each(0..3))
+  rows = model.with_limits(random_rows(seed, site, 28), site, seed)
+  with_tool(() => {
+    (plain, marked) = (run_survey(site, rows), run_survey(site, model.with_faults(rows, seed)))
+    expect marked.listed.any((_, listed) => listed.is_fault)
+    expect marked.listed.values().map(listed => Listed { ..listed, is_fault: false })
+      == plain.listed.values()
+    expect marked.sheets.map(page => traces_and_symbols(page))
+      == plain.sheets.map(page => traces_and_symbols(page))
+  })
+}
+
+test "a fault column that marks nothing changes no sheet" with scenarios {
+  with_tool(() => {
+    _ = run_command(basic)
+    plain = read_file("sheets/sheet-002.svg")
+    write_file("in.csv", "fault," + survey_file.replace("\n", each("\n,", "\nno,")))
+    expect run_command(basic).exit_code == 0 and read_file("sheets/sheet-002.svg") == plain
   })
 }

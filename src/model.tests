@@ -22,6 +22,7 @@ pub data Row {
   persistence: F64? = none,
   seen_from: F64? = none,
   seen_to: F64? = none,
+  is_fault: Bool = false,
 }
 
 pub fn Site.options(self) -> Text {
@@ -32,11 +33,16 @@ pub fn Site.options(self) -> Text {
 // The table has the optional columns only if some row needs one.
 pub fn table_of(rows: [Row]) -> Text {
   is_wide = rows.any(row => row.optional_cells().any(cell => cell != ""))
+  has_faults = rows.any(row => row.is_fault)
   var text = "id,chainage,place,dip,dip_direction"
   if is_wide { text.add(",persistence,seen_from,seen_to") }
+  if has_faults { text.add(",fault") }
   for row in rows {
     text.add("\n{row.id},{row.chainage},{row.place},{row.dip},{row.direction}")
     if is_wide { text.add(",{row.optional_cells().join(",")}") }
+    if has_faults {
+      text.add(if row.is_fault { ",yes" } else { ",no" })
+    }
   }
 
   text + "\n"
@@ -153,4 +159,10 @@ pub fn with_limits(rows: [Row], site: Site, seed: Int) -> List<Row> {
       seen_to: if rng.chance(0.7) { to } else { none },
     }
   })
+}
+
+// Marks about a third of the rows as faults.
+pub fn with_faults(rows: [Row], seed: Int) -> List<Row> {
+  var rng = random.new(seed)
+  rows.map(row => Row { ..row, is_fault: rng.chance(0.35) })
 }

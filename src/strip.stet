@@ -8,11 +8,15 @@ import ./lining { Point, Segment, Span }
 import ./pieces { Piece }
 import ./readings { Reading }
 import ./svg { Spot }
-import ./symbols
+import ./symbols { Weight }
 import ./tunnel { Tunnel }
 
 // A fracture whose trace crosses a sheet, wherever it was measured.
 pub data Crossing { reading: Reading, group: Group, piece: Piece }
+
+pub fn Crossing.weight(self) -> Weight {
+  if @reading.is_fault { :heavy } else { :thin }
+}
 
 // Returns where the fracture was measured, if that's on this sheet.
 pub fn Crossing.measured_spot(self, sheet: Sheet) -> Spot? {
@@ -60,21 +64,24 @@ fn runs_along_edge(sheet: Sheet, face: Millimeters, segments: [Segment]) -> Bool
 fn draw_inferred(sheet: Sheet, crossing: Crossing) -> Html {
   if crossing.piece.inferred.is_empty() { return "" }
   path = path_of(sheet, crossing.piece.inferred)
-  line = symbols.inferred_line(path, crossing.group)
-  Html.join([symbols.clearing_for_dots(path), with_title(crossing.reading, line)])
+  line = symbols.inferred_line(path, crossing.group, crossing.weight())
+  Html.join([
+    symbols.clearing_for_dots(path, crossing.weight()),
+    with_title(crossing.reading, line),
+  ])
 }
 
 fn draw_predicted(sheet: Sheet, crossing: Crossing) -> Html {
   if crossing.piece.predicted.is_empty() { return "" }
   path = path_of(sheet, crossing.piece.predicted)
-  line = symbols.predicted_line(path, crossing.group)
-  Html.join([symbols.clearing(path), with_title(crossing.reading, line)])
+  line = symbols.predicted_line(path, crossing.group, crossing.weight())
+  Html.join([symbols.clearing(path, crossing.weight()), with_title(crossing.reading, line)])
 }
 
 fn draw_observed(sheet: Sheet, crossing: Crossing) -> Html {
   if crossing.piece.observed.is_empty() { return "" }
   path = path_of(sheet, crossing.piece.observed)
-  with_title(crossing.reading, symbols.observed_line(path, crossing.group))
+  with_title(crossing.reading, symbols.observed_line(path, crossing.group, crossing.weight()))
 }
 
 fn with_title(reading: Reading, line: Html) -> Html {

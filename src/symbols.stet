@@ -36,34 +36,50 @@ pub fn marker(group: Group, at: Spot, radius: F64) -> Html {
   }
 }
 
-pub fn observed_line(path: Str, group: Group) -> Html {
-  "<path class='observed' d='{path}' fill='none' stroke='{color(group)}' stroke-width='0.5'/>\n"
+// A heavy line needs longer dashes and more room between its dots, or the dashes would look like
+// dots, and the dots would run together.
+pub table Weight | width: F64 | dash_width: F64 | dash: F64 | dot_gap: F64 {
+  thin           | 0.5        | 0.3             | 1.8       | 1.19
+  heavy          | 1.2        | 1.2             | 2.8       | 2.49
 }
 
-// Nothing else on a sheet is dashed. The line is also thinner, and on tinted paper, for where it's
-// shorter than a dash.
-pub fn predicted_line(path: Str, group: Group) -> Html {
+const dash_gap = 1.4
+
+pub fn observed_line(path: Str, group: Group, weight: Weight) -> Html {
+  (ink, width) = (color(group), weight.width)
+  "<path class='observed' d='{path}' fill='none' stroke='{ink}' stroke-width='{width}'/>\n"
+}
+
+// Nothing else on a sheet is dashed. A thin line is also thinner here, and on tinted paper, for
+// where it's shorter than a dash.
+pub fn predicted_line(path: Str, group: Group, weight: Weight) -> Html {
+  (ink, width) = (color(group), weight.dash_width)
   """
-    <path class='predicted' d='{path}' fill='none' stroke='{color(group)}' stroke-width='0.3'
-     stroke-dasharray='1.8 1.4'/>
+    <path class='predicted' d='{path}' fill='none' stroke='{ink}' stroke-width='{width}'
+     stroke-dasharray='{weight.dash} {dash_gap}'/>
 
     """
 }
 
 // Goes under a predicted line, so that no line below it can fill its gaps.
-pub fn clearing(path: Str) -> Html { svg.stroke(path, undug_tint, 0.6) }
+pub fn clearing(path: Str, weight: Weight) -> Html {
+  svg.stroke(path, undug_tint, weight.dash_width + 0.3)
+}
 
 // A dot is a dash of almost no length, with round ends.
-pub fn inferred_line(path: Str, group: Group) -> Html {
+pub fn inferred_line(path: Str, group: Group, weight: Weight) -> Html {
+  (ink, width) = (color(group), weight.width)
   """
-    <path class='inferred' d='{path}' fill='none' stroke='{color(group)}' stroke-width='0.5'
-     stroke-dasharray='0.01 1.19' stroke-linecap='round'/>
+    <path class='inferred' d='{path}' fill='none' stroke='{ink}' stroke-width='{width}'
+     stroke-dasharray='0.01 {weight.dot_gap}' stroke-linecap='round'/>
 
     """
 }
 
 // Goes under an inferred line. It's wide enough to part its dots from those of a line beside it.
-pub fn clearing_for_dots(path: Str) -> Html { svg.stroke(path, "white", 0.9) }
+pub fn clearing_for_dots(path: Str, weight: Weight) -> Html {
+  svg.stroke(path, "white", weight.width + 0.4)
+}
 
 // Shows the direction of the digging.
 pub fn arrow(tail: Spot, tip: Spot) -> Html {
