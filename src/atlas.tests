@@ -207,6 +207,58 @@ test "the strip's outline doesn't hide a dotted trace that runs along it" {
   }))
 }
 
+test "a fault's dots don't break the face's line, and aren't hidden by it or the outline" {
+  ending = as_fault(seen_only_where_measured(fracture(130_000, 0, 90.0, 90.0)))
+  expect pages.stroke_at(marks(drawings([ending])[1]), vec2(177.7, 157.2)) == svg.ink
+
+  for (chainage, x) in [(140_000, 178.0), (125_000, 28.0)] {
+    along = as_fault(seen_only_where_measured(meeting_right_wall(chainage, 135.0)))
+    expect_heavy_dots(ink_on_wall([along], x))
+  }
+}
+
+test "nor do a fault's dots hide or break a solid line, even where they're over the frame" {
+  (chainage, x) = each((133_000, 108.0), (140_000, 178.0))
+  fault = as_fault(seen_only_where_measured(meeting_right_wall(chainage, 135.0)))
+  var readings: List<Reading> = [fault]
+  readings.insert(each(0, 1), fracture(chainage, 0, 0.0, 90.0))
+  expect ink_on_wall(readings, x).all(ink => ink != "white")
+}
+
+// The fault runs down the right wall. The others run with it, or cross it on their way to the face.
+test "no crowd chops up a fault, or fills its gaps" {
+  (chainage, x, is_seen) =
+    each((133_000, 108.0, true), (133_000, 108.0, false), (143_000, 208.0, true))
+  var fault = as_fault(meeting_right_wall(chainage, 135.0))
+  if not is_seen { fault = seen_only_where_measured(fault) }
+
+  // Three alike make a family, so their ink isn't the fault's.
+  var crowd = [8500, 9000, 9500].map(offset => fracture(110_000, offset, 0.0, 0.0))
+    + [106.0, 107.0, 108.0].map(direction => meeting_right_wall(chainage, direction))
+  if not is_seen or each(false, true) { crowd = crowd.map(seen_only_where_measured) }
+
+  // These dots lie in the face, so they go over the frame.
+  if each(false, true) {
+    crowd.push(seen_only_where_measured(meeting_right_wall(140_000, 150.0)))
+  }
+
+  crowd.insert(each(0, 3, 6), fault)
+  expect ink_on_wall(crowd, x) == ink_on_wall([fault], x)
+}
+
+test "the only traces in front of a fault are solid ones over its dots, and dashes beyond them" {
+  readings = with_faults(with_limits(random_readings(each(0..10), 140_000), 140_000))
+  in_face = seen_only_where_measured(meeting_right_wall(140_000, 135.0))
+  for drawing in drawings(readings + [in_face].first_items(each(0, 1))) {
+    traces = marks(drawing).filter(mark => mark.fracture is not none)
+    for at, fault in traces {
+      if fault.number("stroke-width") != 1.2 { continue }
+      in_front = traces[at..].filter(mark => mark.number("stroke-width") != 1.2)
+      expect in_front.all(mark => fault.is_dotted() and not mark.is_dotted())
+    }
+  }
+}
+
 test "a prediction is thinner than an observation, the key shows both, and nothing else is dashed" {
   page = marks(drawings([fracture(137_000, 0, 135.0, 90.0)])[1])
   [dashed, solid] = page.filter(mark => mark.fracture is not none) else panic("there are two lines")

@@ -25,18 +25,21 @@ pub fn Crossing.measured_spot(self, sheet: Sheet) -> Spot? {
 }
 
 pub fn draw(sheet: Sheet, tunnel: Tunnel, crossings: [Crossing]) -> Html {
-  // Dots go under the strip's outline and the face, unless that would hide a row of them.
-  var under: Html = "", over: Html = ""
-  for crossing in crossings {
-    is_over = runs_along_edge(sheet, tunnel.face, crossing.piece.inferred)
-    edit layer = if is_over { over } else { under }
-    layer.add(draw_inferred(sheet, crossing))
-  }
+  // Where other dots are over the frame, a fault's have to be too, to stay in front of them.
+  thin = draw_layers(sheet, tunnel.face, crossings, :thin, raise_dots: false)
+  heavy = draw_layers(sheet, tunnel.face, crossings, :heavy, raise_dots: thin.dots_over != "")
 
-  // Dots and dashes come first, so that their clearings can't cut a gap in an observation.
-  var drawing = Html.join([frame.draw(sheet, tunnel, under), over])
-  for crossing in crossings { drawing.add(draw_predicted(sheet, crossing)) }
-  for crossing in crossings { drawing.add(draw_observed(sheet, crossing)) }
+  // Faults go in front, except that no dots may hide or break a solid line. Of lines of one weight,
+  // dashes come first too, so that their clearings can't cut a gap in an observation.
+  var drawing = Html.join([
+    frame.draw(sheet, tunnel, Html.join([thin.dots_under, heavy.dots_under])),
+    thin.dots_over,
+    thin.dashed,
+    heavy.dots_over,
+    thin.solid,
+    heavy.dashed,
+    heavy.solid,
+  ])
   for crossing in crossings {
     if crossing.measured_spot(sheet) is some(spot) {
       drawing.add(symbols.marker(crossing.group, spot, 1.5))
@@ -44,6 +47,30 @@ pub fn draw(sheet: Sheet, tunnel: Tunnel, crossings: [Crossing]) -> Html {
   }
 
   drawing
+}
+
+// The traces of one weight. Dots go under the strip's outline and the face, unless that would hide
+// a row of them.
+type Layers { dots_under: Html = "", dots_over: Html = "", dashed: Html = "", solid: Html = "" }
+
+fn draw_layers(
+  sheet: Sheet,
+  face: Millimeters,
+  crossings: [Crossing],
+  weight: Weight,
+  raise_dots: Bool,
+) -> Layers {
+  var layers = Layers {}
+  for crossing in crossings {
+    if crossing.weight() != weight { continue }
+    is_over = raise_dots or runs_along_edge(sheet, face, crossing.piece.inferred)
+    edit dots = if is_over { layers.dots_over } else { layers.dots_under }
+    dots.add(draw_inferred(sheet, crossing))
+    layers.dashed.add(draw_predicted(sheet, crossing))
+    layers.solid.add(draw_observed(sheet, crossing))
+  }
+
+  layers
 }
 
 // A trace runs along the face or the outline if it's within half a millimeter of it for 3 mm.
