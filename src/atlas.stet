@@ -44,7 +44,11 @@ pub fn Atlas.new(take survey: Survey, drawn: Span, scale: Scale) -> Atlas {
       and not whole_piece(reading, survey.tunnel, drawn).inferred.is_empty()
   })
 
-  legend = Legend.of(survey, has_dots)
+  has_faults = survey.readings.any(reading => {
+    reading.is_fault and not whole_piece(reading, survey.tunnel, drawn).is_empty()
+  })
+
+  legend = Legend.of(survey, has_dots, has_faults)
   Atlas { survey, drawn, sheets, extents, plot_backdrop, legend }
 }
 

@@ -296,6 +296,25 @@ test "the key on every sheet explains dots, just if some sheet has any" {
   }
 }
 
+test "the key on every sheet has a row for faults, just if some sheet draws one" {
+  (reading, has_row) = each(
+    (as_fault(fracture(110_000, 0, 0.0, 90.0)), true),
+    (as_fault(fracture(98_000, 0, 135.0, 90.0)), true),  // measured before the first sheet
+    (as_fault(fracture(60_000, 0, 0.0, 90.0)), false),
+    (fracture(110_000, 0, 0.0, 90.0), false),
+  )
+  for drawing in drawings([fracture(130_000, 0, 0.0, 90.0), reading]) {
+    key = marks(drawing).filter(mark => mark.region() == :legend)
+    rows = key.filter(mark => mark.words == "A fault")
+    lines = key.filter(mark => mark.text("stroke-width") == "1.2")
+    if has_row {
+      expect rows is [row] and lines is [line] and line.spot().y.is_near(row.spot().y, 2.0)
+    } else {
+      expect rows.is_empty() and lines.is_empty()
+    }
+  }
+}
+
 // Round caps would narrow the gaps between dashes, and a style or an inherited pattern could undo
 // the dashes altogether. Teach the pages module about a new attribute before you add it here.
 test "a sheet uses only the parts of SVG that these tests understand" {

@@ -16,10 +16,10 @@ const row_height = 5.2
 // It's the same on every sheet, and grows downward as rows are added.
 pub type Legend { pub readonly drawing: Html, pub readonly bottom: F64 }
 
-pub fn Legend.of(survey: Survey, has_dots: Bool) -> Legend {
+pub fn Legend.of(survey: Survey, has_dots: Bool, has_faults: Bool) -> Legend {
   var legend = Legend { drawing: "", bottom: top }
   legend.add_families(survey)
-  legend.add_key(has_dots)
+  legend.add_key(has_dots, has_faults)
   legend.add_tunnel(survey.tunnel)
   legend
 }
@@ -47,7 +47,7 @@ fn Legend.add_families(edit self, survey: Survey) {
   }
 }
 
-fn Legend.add_key(edit self, has_dots: Bool) {
+fn Legend.add_key(edit self, has_dots: Bool, has_faults: Bool) {
   @add_heading("Key")
   var y = @add_row("Where a fracture was measured")
   @drawing.add(symbols.marker(:ungrouped, vec2(left + 6.0, y), 1.5))
@@ -65,6 +65,11 @@ fn Legend.add_key(edit self, has_dots: Bool) {
   y = @add_row("Its predicted trace, in rock not yet dug")
   @drawing.add(svg.rectangle(vec2(left, y - 1.8), vec2(left + 12.0, y + 1.8), symbols.undug_tint))
   @drawing.add(symbols.predicted_line(sample_line(y), :ungrouped, :thin))
+
+  if has_faults {
+    y = @add_row("A fault")
+    @drawing.add(symbols.observed_line(sample_line(y), :ungrouped, :heavy))
+  }
 
   y = @add_row("The direction of the digging")
   @drawing.add(symbols.arrow(vec2(left, y), vec2(left + 12.0, y)))

@@ -4,7 +4,8 @@ import ./samples { fracture, north_tunnel }
 fn drawn() -> List<Mark> {
   readings = [fracture(0, 0, 40.0, 84.0), fracture(0, 0, 170.0, 30.0), fracture(0, 0, 40.0, 86.0)]
   tunnel = Tunnel { ..north_tunnel(), heading: 117.5, gradient: -1.2 }
-  pages.marks(Legend.of(Survey(tunnel, readings, 20.0, 1), has_dots: false).drawing.xml())
+  legend = Legend.of(Survey(tunnel, readings, 20.0, 1), has_dots: false, has_faults: false)
+  pages.marks(legend.drawing.xml())
 }
 
 test "each family's row has its own mean, beside a line of its own color" {
