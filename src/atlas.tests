@@ -475,6 +475,41 @@ test "a label never hides where a trace dies out, or turns from solid to dotted"
   }
 }
 
+test "a label hides none of another fault's width" {
+  endless = random_readings(each(0..10), 140_000)
+  for drawing in drawings(with_faults(each(endless, with_limits(endless, 140_000)))) {
+    page = marks(drawing)
+    faults = page.filter(mark => mark.fracture is not none and mark.number("stroke-width") == 1.2)
+    for label in read_labels(page) {
+      for fault in faults {
+        if fault.id() == label.lines[0].trim_suffix("?") { continue }
+        expect label.box.lines()[0].all(corner => fault.distance_to(corner) > 0.58)
+        for line in fault.lines() {
+          expect not line.any(spot => label.overlaps(spot - 0.4, spot + 0.4))
+          for end in 1..line.size { expect not label.hides(line[end - 1], line[end]) }
+        }
+      }
+    }
+  }
+}
+
+// The last dot can be 2.5 mm short of the end, and is all that shows where the end is.
+test "a label never hides a fault's first or last dot" {
+  readings = with_limits(random_readings(each(0..20), 140_000), 140_000).map(as_fault)
+  for drawing in drawings(readings) {
+    page = marks(drawing)
+    for mark in page.filter(mark => mark.fracture is not none and mark.is_dotted()) {
+      for line in mark.lines() {
+        dots = pages.dots_along(line, mark.dash_pattern().sum())
+        for (end, dot) in [(line[0], dots[0]), (line[line.size - 1], dots[dots.size - 1])] {
+          if [28.0, 178.0, 278.0].has(end.x) or [48.0, 265.08].has(end.y) { continue }
+          expect not read_labels(page).any(label => label.overlaps(dot - 0.4, dot + 0.4))
+        }
+      }
+    }
+  }
+}
+
 fn expect_nothing_hidden(readings: [Reading]) {
   for drawing in drawings(readings) {
     (page, lines) = (marks(drawing), trace_lines(drawing))

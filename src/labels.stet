@@ -10,13 +10,16 @@ import ./lengths { Millimeters }
 import ./lining { Point, Segment }
 import ./strip { Crossing }
 import ./svg { Emphasis, Spot }
-import ./symbols
+import ./symbols { Weight }
 
 const font_size = 2.5
 const line_height = 2.7
 
 // The paper that's kept clear around a symbol or a landmark.
 const clearance = vec2(3.0, 3.0)
+
+// The paper that a heavy line covers, around each spot along its middle.
+const heavy_pen = vec2(Weight.heavy.width, Weight.heavy.width)
 
 // A letter is no wider than this in Helvetica or Arial.
 table letter_width(letter: Char) -> F64 {
@@ -68,6 +71,7 @@ fn Paper.new(sheet: Sheet, face: Millimeters, crossings: [Crossing]) -> Paper {
         paper.add_line(sheet.place(segment.start), sheet.place(segment.end), owner)
       }
 
+      if crossing.reading.is_fault { paper.add_width(spots_along(sheet, segments), owner) }
       kept_clear += landmarks(sheet, face, segments)
     }
 
@@ -76,7 +80,21 @@ fn Paper.new(sheet: Sheet, face: Millimeters, crossings: [Crossing]) -> Paper {
 
   paper.traced = paper.cells
   for spot in kept_clear { paper.reserve(Area.around(spot, clearance)) }
+  for crossing in crossings {
+    if crossing.reading.is_fault { paper.reserve_end_dots(sheet, face, crossing.piece.inferred) }
+  }
+
   paper
+}
+
+// Heavy dots are so far apart that the one which shows a landmark can be outside its clearance.
+fn Paper.reserve_end_dots(edit self, sheet: Sheet, face: Millimeters, inferred: [Segment]) {
+  ends = landmarks(sheet, face, inferred)
+  for spot in spots_along(sheet, inferred) {
+    if ends.any(end => (spot - end).length() <= Weight.heavy.dot_gap) {
+      @reserve(Area.around(spot, heavy_pen))
+    }
+  }
 }
 
 // Returns where lines of one kind stop, other than at the face or the strip's edge.
@@ -107,6 +125,17 @@ fn Paper.add_line(edit self, start: Spot, end: Spot, owner: Size) {
     }
 
     previous = cell
+  }
+}
+
+// A heavy line also covers cells that its middle doesn't pass through.
+fn Paper.add_width(edit self, spots: [Spot], owner: Size) {
+  for spot in spots {
+    area = Area.around(spot, heavy_pen)
+    (first, last) = (cell_at(area.corner), cell_at(area.opposite))
+    for column in first.0..=last.0 {
+      for row in first.1..=last.1 { @pass_through((column, row), owner) }
+    }
   }
 }
 

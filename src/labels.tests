@@ -101,6 +101,7 @@ test "a trace that's alone has a label, whatever its size and however little was
       100 + 400 * each(0..12),
     ),
     id: each("1", "Fault-12b"),
+    is_fault: each(false, true),
   }
 
   seen = Span { from: reading.chainage - followed, to: reading.chainage + followed }

@@ -175,6 +175,21 @@ fn Mark.strokes(self, spot: Spot) -> Bool {
   false
 }
 
+// Returns the middle of each dot on an unbroken line.
+pub fn dots_along(line: [Spot], spacing: F64) -> List<Spot> {
+  var dots: List<Spot> = [line[0]], done = 0.0
+  for at in 1..line.size {
+    length = (line[at] - line[at - 1]).length()
+    while F64(dots.size) * spacing < done + length {
+      dots.push(line[at - 1].mix(line[at], (F64(dots.size) * spacing - done) / length))
+    }
+
+    done += length
+  }
+
+  dots
+}
+
 // What a sheet's header says that it shows, in meters.
 pub data Caption { from: F64, to: F64, scale: F64 }
 
