@@ -136,6 +136,18 @@ test "a bundle of predicted faults looks dashed too" {
   }))
 }
 
+// The fault runs along the crown, and dies out this many tenths of a millimeter beyond the face.
+test "a fault's prediction shows a gap between two dashes, however short it is" {
+  tenths = each(6, 15, 28, 35, 42, 46, 48, 60)
+  fault = Reading { ..fracture(139_000, 0, 90.0, 90.0), persistence: :disc(2000 + 20 * tenths) }
+  page = marks(drawings([as_fault(fault)])[1])
+  is_inked = List.filled_by(tenths, step => {
+    pages.stroke_at(page, vec2(178.05 + F64(step) / 10.0, 157.04)) == "#555555"
+  })
+
+  expect is_inked.chunks_by(inked => inked).map(run => run[0]) is [true, false, true, ..]
+}
+
 fn seen_only_where_measured(reading: Reading) -> Reading {
   Reading { ..reading, seen: Span { from: reading.chainage, to: reading.chainage } }
 }

@@ -102,7 +102,13 @@ fn draw_predicted(sheet: Sheet, crossing: Crossing) -> Html {
   if crossing.piece.predicted.is_empty() { return "" }
   path = path_of(sheet, crossing.piece.predicted)
   line = symbols.predicted_line(path, crossing.group, crossing.weight())
-  Html.join([symbols.clearing(path, crossing.weight()), with_title(crossing.reading, line)])
+  var drawing =
+    Html.join([symbols.clearing(path, crossing.weight()), with_title(crossing.reading, line)])
+  if crossing.reading.is_fault {
+    for spots in lines_of(sheet, crossing.piece.predicted) { drawing.add(symbols.extra_gap(spots)) }
+  }
+
+  drawing
 }
 
 fn draw_observed(sheet: Sheet, crossing: Crossing) -> Html {
@@ -115,14 +121,18 @@ fn with_title(reading: Reading, line: Html) -> Html {
   "<g class='fracture'><title>{reading.id} {reading.orientation.notation()}</title>\n{line}</g>\n"
 }
 
+fn path_of(sheet: Sheet, segments: [Segment]) -> Text {
+  lines_of(sheet, segments).map(line => svg.through(line)).join("")
+}
+
 // Segments that meet have to be joined into one line. Dashes start afresh on each line, and most
 // segments are shorter than a dash, so a prediction would otherwise come out solid.
-fn path_of(sheet: Sheet, segments: [Segment]) -> Text {
+fn lines_of(sheet: Sheet, segments: [Segment]) -> List<List<Spot>> {
   var lines = List<List<Spot>>()
   for at, segment in segments {
     if at == 0 or segments[at - 1].end != segment.start { lines.push([sheet.place(segment.start)]) }
     lines[lines.size - 1].push(sheet.place(segment.end))
   }
 
-  lines.map(line => svg.through(line)).join("")
+  lines
 }

@@ -15,6 +15,24 @@ pub fn through(spots: [Spot]) -> Text {
   "M" + spots.map(spot => "{number(spot.x)},{number(spot.y)}").join(" ")
 }
 
+pub fn length(spots: [Spot]) -> F64 {
+  var total = 0.0
+  for at in 1..spots.size { total += (spots[at] - spots[at - 1]).length() }
+  total
+}
+
+// Returns the spot that's `distance` along a line through these spots, or else the line's end.
+pub fn spot_along(spots: [Spot], distance: F64) -> Spot {
+  var rest = distance
+  for at in 1..spots.size {
+    step = (spots[at] - spots[at - 1]).length()
+    if rest < step { return spots[at - 1].mix(spots[at], rest / step) }
+    rest -= step
+  }
+
+  spots[spots.size - 1]
+}
+
 pub fn stroke(path: Str, color: Str, width: F64) -> Html {
   "<path d='{path}' fill='none' stroke='{color}' stroke-width='{width}'/>\n"
 }

@@ -66,6 +66,16 @@ pub fn clearing(path: Str, weight: Weight) -> Html {
   svg.stroke(path, undug_tint, weight.dash_width + 0.3)
 }
 
+// A heavy dash is as wide as an observation, and would pass for one if it were alone. So this goes
+// over a heavy line that's too short to show a second dash, and cuts its first in two.
+pub fn extra_gap(line: [Spot]) -> Html {
+  length = svg.length(line)
+  if length >= Weight.heavy.dash + dash_gap + 0.5 { return "" }
+  third = min(length, Weight.heavy.dash) / 3.0
+  gap = [1.0, 1.5, 2.0].map(thirds => svg.spot_along(line, thirds * third))
+  clearing(svg.through(gap), :heavy)
+}
+
 // A dot is a dash of almost no length, with round ends.
 pub fn inferred_line(path: Str, group: Group, weight: Weight) -> Html {
   (ink, width) = (color(group), weight.width)
