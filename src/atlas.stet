@@ -57,6 +57,12 @@ pub fn whole_piece(reading: Reading, tunnel: Tunnel, drawn: Span) -> Piece {
   Piece.cut(trace_of(reading, tunnel, drawn), drawn, tunnel.face, reading.seen)
 }
 
+// Marking a fault moves no part of its trace.
+pub proof fn faults_are_traced_alike(reading: Reading, tunnel: Tunnel, drawn: Span) {
+  claim trace_of(Reading { ..reading, is_fault: true }, tunnel, drawn)
+    == trace_of(Reading { ..reading, is_fault: false }, tunnel, drawn)
+}
+
 fn extent(segments: [Segment]) -> Span? {
   claim every segment in segments {
     result is some(span) and span.has(segment.start.chainage) and span.has(segment.end.chainage)
