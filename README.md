@@ -36,12 +36,22 @@ Up to the face, a trace is solid within the stretch that was seen, its ends incl
     tmp/main examples/north-drive-mapped.csv --out tmp/mapped --persistence 8 \
       --heading 25 --width 10 --height 8 --face 1238 --title "North drive"
 
-When the file has any of the three columns, or `--persistence` is given, the list has two more columns:
+When the file has any of the three columns, or `--persistence` is given, the list has two more columns, `seen` and `inferred`:
 
-    id   chainage  dir/dip  seen  inferred  predicted
-    K23  1234.2    334/35   3.3   15        to 1241.6
+    id   chainage  dir/dip  fault  seen  inferred  predicted
+    K23  1234.2    334/35   -      3.3   15        to 1241.6
 
-`seen` and `inferred` are the meters of solid and of dotted trace on all the sheets, measured along the lining, to the nearest 0.1. `predicted` goes by the furthest point that's drawn. A fracture that reaches no sheet is still listed, and none of this changes a family.
+They're the meters of solid and of dotted trace on all the sheets, measured along the lining, to the nearest 0.1. `predicted` goes by the furthest point that's drawn. A fracture that reaches no sheet is still listed, and none of this changes a family.
+
+## Faults
+An optional column, `fault`, holds `yes` or `no`, in any case. A blank cell or a missing column means `no`, and anything else is refused. The second example, examples/north-drive-mapped.csv, marks K9:
+
+    id,chainage,place,dip,dip_direction,persistence,seen_from,seen_to,fault
+    K9,1211.4,R1.6,68,104,endless,1208,1216,yes
+
+A fault's trace is a heavy line, 1.2 mm wide at any scale, in its family's color. It's solid, dotted or dashed just where any other trace would be. Faults go in front of the other traces, except that a fault's dots go behind a solid line, since dots never break one. If any sheet has a fault, the key on every sheet says what the heavy line is.
+
+When the file has the column, so does the list, with `yes` for a fault and `-` for the rest. A fault is grouped, measured and predicted like any other fracture.
 
 ## Options
 | Option | Meaning | Default |
@@ -69,7 +79,7 @@ When the file has any of the three columns, or `--persistence` is given, the lis
 Readings alone can't always tell a set's fringe from a second set. A smaller `--spread` parts sets that are close, and a widely scattered set can still need a larger one.
 
 ## Reading a sheet
-The lining is seen from above, with the digging going to the right, the left wall at the top and the crown along the middle. A symbol marks where each fracture was measured. Up to the face, traces are solid where they were seen and dotted where they're inferred. Beyond it they're dashed, on a tinted ground. A label is on its trace, or beside one that's too short for it, and never hides where the trace dies out or turns dotted. The plot shows poles on an equal-area net of the lower hemisphere. Orientations are written as dip direction/dip.
+The lining is seen from above, with the digging going to the right, the left wall at the top and the crown along the middle. A symbol marks where each fracture was measured. Up to the face, traces are solid where they were seen and dotted where they're inferred. Beyond it they're dashed, on a tinted ground. A heavy line is a fault. A label is on its trace, or beside one that's too short for it, and never hides where the trace dies out or turns dotted. The plot shows poles on an equal-area net of the lower hemisphere. Orientations are written as dip direction/dip.
 
 ## What's proved
 The proofs stop where floating-point arithmetic and the writing of text begin, and they don't rule out a crash.
@@ -78,6 +88,7 @@ The proofs stop where floating-point arithmetic and the writing of text begin, a
 - **Families.** Each reading is in exactly one group: a family, or the ungrouped. A reading is in the family whose mean is nearest to it, if that's within the spread, and is otherwise ungrouped. No two families' means are nearer than one and a half times the spread. No family has fewer members than the search was asked for, or more than the family before it. That the search finds the families that are there, that each mean is its members' mean, and turning degrees into these limits are only tested.
 - **Steep fractures.** A plane gets the same group whichever way its pole points. Turning it to slope the opposite way changes its likeness to any other plane by no more than a limit, which shrinks to nothing as it nears the vertical. Turning degrees into poles and likenesses is only tested.
 - **What each sheet is given to draw.** That's every fracture whose trace reaches the sheet, each with its own reading and family. Cutting a trace for a sheet loses no branch of it, and moves none by more than a millimeter. The observed and inferred parts never go beyond the face, and the predicted part never goes behind it. Up to the face, the trace is observed within its reading's seen stretch and nowhere else, and inferred everywhere outside it and nowhere inside. Working out the trace, ending it at the disc's rim, and drawing it are only tested.
+- **Faults.** A fracture's trace is worked out the same whether or not it's marked as a fault. Reading the mark, and drawing a fault heavy, are only tested.
 - **Joins.** The sheets cover the stretch with no gap or overlap, on strips of one scale and width, and no sheet's stretch is longer than its strip. Two neighboring sheets are given exactly the same points of each fracture on the edge that they share.
 - **Saving.** Nothing is written or removed until the readings are accepted, or in a run that exits with 1 or 2. A file is removed only if its name is taken for a sheet's, and never once saving has begun. A failed save ends the run with 3, and a run that accepts its readings succeeds only after a save for each sheet. Recognizing the names, and that every old sheet goes, are only tested.
 
@@ -86,6 +97,7 @@ The proofs stop where floating-point arithmetic and the writing of text begin, a
 - Finding families: that one scattered set gives one family, and two that are 40 degrees apart give two, in at least 95 of 100 surveys. Also that a set's middle stays whole, that tight sets stay apart or are taken together as above, that the rows' order doesn't matter, and that no tight crowd is left ungrouped where there's room for it as a family.
 - The drawing, which the tests read back from the SVG: the scale and rulers, the joins, visible dashes and tint beyond the face and nowhere else, even where predictions run together, dots that stay dots in a bundle and never break a solid line, the labels, the legend and the plot.
 - That the printed list has each fracture once, in the family that the sheets show, with the right forecast, and with the lengths that the sheets hold. That sizes and seen stretches change no family.
+- Faults: that just the traces that the list marks are heavy, at several scales, that they're in front, that their dots and dashes stay apart, and that labels keep off them. That marking one changes no family, length or forecast, and moves nothing that's drawn of a trace.
 - The options and their defaults, the messages, and saving when the disk fails or two runs overlap.
 
-A survey of 100,000 readings over 57 km took about 20 seconds, and made 2,281 sheets. With sizes and seen stretches it took 15 to 30 seconds.
+A survey of 100,000 readings over 57 km took about 20 seconds, and made 2,281 sheets. With sizes and seen stretches it took 15 to 30 seconds. Marking every fracture as a fault added up to a third.
