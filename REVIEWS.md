@@ -1,0 +1,55 @@
+# Reviews
+
+## 2027-01-08, at f836955
+Three bugs, all in how a fault is drawn. The printed list is right in each. They show in the rendered sheet, which I looked at in Chromium.
+
+Each case is a file with this header and the rows given, run with these options. That gives one sheet, at the default scale of 1:200.
+
+    id,chainage,place,dip,dip_direction,persistence,seen_from,seen_to,fault
+
+    tmp/main readings.csv --out tmp/sheets --heading 0 --width 12 --height 9 --face 110
+
+### Bugs, worst first
+**1. A fault's label can hide every gap in its prediction, so that it looks observed.**
+
+    F13,109,crown,90,90,6.4,,,yes
+
+- Right: the 2.2 m beyond the face is visibly dashed. SPEC.md says that predictions never look like observations. NOTES.md says so in rules 5 and 13, and that a fault's prediction "has a gap however short it is".
+- Seen: the heavy line runs unbroken through the face to the label "F13?", and from the label to its end. That's just how the observed part looks around its own label. Only the tint and the label tell them apart.
+
+**2. A fault's prediction rubs out an observed joint behind the face, and the face's line.**
+
+    K1,109.95,L1,90,0,,,,no
+    F1,110,L4,89,0,,,,yes
+
+- Right: K1, listed with 24.9 m seen, is solid from foot to foot (rules 1 and 5, and the ticket's "Other traces keep the look that they have today"). F1's dashes may go in front, but K1 and the face show between them. With `no` for F1, K1 is whole.
+- Seen: on the lowest 4 m of the left side, the gaps between F1's dashes are blank tint, even over dug rock. The face's line is gone there, and so is K1, but for a hairline near the floor. So where a joint was observed, the sheet shows only a prediction. With F1 at `crown` and K1 at 109.9, the same happens over the roof.
+
+**3. A fault's short inferred stretch can have no dot of its own.**
+
+    F1,104,R2,0,0,5,102,106,yes
+
+- Right: solid from 102 to 106, and dotted for 0.5 m beyond each end (rules 1, 9 and 13). The list says 1 m is inferred. With `no`, there are two clear dots at each end.
+- Seen: the left end has a dot, but the right end is only rounded off. So the fault seems to have been seen dying out at 106.1, where it's inferred to run on to 106.5. Likewise `F1,104,R2,0,0,,102,109.5,yes` has no dot between its solid part and the face.
+
+### For the owner to decide
+I tried each of these. They follow from gaps or choices that README.md or NOTES.md names, and could hurt a user.
+
+- **Should the first sheet start early enough for all that was seen?** `F1,100,L1,50,0,,90,101,yes` is drawn and listed with 2.6 m seen, and no warning. With `--from 90` it has 29.7 m.
+- **Should a heading that's nearly right be refused?** Columns named `faults`, `seen-from` and `seen-to` are ignored without a word, so a fault passes for a joint, and an unseen trace for a seen one.
+- **Should joints hide a fault's dots?** This is the open question in NOTES.md. Thirty solid joints 0.1 m apart hid 3 m of an inferred fault. One solid joint along a fault's dots joins them into a beaded line.
+- **Should a small fault still stand out?** `F3,105,crown,70,40,0.5,,,yes` is covered by its family's symbol, and looks just like a joint.
+- **May the readings be deleted?** A readings file named sheet-007.svg in `--out` was removed, with exit code 0.
+- **Should a suspect file replace the old sheets?** One with only a header does. One that's cut off inside its last number is believed, so a dip direction of 100 became 001. So is a chainage of 1.201 meant as 1,201, which made 51 sheets.
+- **Is a missed family acceptable in a small survey?** 188/75, 216/89 and 006/77 alone are ungrouped, though all are within 19.2 degrees of their mean. A family of three was missed in 3 of 1,500 small random surveys.
+- **May rounding lengthen what was seen?** `F1,110,crown,89,0,,,,yes` touches dug rock at one point, but 1.1 m of it is solid and listed as seen, since that's within half a millimeter of the face.
+
+Also, `--help` names every optional column but `fault`.
+
+### What else I tried, and found no bug in
+- **Geometry:** 400 random runs over sections, gradients, scales, discs and seen stretches. Just the listed faults were heavy. Lengths and forecasts matched a separate model to 0.2 m, apart from the rounding above. That model left out planes within 3 degrees of the tunnel's axis.
+- **Families:** the 1,500 surveys, with sets that straddle the vertical, each run again with its rows shuffled.
+- **Drawing:** bundles of faults and joints, and a fault that grazes the crown and doubles back.
+- **Text:** a byte order mark, CR and CRLF, ditto and inch marks, notes of several lines, markup and wide letters in ids, odd numbers, a table given twice, and the program's own list and sheet as input.
+- **Saving:** two runs at once, a linked folder, a link or a folder named like a sheet, a file as `--out`, and no room for the list.
+- **Size:** 100,000 readings over 57 km, a third of them faults, took 28 s. 10,000 took at most 8 s, even with `--spread 1 --min-family 1`.
