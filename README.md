@@ -82,15 +82,15 @@ Readings alone can't always tell a set's fringe from a second set. A smaller `--
 The lining is seen from above, with the digging going to the right, the left wall at the top and the crown along the middle. A symbol marks where each fracture was measured. Up to the face, traces are solid where they were seen and dotted where they're inferred. Beyond it they're dashed, on a tinted ground. A heavy line is a fault. A label is on its trace, or beside one that's too short for it, and never hides where the trace dies out or turns dotted. The plot shows poles on an equal-area net of the lower hemisphere. Orientations are written as dip direction/dip.
 
 ## What's proved
-The proofs stop where floating-point arithmetic and the writing of text begin, and they don't rule out a crash.
+Each proof covers one stage of a run. Most of the handing over between stages is only tested, and so are the trigonometry, the printed list and **everything about how a sheet looks**. The proofs don't rule out a crash.
 
-- **Readings.** Each row that's found below the header gives one reading, or the file is refused. No two readings share an id, and none is beyond the face. Each seen stretch includes its reading, and either ends by the face or has no end. Finding the rows that aren't blank, and reading their cells, are only tested.
-- **Families.** Each reading is in exactly one group: a family, or the ungrouped. A reading is in the family whose mean is nearest to it, if that's within the spread, and is otherwise ungrouped. No two families' means are nearer than one and a half times the spread. No family has fewer members than the search was asked for, or more than the family before it. That the search finds the families that are there, that each mean is its members' mean, and turning degrees into these limits are only tested.
-- **Steep fractures.** A plane gets the same group whichever way its pole points. Turning it to slope the opposite way changes its likeness to any other plane by no more than a limit, which shrinks to nothing as it nears the vertical. Turning degrees into poles and likenesses is only tested.
-- **What each sheet is given to draw.** That's every fracture whose trace reaches the sheet, each with its own reading and family. Cutting a trace for a sheet loses no branch of it, and moves none by more than a millimeter. The observed and inferred parts never go beyond the face, and the predicted part never goes behind it. Up to the face, the trace is observed within its reading's seen stretch and nowhere else, and inferred everywhere outside it and nowhere inside. Working out the trace, ending it at the disc's rim, and drawing it are only tested.
-- **Faults.** A fracture's trace is worked out the same whether or not it's marked as a fault. Reading the mark, and drawing a fault heavy, are only tested.
-- **Joins.** The sheets cover the stretch with no gap or overlap, on strips of one scale and width, and no sheet's stretch is longer than its strip. Two neighboring sheets are given exactly the same points of each fracture on the edge that they share.
-- **Saving.** Nothing is written or removed until the readings are accepted, or in a run that exits with 1 or 2. A file is removed only if its name is taken for a sheet's, and never once saving has begun. A failed save ends the run with 3, and a run that accepts its readings succeeds only after a save for each sheet. Recognizing the names, and that every old sheet goes, are only tested.
+- **Readings.** Each row that's found below the header gives one reading, or the file is refused. No two readings share an id, and none is beyond the face. Each seen stretch includes its reading, and either ends by the face or has no end. Finding the rows and reading their cells are only tested.
+- **Families.** Each fracture is in exactly one family, or is ungrouped. It's in the family whose mean is nearest to it, if that's within `--spread`. No two means are nearer than one and a half times `--spread`. Families are numbered from the largest, and each has at least `--min-family` members, or at least 3 without that option. Finding the families that are there, working out their means, and the default minimum of 5% are only tested.
+- **Steep fractures.** The steeper a fracture is, the less it can matter which of two opposite ways it slopes when it's compared with another. For a vertical one, it doesn't matter at all. That steep fractures which slope opposite ways end up in one family is only tested.
+- **What each sheet is given to draw.** That's every fracture whose trace reaches the sheet, each with its own reading and family. Cutting a trace for a sheet loses no branch of it, and moves none by more than a millimeter. Up to the face, a trace counts as observed within its seen stretch, and as inferred outside it. Beyond the face, and only there, it counts as predicted. Working out the trace, and ending it at the disc's rim, are only tested.
+- **Faults.** A fracture's trace is worked out the same whether or not it's marked as a fault. That a fault is drawn heavy, and keeps its family, lengths and forecast, is only tested.
+- **Joins.** From the first sheet to the last there's no gap or overlap. Their strips have one scale and width, and each has room for its stretch. Two neighboring sheets are given exactly the same points of each fracture on the edge that they share. Choosing where the sheets start and end is only tested.
+- **Saving.** Nothing is written or removed until the readings are accepted, or in a run that exits with 1 or 2. Only files that are taken for old sheets are removed, and never once saving has begun. A failed save ends the run with 3, and a run that succeeds has made as many saves as it has sheets. Telling old sheets by their names, removing them all, and giving each new sheet its own file are only tested.
 
 ## What's only tested
 - The geometry: that traces are complete and within 2 mm of their planes, and end within 2 mm of their discs' rims. Some tests run the whole command for level, rising and falling tunnels, and measure the saved sheets against a separate model (src/model.tests).
