@@ -53,3 +53,53 @@ Also, `--help` names every optional column but `fault`.
 - **Text:** a byte order mark, CR and CRLF, ditto and inch marks, notes of several lines, markup and wide letters in ids, odd numbers, a table given twice, and the program's own list and sheet as input.
 - **Saving:** two runs at once, a linked folder, a link or a folder named like a sheet, a file as `--out`, and no room for the list.
 - **Size:** 100,000 readings over 57 km, a third of them faults, took 28 s. 10,000 took at most 8 s, even with `--spread 1 --min-family 1`.
+
+## 2027-01-08, a second review, at 855a405
+Three more bugs: two in the families, and one in the labels. The code is the same as above, so those three are still open.
+
+### Bugs, worst first
+Run each with the header and options above. For 1 and 2, orientations are dip direction/dip, and each is a row with an id of its own. So 133/65 is `K1,105,crown,65,133,,,,`.
+
+**1. The main set can be wholly ungrouped, while two small sets beside it are the families.**
+
+    A  133/65 133/65 135/70 136/63 129/62 131/69 129/66
+    B  139/88 318/90 317/85
+    C  105/69 109/71 106/66
+
+- Right: A is in a family. It's over half the survey, and all within about 5 degrees of 132/66. It's 26 degrees from B and 24 from C. README.md says that sets so near are taken together, and "where only one of the sets can be kept, it's the larger". NOTES.md prefers more families, but only "where the rules allow".
+- Seen: "Family 1, mean 318/89: 3 fractures", "Family 2, mean 107/69: 3 fractures", and all seven of A ungrouped. Without B, or without C, all of A is in Family 1. With each row ten times, 70 of 130 are ungrouped.
+- How often: I drew 20,000 surveys of two to four sets, in which the largest has a neighbor 24 to 31 degrees away. In 379, over 80% of the largest set was ungrouped.
+
+**2. Of two sets that are too near, the smaller can be kept, even where that gains no family.**
+
+    A  084/43 094/35 090/36 095/43
+    B  125/49 130/48 130/48
+    C  103/73 104/74 104/65
+
+- Right: A is in a family, by the same rule. It's 27 degrees from B, and larger. It's 33 degrees from C, and those two alone give two families, 091/39 and 104/71. Keeping them also leaves fewer fractures ungrouped, as NOTES.md prefers. These are tight sets, and not the evenly scattered readings that it excuses.
+- Seen: the families are B (128/48) and C (104/71), and all four of A are ungrouped.
+- How often: 31 of the same 20,000. In one, a set of 5 kept out one of 12. Three had just two sets, such as 25 that kept out 27.
+
+**3. A short trace's label can sit right above another fracture's symbol, and seem to name it.** Use `--face 135`.
+
+    K15,126.3,crown,66,324,1,124.3,128.3,
+    K28,127.9,crown,44,64,20,127.9,129.9,
+
+- Right: K15's label reads as K15's, or is left out. README.md says that a label is on its trace or beside it.
+- Seen, in Chromium: "K15 324/66" is centered just above K28's symbol, and "K28 064/44" is below K15's, in the same color. So the two readings look swapped. K15's label is 0.9 mm from K28's trace, and 4.9 mm from its own. That's within the 5 mm of NOTES.md, but a reader gets the wrong id and orientation.
+- How often: on 200 sheets of 40 discs each, 418 of 8,167 labels were over 1.5 mm nearer to another trace than to their own.
+
+Also, the first review's bug 2 doesn't need a fault. The dashes of the joint `K1,110,L4,89,0,,,,` rub out most of the width of the face's line, on the lowest 4 m of each side.
+
+### For the owner to decide
+- **Should a fracture that forms a wall be just one line?** A vertical plane in a wall is drawn as a line through its reading, as NOTES.md says. So a slab as high as the wall looks like a level joint there.
+- **Should `--ahead 0` say that a trace goes on?** `F1,109,L1,30,180,,,,yes` then has `-` for its forecast, like a fault that ends in dug rock. By default it has "to 122.9".
+
+### What else I tried, and found no bug in
+- **Planes along the tunnel's axis,** which the first review left out: 4,800 that are parallel to it or nearly so, with gradients, horseshoes, flat arches and discs, measured from the SVG against a separate model. Each drawn trace was within 5 mm of its plane. Parts were missing only for planes that lie in a wall, and for five that just graze the lining.
+- **The plot:** 8,000 poles were where the equal-area formula puts them.
+- **Labels:** none of the 8,167 hid another trace, or was over 5 mm from its own.
+- **Means:** each family's was its members' mean, in 6,000 surveys with strays.
+- **Text and options:** control and invisible characters in ids and titles, a long title in capitals, unclosed quotes, negative chainages, and extreme sections, scales and spreads.
+- **Saving:** readings from a pipe, and a run killed while saving. That left only whole sheets, which the next run replaced.
+- **Size:** 20,000 to 100,000 readings that are evenly scattered, in a girdle or in sets, with spreads from 5 to 20, took at most 35 s. Endless level beds cross every sheet, so their time grows with the square of the length: 1,000 over 3 km took 4 s, and 2,000 over 6 km took 15 s.
