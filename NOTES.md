@@ -1,7 +1,7 @@
 # Notes
 
 ## Open questions
-- Should a fault's dots go in front of a solid joint? The ticket puts faults in front of the other traces, but rule 10 says that dots never hide or break a solid trace. The rule is kept, so there the joint is on top.
+None.
 
 ## Rules that must always hold
 1. A trace is drawn wherever its fracture's disc, or its endless plane, cuts the lining on a sheet, and nowhere else. It's to the scale on the sheet.
