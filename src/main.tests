@@ -354,6 +354,37 @@ test "two pairs of steep fractures that slope opposite ways make one family" wit
   })
 }
 
+test "the main set isn't left ungrouped to make two families of small ones" with scenarios {
+  orientations = """
+    133/65 133/65 135/70 136/63 129/62 131/69 129/66
+    139/88 318/90 317/85
+    105/69 109/71 106/66
+    """
+  with_tool(() => {
+    expect groups_of(orientations)
+      == ["Family 1, mean 125/66: 1 2 3 4 5 6 7 11 12 13", "Ungrouped: 8 9 10"]
+  })
+}
+
+test "a set of three doesn't keep out a set of four" with scenarios {
+  with_tool(() => {
+    expect groups_of("084/43 094/35 090/36 095/43 125/49 130/48 130/48 103/73 104/74 104/65")
+      == ["Family 1, mean 091/39: 1 2 3 4", "Family 2, mean 104/71: 8 9 10", "Ungrouped: 5 6 7"]
+  })
+}
+
+test "a set between two others is kept just if it's larger than they are" with scenarios {
+  with_tool(() => {
+    expect groups_of("100/49 ".repeat(7) + "100/20 ".repeat(3) + "100/78 ".repeat(3))
+      == ["Family 1, mean 100/49: 1 2 3 4 5 6 7", "Ungrouped: 8 9 10 11 12 13"]
+    expect groups_of("100/49 ".repeat(3) + "100/20 ".repeat(8) + "100/78 ".repeat(7)) == [
+      "Family 1, mean 100/20: 4 5 6 7 8 9 10 11",
+      "Family 2, mean 100/78: 12 13 14 15 16 17 18",
+      "Ungrouped: 1 2 3",
+    ]
+  })
+}
+
 // Returns how each group looks in a sheet's legend, having checked its size against the list.
 fn Outcome.legend(self, page: [Mark]) -> Map<Text, Look> {
   texts = page.filter(mark => mark.tag.name == "text" and mark.region() == :legend)
