@@ -152,8 +152,8 @@ test "where families compete, each has a quorum, is no larger than the last, and
 }
 
 // A plain model. It gives each plane to the nearest mean within 20 degrees, and moves each mean to
-// that of its members, until they rest. Returns whether the rules allow the families that result.
-fn can_be_families(starts: [Pole], planes: [Plane], quorum: Quorum) -> Bool {
+// that of its members, until they rest. Returns those means, if the rules allow such families.
+fn settled_means(starts: [Pole], planes: [Plane], quorum: Quorum) -> List<Vec3<F64>>? {
   poles = planes.map(plane => pole_of(plane).vector())
   var means = starts.map(start => start.vector())
   loop {
@@ -163,10 +163,11 @@ fn can_be_families(starts: [Pole], planes: [Plane], quorum: Quorum) -> Bool {
       if degrees_apart(pole, means[at]) < 20.0001 { members[at].push(pole) }
     }
 
-    if members.any(family => family.is_empty()) { return false }
+    if members.any(family => family.is_empty()) { return none }
     moved = List.filled_by(means.size, at => mean_of(members[at], means[at]))
     if moved == means {
-      return members.all(family => family.size >= quorum) and are_apart_by(means, 30.0)
+      is_allowed = members.all(family => family.size >= quorum) and are_apart_by(means, 30.0)
+      return if is_allowed { means } else { none }
     }
 
     means = moved
@@ -184,7 +185,7 @@ test "a tight crowd with a quorum is left ungrouped only if it can't be a family
   for stray in strays {
     crowd = strays.count(other => degrees_between(other, pole_of(stray).orientation()) < 17.0)
     expect crowd < quorum
-      or not can_be_families(grouping.centers + [pole_of(stray)], planes, quorum)
+      or settled_means(grouping.centers + [pole_of(stray)], planes, quorum) is none
   }
 }
 
@@ -423,4 +424,96 @@ test "near sets make the same family however far they're all tipped over" {
   grouping = grouped(planes, quorum: 6)
   expect grouping.listing() == [[0, 1, 2, 3, 4, 5], []]
   expect grouping.has_true_means(planes.map(pole_of))
+}
+
+// Returns a pole that's this many degrees from another, in any direction.
+fn swung(edit rng: random.Rng, pole: Vec3<F64>, degrees: F64) -> Vec3<F64> {
+  aside = pole.cross(vec3(rng.normal(), rng.normal(), rng.normal())).normalize_or_zero()
+  pole * degrees.to_radians().cos() + aside * degrees.to_radians().sin()
+}
+
+fn plane_of(pole: Vec3<F64>) -> Plane {
+  lie = Pole.along(pole).orientation()
+  (lie.direction.round().to_int_clamped(0, 360), lie.dip.round().to_int_clamped(0, 90))
+}
+
+// Draws three or four tight sets. The first is too near each of the others, or only just not.
+fn rival_sets(edit rng: random.Rng) -> List<List<Plane>> {
+  var middles: List<Vec3<F64>> = [pole_of((rng.below(360), rng.below(91))).vector()]
+  count = 3 + rng.below(2)
+  while middles.size < count {
+    degrees = 23.0 + 10.0 * rng.float()
+    middle = swung(edit rng, middles[0], degrees)
+    if middles.all(other => degrees_apart(other, middle) > 22.0) { middles.push(middle) }
+  }
+
+  middles.map(middle => List.filled_by(3 + rng.below(6), _ => {
+    degrees = 4.0 * rng.float()
+    plane_of(swung(edit rng, middle, degrees))
+  }))
+}
+
+// Returns the means of each grouping that comes of dealing whole sets out to families, or to none.
+fn allowed_groupings(sets: [List<Plane>]) -> List<List<Vec3<F64>>> {
+  var deals: List<List<List<Plane>>> = [[]]
+  for set in sets {
+    for deal in copy deals {
+      deals.push(deal + [set])
+      for at in 0..deal.size {
+        var joined = copy deal
+        joined[at] += set
+        deals.push(joined)
+      }
+    }
+  }
+
+  deals[1..].filter_map(deal => {
+    starts = deal.map(family => Pole.along(middle_of(family)))
+    settled_means(starts, sets.flat_map(set => set), 3)
+  })
+}
+
+// Returns the family of each plane that has one.
+fn families_of(planes: [Plane], means: [Vec3<F64>]) -> List<Size> {
+  planes.map(plane => pole_of(plane).vector()).filter_map(pole => {
+    at = try means.find_min_by(mean => degrees_apart(pole, mean))
+    if degrees_apart(pole, means[at]) < 20.0001 { at } else { none }
+  })
+}
+
+fn middle_of(set: [Plane]) -> Vec3<F64> {
+  mean_of(set.map(plane => pole_of(plane).vector()), pole_of(set[0]).vector())
+}
+
+// A set's peers are those that are at least as large. They may keep it out if they're too near it,
+// singly or as a family. Otherwise any grouping that has it must cost them a member or a family.
+test "a tight set is never left ungrouped for the sake of sets that are each smaller" {
+  var rng = random.new(each(0..1500))
+  sets = rival_sets(edit rng)
+  means = grouped(sets.flat_map(set => set)).centers.map(center => center.vector())
+  for set in sets {
+    if families_of(set, means).size == set.size { continue }
+    peers = sets.filter(other => other != set and other.size >= set.size)
+    kept = peers.filter(peer => not families_of(peer, means).is_empty())
+    held = kept.flat_map(peer => peer)
+    rivals = kept + held.group_by(plane => families_of([plane], means)).values()
+    if rivals.any(rival => degrees_apart(middle_of(rival), middle_of(set)) < 30.0) { continue }
+
+    for other in allowed_groupings(sets) {
+      (now, then) = (families_of(held, means), families_of(held, other))
+      expect families_of(set, other).size < set.size
+        or then.size < now.size
+        or Set.of(then).size < Set.of(now).size
+    }
+  }
+}
+
+test "the largest tight set is grouped however often each reading is repeated, and among strays" {
+  var rng = random.new(each(0..300))
+  (sets, copies) = (rival_sets(edit rng).sorted_by(set => -set.size), each(10, 200))
+  largest = sets[0] + [sets[0][0]]
+  once = largest + sets[1..].flat_map(set => set)
+  strays: List<Plane> = List.filled_by(5, _ => (rng.below(360), rng.below(91)))
+  grouping = grouped(once.flat_map(plane => List.filled(copies, plane)) + strays)
+  expect families_of(largest, grouping.centers.map(center => center.vector())).size == largest.size
 }
