@@ -1,7 +1,7 @@
 # Notes
 
 ## Open questions
-None.
+- May a small set that bridges two larger ones cost one of them its family? By rule 8, sets of 8 and 6 that are 35 degrees apart have to take in a set of 3 between them, and that can bring their means too near for rule 7. If they don't all fit in one family either, the 6 are ungrouped. Rules 7 and 8 are put before rule 15 there.
 
 ## Rules that must always hold
 1. A trace is drawn wherever its fracture's disc, or its endless plane, cuts the lining on a sheet, and nowhere else. It's to the scale on the sheet.
@@ -18,6 +18,7 @@ None.
 12. A persistence or a seen stretch never changes a family. A run that gives neither has no sign of them in its list or on its sheets.
 13. Every fault that reaches a sheet is drawn heavy there, and nothing else is. Rules 5, 9 and 10 hold for it too, so it's heavy in its dots and dashes.
 14. Marking a fault changes no family, length or forecast, and moves no trace. A file without the `fault` column has no sign of faults in its list or on its sheets.
+15. A tight set is never left ungrouped for the sake of sets that are each smaller than it, unless rules 7 and 8 leave no way to group it.
 
 ## Other rules
 - The heading and the dip directions are measured from the same north. Nothing corrects for magnetic declination.
@@ -38,7 +39,8 @@ None.
 - Readings before `--from` still count toward the families, and their traces are drawn where they reach the sheets.
 - Families are numbered from the largest, so new readings may change their numbers and colors. The order of the rows doesn't.
 - A crowd is also too near a family if the fractures that it would have to take from between them would draw its mean too near. So one stray between two sets that are only just far enough apart can join them.
-- Where the rules allow several groupings, more families are preferred, and then fewer ungrouped fractures. The search doesn't try every grouping, so among evenly scattered readings it can miss a better one.
+- Where the rules allow several groupings, keeping the larger tight sets comes first, then more families, and then fewer ungrouped fractures. The search doesn't try every grouping, so among evenly scattered readings, or in a chain of near sets, it can miss a better one.
+- To make room for a set, one that's at least as large may change its family, but none of it becomes ungrouped, and such sets keep as many families between them.
 - An angle of exactly `--spread` is within it, and means exactly one and a half times that apart are far enough. With a `--spread` over 60, there's at most one family.
 - After 35 families, their colors and symbols repeat. A title is cut short in the sheet's header after 70 characters.
 - Where predictions or inferred traces run together, only the uppermost one's dashes or dots show, and a solid trace covers dots. A prediction that's shorter than a dash is told by its thin line and the tinted ground. A fault's isn't thin, so it has a gap however short it is.

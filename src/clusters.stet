@@ -1,5 +1,7 @@
 // Searches for the orientations around which fractures crowd. This only proposes the middles of
 // families. The families module decides who belongs to them.
+part sets
+
 import vectors { Vec3 }
 import ./orientation { Pole, likeness, likeness_at, most_likeness_at }
 
@@ -32,8 +34,9 @@ pub fn find_centers(poles: [Pole], spread: Spread, quorum: Quorum) -> List<Pole>
   ordered = poles.map(upper_side).sorted_by(sort_key)
   singles = ordered.map(Crowd.of)
   grains = if poles.size <= max_single_poles { copy singles } else { bunch(singles, spread / 8.0) }
-  found = Search { grains, spread, quorum }.run()
-  centers = settle(found, singles, spread, quorum, max_rounds)
+  search = Search { grains, spread, quorum }
+  found = settle(search.run(), singles, spread, quorum, max_rounds)
+  centers = settle(search.keep_larger_sets(found, singles), singles, spread, quorum, max_rounds)
 
   spec least = likeness_at(spread)
   prove every at in 0..centers.size {
@@ -100,38 +103,50 @@ fn upper_side(pole: Pole) -> Pole {
 }
 
 // Finds centers by trial and error. A grain is a pole, or a few that are never parted.
-type Search { grains: [Crowd], spread: Spread, quorum: Quorum }
+type Search {
+  grains: [Crowd],
+  spread: Spread,
+  quorum: Quorum,
+  favored: List<List<Crowd>> = [],  // grains to group before all else, the most important first
+}
 
 // A center to try, either beside the others, or in place of those that it's too near.
 type Seed { pole: Pole, displaces: Bool }
 
 fn Search.run(self) -> List<Pole> {
-  least = likeness_at(@spread)
-  var centers = settle(@first_centers(), @grains, @spread, @quorum, rounds_to_part)
+  first = settle(@first_centers(), @grains, @spread, @quorum, rounds_to_part)
+  @improve(first, @grains)
+}
 
-  // As centers move they may leave poles behind, and those can be a crowd of their own.
+// As centers move they may leave poles behind, and those can be a crowd of their own. This tries
+// new centers for the ones that are among `sources`.
+fn Search.improve(self, take centers: List<Pole>, sources: [Crowd]) -> List<Pole> {
   loop {
-    before = merit(centers, @grains, least)
-    for seed in @seeds(centers) {
+    before = @merit(centers, @grains)
+    for seed in @seeds(centers, sources) {
       // Most seeds fail, and it's quicker to see that among just the centers that they touch.
       if @trial(seed, centers, reach: 2.5) is none { continue }
       centers = @trial(seed, centers, reach: 4.5) else continue
     }
 
     centers = settle(centers, @grains, @spread, @quorum, max_rounds)
-    if merit(centers, @grains, least) <= before { return centers }
+    if @merit(centers, @grains) <= before { return centers }
   }
 }
 
 // Returns the largest knots that could be families as they are. If these came one at a time, the
 // first could take all the strays between itself and the next, and be drawn too near to that one.
 fn Search.first_centers(self) -> List<Pole> {
+  knots = @knots_in(@grains).first_items(max_first_centers).filter(knot => knot.size >= @quorum)
+  @thinned(knots.map(knot => knot.center))
+}
+
+// Leaves out each pole that's too near one that was kept before it.
+fn Search.thinned(self, poles: [Pole]) -> List<Pole> {
   most = most_likeness_at(1.5 * @spread)
   var centers = List<Pole>()
-  for knot in @knots_in(@grains).first_items(max_first_centers) {
-    if knot.size >= @quorum and centers.all(center => likeness(center, knot.center) <= most) {
-      centers.push(knot.center)
-    }
+  for pole in poles {
+    if centers.all(center => likeness(center, pole) <= most) { centers.push(pole) }
   }
 
   centers
@@ -143,16 +158,21 @@ fn Search.knots_in(self, grains: [Crowd]) -> List<Crowd> {
 }
 
 // Families count ahead of members, so two sets are never joined just to take in a stray.
-fn merit(centers: [Pole], grains: [Crowd], least: Int) -> (Int, Int) {
-  (centers.size, gather(centers, grains, least).sum(crowd => crowd.size))
+fn Search.merit(self, centers: [Pole], grains: [Crowd]) -> (List<Int>, Int, Int) {
+  (@favored.map(rank => @grouped(rank, centers)), centers.size, @grouped(grains, centers))
+}
+
+// Returns how many of these poles go to some center.
+fn Search.grouped(self, grains: [Crowd], centers: [Pole]) -> Int {
+  gather(centers, grains, likeness_at(@spread)).sum(crowd => crowd.size)
 }
 
 // Suggests a center for each knot of the poles that no center gets, and then for each way of taking
 // a knot together with what's near it.
-fn Search.seeds(self, centers: [Pole]) -> List<Seed> {
+fn Search.seeds(self, centers: [Pole], sources: [Crowd]) -> List<Seed> {
   least = likeness_at(@spread)
   families = gather(centers, @grains, least)
-  strays = @grains.filter(grain => nearest_center(grain.center, centers, least) is none)
+  strays = sources.filter(grain => nearest_center(grain.center, centers, least) is none)
   knots = @knots_in(strays)
   alone = knots.filter(knot => {
     can_win_members = not near(knot.center, families, @likeness_within(2.0)).is_empty()
@@ -195,18 +215,30 @@ fn Search.has_quorum_near(self, knot: Crowd, knots: [Crowd]) -> Bool {
 // Returns the centers that a seed leads to, if they're better. Only those within `reach` spreads
 // of it may move.
 fn Search.trial(self, seed: Seed, centers: [Pole], reach: F64) -> List<Pole>? {
-  (least, in_reach) = (likeness_at(@spread), @likeness_within(reach))
-  movable = centers.filter(center => likeness(center, seed.pole) >= in_reach)
-  fixed = centers.filter(center => likeness(center, seed.pole) < in_reach)
-  free = near(seed.pole, @grains, @likeness_within(reach + 1.0)).filter(grain => {
-    at = nearest_center(grain.center, centers, least) else return true
-    likeness(centers[at], seed.pole) >= in_reach
-  })
-
+  (fixed, movable, free) = @split_around(seed.pole, centers, reach)
   most = most_likeness_at(1.5 * @spread)
   kept = movable.filter(center => not seed.displaces or likeness(center, seed.pole) <= most)
   moved = settle(kept + [seed.pole], free, @spread, @quorum, rounds_to_part)
-  if merit(moved, free, least) > merit(movable, free, least) { fixed + moved } else { none }
+  if @merit(moved, free) > @merit(movable, free) { fixed + moved } else { none }
+}
+
+// Returns the centers that are beyond `reach` spreads of a pole, those that are within it, and the
+// grains that the latter are free to take.
+fn Search.split_around(
+  self,
+  pole: Pole,
+  centers: [Pole],
+  reach: F64,
+) -> (List<Pole>, List<Pole>, List<Crowd>) {
+  (least, in_reach) = (likeness_at(@spread), @likeness_within(reach))
+  movable = centers.filter(center => likeness(center, pole) >= in_reach)
+  fixed = centers.filter(center => likeness(center, pole) < in_reach)
+  free = near(pole, @grains, @likeness_within(reach + 1.0)).filter(grain => {
+    at = nearest_center(grain.center, centers, least) else return true
+    likeness(centers[at], pole) >= in_reach
+  })
+
+  (fixed, movable, free)
 }
 
 // No two planes are more than a right angle apart.
@@ -214,6 +246,12 @@ fn Search.likeness_within(self, spreads: F64) -> Int { likeness_at(min(spreads *
 
 fn near(pole: Pole, crowds: [Crowd], least: Int) -> List<Crowd> {
   crowds.filter(crowd => likeness(crowd.center, pole) >= least)
+}
+
+fn total_near(pole: Pole, crowds: [Crowd], least: Int) -> Crowd {
+  var total = Crowd { center: pole }
+  for crowd in near(pole, crowds, least) { total = total.plus(crowd) }
+  total
 }
 
 // Joins grains into bunches, each within this many degrees of its first grain.

@@ -178,14 +178,23 @@ fn are_apart_by(means: [Vec3<F64>], degrees: F64) -> Bool {
   means.all(mean => means.count(other => degrees_apart(mean, other) < degrees - 1e-4) == 1)
 }
 
+fn tight_around(middle: Plane, planes: [Plane]) -> Int {
+  planes.count(plane => degrees_between(plane, pole_of(middle).orientation()) < 10.0)
+}
+
 test "a tight crowd with a quorum is left ungrouped only if it can't be a family beside the others" {
   (planes, quorum) = (crowded_planes(each(0..400)), each(1, 2, 3))
   grouping = grouped(planes, quorum)
   strays = grouping.members(:ungrouped).map(at => planes[at])
   for stray in strays {
     crowd = strays.count(other => degrees_between(other, pole_of(stray).orientation()) < 17.0)
-    expect crowd < quorum
-      or settled_means(grouping.centers + [pole_of(stray)], planes, quorum) is none
+    if crowd < quorum { continue }
+    means = settled_means(grouping.centers + [pole_of(stray)], planes, quorum) else continue
+
+    // Nor can it be one if that would push out any of a larger tight set.
+    pushed_out =
+      planes.filter(plane => not strays.has(plane) and families_of([plane], means).is_empty())
+    expect pushed_out.any(plane => tight_around(plane, planes) > tight_around(stray, planes))
   }
 }
 
