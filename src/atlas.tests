@@ -2,10 +2,9 @@
 import html
 import random
 import ./lengths { Millimeters }
-import ./pages { Mark, marks, trace_lines }
+import ./pages { Mark, marks, read_labels, trace_lines }
 import ./readings { Reading }
 import ./samples { fracture, north_tunnel }
-import ./svg { Spot }
 import ./symbols { undug_tint }
 import ./tunnel { Tunnel }
 
@@ -412,37 +411,6 @@ test "the page grows to hold many families, or a wide strip" {
   height = tags[0].get("height")?.trim_suffix("mm").to_float() else panic("a page has a height")
   lowest_text = tags.filter_map(tag => tag.get("y")?.to_float()).max() else panic("there's text")
   expect 297.0 < lowest_text < height
-}
-
-// A label's box, and the lines of text on it.
-data Label { corner: Spot, opposite: Spot, box: Mark, lines: List<Text> = [] }
-
-fn read_labels(page: [Mark]) -> List<Label> {
-  last_trace = page.find_last_where(mark => mark.fracture is not none) else return []
-  var found = List<Label>()
-  for mark in page[last_trace..] {
-    if mark.region() != :strip or mark.spot().y > 265.08 { break }
-    if mark.tag.name == "text" { found[found.size - 1].lines.push(mark.words) }
-    if mark.text("stroke") == "none" and mark.lines() is [[corner, _, opposite, _]] {
-      found.push(Label { corner, opposite, box: mark })
-    }
-  }
-
-  found
-}
-
-// A line misses a box if it's wholly to one side of it, or has all four corners on one side.
-fn Label.hides(self, start: Spot, end: Spot) -> Bool {
-  if not @overlaps(start.min(end), start.max(end)) { return false }
-  sides = @box.lines()[0].map(corner => (corner - start).dot((end - start).perpendicular()))
-  sides.any(side => side < 0.0) and sides.any(side => side > 0.0)
-}
-
-fn Label.overlaps(self, corner: Spot, opposite: Spot) -> Bool {
-  corner.x < @opposite.x
-    and corner.y < @opposite.y
-    and @corner.x < opposite.x
-    and @corner.y < opposite.y
 }
 
 test "a label is on its own trace, and has a question mark and a tint just if that's predicted" {

@@ -475,9 +475,7 @@ const sites: List<Site> = [
 data Strip { caption: pages.Caption, crown: Spot }
 
 fn Strip.of(page: [Mark], site: Site) -> Strip {
-  outline = page.first_where(mark => mark.text("d").ends_with("Z") and mark.text("fill") == "none")
-    else panic("a strip has a frame")
-  corners = outline.lines()[0]
+  corners = pages.outline(page)
   strip = Strip { caption: pages.caption(page), crown: corners[0].mix(corners[3], 0.5) }
   expect is_at(corners[2], strip.place(strip.caption.to, site.foot()))
   strip

@@ -206,3 +206,42 @@ fn words_after(page: [Mark], opening: Str) -> List<Text> {
 
   panic("the header should say this")
 }
+
+// Returns the corners of the strip, clockwise from its top left.
+pub fn outline(page: [Mark]) -> List<Spot> {
+  frame = page.first_where(mark => mark.text("d").ends_with("Z") and mark.text("fill") == "none")
+    else panic("a strip has a frame")
+  frame.lines()[0]
+}
+
+// A label's box, and the lines of text on it.
+pub data Label { corner: Spot, opposite: Spot, box: Mark, lines: List<Text> = [] }
+
+pub fn read_labels(page: [Mark]) -> List<Label> {
+  last_trace = page.find_last_where(mark => mark.fracture is not none) else return []
+  bottom = outline(page)[2].y
+  var found = List<Label>()
+  for mark in page[last_trace..] {
+    if mark.region() != :strip or mark.spot().y > bottom { break }
+    if mark.tag.name == "text" { found[found.size - 1].lines.push(mark.words) }
+    if mark.text("stroke") == "none" and mark.lines() is [[corner, _, opposite, _]] {
+      found.push(Label { corner, opposite, box: mark })
+    }
+  }
+
+  found
+}
+
+// A line misses a box if it's wholly to one side of it, or has all four corners on one side.
+pub fn Label.hides(self, start: Spot, end: Spot) -> Bool {
+  if not @overlaps(start.min(end), start.max(end)) { return false }
+  sides = @box.lines()[0].map(corner => (corner - start).dot((end - start).perpendicular()))
+  sides.any(side => side < 0.0) and sides.any(side => side > 0.0)
+}
+
+pub fn Label.overlaps(self, corner: Spot, opposite: Spot) -> Bool {
+  corner.x < @opposite.x
+    and corner.y < @opposite.y
+    and @corner.x < opposite.x
+    and @corner.y < opposite.y
+}
