@@ -934,3 +934,35 @@ test "a fault column that marks nothing changes no sheet" with scenarios {
     expect run_command(basic).exit_code == 0 and read_file("sheets/sheet-002.svg") == plain
   })
 }
+
+// Checks the whole list for a tunnel that's drawn at 1:200, and returns its first sheet.
+fn sheet_for(contents: Str, face: Int, listing: Str) -> List<Mark> {
+  write_file("in.csv", contents)
+  ran = run_command("in.csv --out sheets --heading 0 --width 12 --height 9 --face {face}")
+  expect ran.exit_code == 0 and ran.stdout == listing
+  saved_sheets()[0]
+}
+
+test "a short trace's label isn't put above another fracture's symbol" with scenarios {
+  contents = """
+    id,chainage,place,dip,dip_direction,persistence,seen_from,seen_to
+    K15,126.3,crown,66,324,1,124.3,128.3
+    K28,127.9,crown,44,64,20,127.9,129.9
+    """
+  listing = """
+    Ungrouped: 2 fractures
+      id   chainage  dir/dip  seen  inferred  predicted
+      K15  126.3     324/66   1     0         -
+      K28  127.9     064/44   4.4   20.8      to 137.3
+
+    """
+  with_tool(() => {
+    page = sheet_for(contents, 135, listing)
+    labels = pages.read_labels(page)
+    expect labels.map(label => label.lines.join(" ")) == ["K15 324/66", "K28 064/44", "K28?"]
+    traces = page.filter(mark => mark.fracture is not none)
+    for label in labels {
+      expect traces.min_by(trace => label.distance_to(trace))?.id() == label.id()
+    }
+  })
+}

@@ -245,3 +245,23 @@ pub fn Label.overlaps(self, corner: Spot, opposite: Spot) -> Bool {
     and @corner.x < opposite.x
     and @corner.y < opposite.y
 }
+
+pub fn Label.id(self) -> Text { @lines[0].trim_suffix("?") }
+
+fn Label.distance_to_spot(self, spot: Spot) -> F64 {
+  (spot.max(@corner).min(@opposite) - spot).length()
+}
+
+// Returns how near a path, or the rim of a circle, comes to the label's box.
+pub fn Label.distance_to(self, mark: Mark) -> F64 {
+  if mark.tag.name == "circle" { return @distance_to_spot(mark.spot()) - mark.number("r") }
+  var distances = @box.lines()[0].map(corner => mark.distance_to(corner))
+  for line in mark.lines() {
+    for at, spot in line {
+      if at > 0 and @hides(line[at - 1], spot) { return 0.0 }
+      distances.push(@distance_to_spot(spot))
+    }
+  }
+
+  distances.min() else panic("a box has corners")
+}
