@@ -515,3 +515,56 @@ test "a sheet that falls between two parts of a trace doesn't mark its pole" {
   expect atlas.sheets.map(sheet => pages.symbols_in(marks(atlas.draw(sheet, "")), :plot).size)
     == [1, 0, 1]
 }
+
+// Returns small discs of three families and some strays, in the last 8 m before the face.
+fn small_discs(seed: Int, count: Size) -> List<Reading> {
+  var rng = random.new(seed)
+  with_faults(List.filled_by(count, at => {
+    (chainage, offset) = (rng.between(132_000, 140_000), rng.between(-4000, 4000))
+    direction = [40, 100, 170, rng.below(360)][rng.below(4)]
+    reading = fracture(chainage, offset, F64(direction), F64(rng.between(60, 90)))
+    Reading { ..reading, id: "K{at}", persistence: :disc(rng.between(100, 2500)) }
+  }))
+}
+
+test "a label beside a trace is nearer to its own fracture than to any other" {
+  readings = small_discs(each(0..15), each(8, 25))
+  page = marks(drawings(readings)[1])
+  traces = page.filter_map(mark => (try mark.id(), mark))
+  symbols = pages.symbols_in(page, :strip)
+  both = traces + List.filled_by(readings.size, at => (readings[at].id, symbols[at]))
+  labels = read_labels(page)
+  for label in labels {
+    for parts in [traces[..], both[..]] {
+      (id, nearest) =
+        parts.min_by(((_, mark)) => label.distance_to(mark)) else panic("there are traces")
+      expect id == label.id() and label.distance_to(nearest) <= 5.0
+    }
+  }
+
+  // Leaving the labels out is no way to pass.
+  expect 10 * Set.of(labels.map(label => label.id())).size >= 8 * readings.size
+}
+
+test "a label that had to be moved hides nothing either" {
+  expect_nothing_hidden(small_discs(each(0..10), 25))
+}
+
+test "two short traces side by side each have their whole label, on their own side" {
+  (apart, turn) = (each(300.0, 500.0, 900.0, 1400.0), F64(each(0..12) * 30).to_radians())
+  step = vec2(turn.cos(), turn.sin()) * apart
+  first = Reading { ..fracture(132_000, 0, each(0.0, 50.0, 90.0), 90.0), persistence: :disc(400) }
+  second = Reading {
+    ..first,
+    id: "J",
+    chainage: 132_000 + lengths.nearest(step.x),
+    offset: lengths.nearest(step.y),
+  }
+
+  page = marks(drawings([first, second])[1])
+  (labels, symbols) = (read_labels(page), pages.symbols_in(page, :strip))
+  expect labels.map(label => label.lines.size) == [2, 2]
+  for at, label in labels {
+    expect label.distance_to(symbols[at]) < label.distance_to(symbols[1 - at])
+  }
+}
