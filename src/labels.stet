@@ -3,6 +3,8 @@
 //
 // Nor does it hide a *landmark*, which is where a trace dies out, or turns from solid to dotted. A
 // short trace may have no room between those, and then its label goes beside it.
+part nearness
+
 import markup
 import vectors { vec2 }
 import ./layout { Sheet }
@@ -17,6 +19,9 @@ const line_height = 2.7
 
 // The paper that's kept clear around a symbol or a landmark.
 const clearance = vec2(3.0, 3.0)
+
+// A label beside a trace is no further from it than this.
+const max_distance = 5.0
 
 // The paper that a heavy line covers, around each spot along its middle.
 const heavy_pen = vec2(Weight.heavy.width, Weight.heavy.width)
@@ -37,7 +42,15 @@ fn Area.around(middle: Spot, size: Spot) -> Area {
   Area { corner: middle - size / 2.0, opposite: middle + size / 2.0 }
 }
 
+fn Area.holding(spots: [Spot]) -> Area {
+  var corner = spots[0], opposite = spots[0]
+  for spot in spots { (corner, opposite) = (corner.min(spot), opposite.max(spot)) }
+  Area { corner, opposite }
+}
+
 fn Area.nearest_to(self, spot: Spot) -> Spot { spot.max(@corner).min(@opposite) }
+
+fn Area.distance_to(self, spot: Spot) -> F64 { (@nearest_to(spot) - spot).length() }
 
 // A square millimeter of the paper, by its column and row.
 type Cell = (Int, Int)
@@ -54,6 +67,7 @@ type Paper {
   face_x: F64,
   cells: Map<Cell, Use> = Map(),
   traced: Map<Cell, Use> = Map(),  // the cells as they are with nothing on them but traces
+  strokes: List<Stroke> = [],
 }
 
 fn Paper.new(sheet: Sheet, face: Millimeters, crossings: [Crossing]) -> Paper {
@@ -76,6 +90,7 @@ fn Paper.new(sheet: Sheet, face: Millimeters, crossings: [Crossing]) -> Paper {
     }
 
     if crossing.measured_spot(sheet) is some(spot) { kept_clear.push(spot) }
+    paper.strokes += strokes_of(sheet, crossing, owner)
   }
 
   paper.traced = paper.cells
@@ -159,8 +174,10 @@ fn Paper.has_room(self, area: Area, owner: Size?) -> Bool {
   }
 
   if near.x < @face_x < far.x { return false }
+  @are_free(cell_at(area.corner), cell_at(area.opposite), owner)
+}
 
-  (first, last) = (cell_at(area.corner), cell_at(area.opposite))
+fn Paper.are_free(self, first: Cell, last: Cell, owner: Size?) -> Bool {
   for column in first.0..=last.0 {
     for row in first.1..=last.1 {
       use = @cells.get((column, row)) else continue
@@ -201,6 +218,7 @@ data Side { owner: Size, is_ahead: Bool, spots: List<Spot>, landmarks: List<Spot
 fn Paper.place(edit self, side: Side, wordings: [List<Text>], wanted: Spot? = none) -> Label? {
   goal = wanted else try side.spots.get(side.spots.size / 2)
   for is_beside in [false, true] {
+    if is_beside and not side.is_short(size_of(wordings[0])) { break }
     for lines in wordings {
       size = size_of(lines)
       found = if is_beside { @room_beside(side, size, goal) } else { @room_on(side, size, goal) }
@@ -216,35 +234,95 @@ fn Paper.place(edit self, side: Side, wordings: [List<Text>], wanted: Spot? = no
 
 fn Paper.room_on(self, side: Side, size: Spot, goal: Spot) -> Spot? {
   side.spots
-    .filter(spot => @has_room(Area.around(spot, size), side.owner))
-    .min_by(spot => (spot - goal).length_squared())
+    .sorted_by(spot => (spot - goal).length_squared())
+    .first_where(spot => @has_room(Area.around(spot, size), side.owner))
 }
 
 fn Paper.room_beside(self, side: Side, size: Spot, goal: Spot) -> Spot? {
-  if not side.is_short(size) { return none }
-
-  // A label off the trace's tip looks as if it hid more of the trace, so that counts as further.
-  along = (side.spots[side.spots.size - 1] - side.spots[0]).normalize_or_zero()
-  choices = (side.landmarks + [goal])
-    .flat_map(anchor => middles_around(anchor, size).map(middle => (anchor, middle)))
-    .sorted_by(((_, middle)) => (middle - goal).length() + 2.0 * (middle - goal).dot(along).abs())
-  for (anchor, middle) in choices {
-    if (middle.x > @face_x) != side.is_ahead { continue }
-    area = Area.around(middle, size)
-    if @has_room(area, none) and @is_in_sight(area, anchor, side.owner) { return middle }
+  // If none of the usual places is clearly this trace's, every place near it is tried.
+  nearby = Nearby.of(side, size, @strokes)
+  usual = (side.landmarks + [goal]).flat_map(anchor => middles_around(anchor, size))
+  var best = @best_beside(side, size, goal, usual, nearby)
+  if best?.lead != clear_lead {
+    best = @best_beside(side, size, goal, usual + @vacancies(side.spots, size), nearby)
   }
 
-  none
+  best?.middle
+}
+
+data Choice { middle: Spot, lead: F64, detour: F64 }
+
+fn Choice.beats(self, rival: Choice?) -> Bool {
+  other = rival else return true
+  (@lead, -@detour) > (other.lead, -other.detour)
+}
+
+// Returns the place nearest to `goal` that has a clear lead, or else the one with the largest.
+fn Paper.best_beside(
+  self,
+  side: Side,
+  size: Spot,
+  goal: Spot,
+  middles: [Spot],
+  nearby: Nearby,
+) -> Choice? {
+  // A label off the trace's tip looks as if it hid more of the trace, so that counts as further.
+  along = (side.spots[side.spots.size - 1] - side.spots[0]).normalize_or_zero()
+  var best: Choice? = none
+  for middle in middles {
+    if (middle.x > @face_x) != side.is_ahead { continue }
+    detour = (middle - goal).length() + 2.0 * (middle - goal).dot(along).abs()
+    area = Area.around(middle, size)
+    could_win = Choice { middle, detour, lead: clear_lead }.beats(best)
+    if not (could_win and @has_room(area, none)) { continue }
+
+    lead = nearby.lead(area) else continue
+    choice = Choice { middle, detour, lead }
+    if choice.beats(best) and @is_in_sight(area, side) { best = choice }
+  }
+
+  best
+}
+
+// Returns the middles of the places near these spots where a label would cover only empty cells. It
+// can be in any corner of such a block of cells.
+fn Paper.vacancies(self, spots: [Spot], size: Spot) -> List<Spot> {
+  (columns, rows) = cell_at(size + 1.02)
+  slack = vec2(F64(columns), F64(rows)) - size - 0.02
+  var middles = List<Spot>(), searched: Area? = none
+  for run in spots.chunks(12) {
+    near = Area.holding(run)
+    corners = Area { corner: near.corner - size - 4.0, opposite: near.opposite + 4.0 }
+    (first, last) = (cell_at(corners.corner), cell_at(corners.opposite))
+    for row in first.1..=last.1 {
+      var empty = 0
+      for column in first.0..last.0 + columns {
+        empty = if @are_free((column, row), (column, row + rows - 1), none) { empty + 1 } else { 0 }
+        corner = vec2(F64(column + 1 - columns), F64(row))
+        if empty < columns or searched?.distance_to(corner) == 0.0 { continue }
+        for shift in [vec2(0.0, 0.0), vec2(slack.x, 0.0), vec2(0.0, slack.y), slack] {
+          middles.push(corner + 0.01 + shift + size / 2.0)
+        }
+      }
+    }
+
+    searched = corners
+  }
+
+  middles
 }
 
 // With another trace between a label and its own, it would seem to belong to that one.
-fn Paper.is_in_sight(self, area: Area, anchor: Spot, owner: Size) -> Bool {
+fn Paper.is_in_sight(self, area: Area, side: Side) -> Bool {
+  anchor = side.spots.min_by(spot => area.distance_to(spot)) else panic("a labeled trace has spots")
+  if area.distance_to(anchor) > max_distance { return false }
+
   edge = area.nearest_to(anchor)
   steps = step_count(anchor, edge)
   for step in 1..=steps {
     cell = cell_at(anchor.mix(edge, F64(step) / F64(steps)))
     if cell == cell_at(anchor) { continue }
-    if @traced.get(cell) is some(use) and use != :only_trace(owner) { return false }
+    if @traced.get(cell) is some(use) and use != :only_trace(side.owner) { return false }
   }
 
   true

@@ -71,8 +71,6 @@ test "a label is as wide as its id, whatever the letters" {
   expect area.opposite.x - area.corner.x >= 20.0 * font_size * width / 1000.0
 }
 
-fn Area.distance_to(self, spot: Spot) -> F64 { (@nearest_to(spot) - spot).length() }
-
 fn with_size(reading: Reading, diameter: Millimeters) -> Reading {
   Reading { ..reading, persistence: :disc(diameter) }
 }

@@ -11,6 +11,8 @@ import ./svg { Spot }
 import ./symbols { Weight }
 import ./tunnel { Tunnel }
 
+pub const symbol_radius = 1.5
+
 // A fracture whose trace crosses a sheet, wherever it was measured.
 pub data Crossing { reading: Reading, group: Group, piece: Piece }
 
@@ -42,7 +44,7 @@ pub fn draw(sheet: Sheet, tunnel: Tunnel, crossings: [Crossing]) -> Html {
   ])
   for crossing in crossings {
     if crossing.measured_spot(sheet) is some(spot) {
-      drawing.add(symbols.marker(crossing.group, spot, 1.5))
+      drawing.add(symbols.marker(crossing.group, spot, symbol_radius))
     }
   }
 

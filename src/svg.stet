@@ -33,6 +33,13 @@ pub fn spot_along(spots: [Spot], distance: F64) -> Spot {
   spots[spots.size - 1]
 }
 
+// Returns how near a straight line comes to a spot.
+pub fn distance_to(spot: Spot, start: Spot, end: Spot) -> F64 {
+  (along, away) = (end - start, spot - start)
+  if start == end { return away.length() }
+  (away - along * (away.dot(along) / along.length_squared()).clamp(0.0, 1.0)).length()
+}
+
 pub fn stroke(path: Str, color: Str, width: F64) -> Html {
   "<path d='{path}' fill='none' stroke='{color}' stroke-width='{width}'/>\n"
 }

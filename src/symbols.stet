@@ -26,13 +26,19 @@ pub fn color(group: Group) -> Text {
   }
 }
 
-pub fn marker(group: Group, at: Spot, radius: F64) -> Html {
+pub type Shape = polygon(List<Spot>) | circle(radius: F64)
+
+pub fn shape(group: Group, at: Spot, radius: F64) -> Shape {
   match group {
-    :family(index) => {
-      corners = shapes[index % shapes.size].map(corner => at + corner * radius)
-      svg.polygon(corners, color(group), outline: "white")
-    }
-    :ungrouped => svg.circle(at, radius * 0.9, color(group), outline: "white")
+    :family(index) => :polygon(shapes[index % shapes.size].map(corner => at + corner * radius))
+    :ungrouped => :circle(radius * 0.9)
+  }
+}
+
+pub fn marker(group: Group, at: Spot, radius: F64) -> Html {
+  match shape(group, at, radius) {
+    :polygon(corners) => svg.polygon(corners, color(group), outline: "white")
+    :circle(size) => svg.circle(at, size, color(group), outline: "white")
   }
 }
 
