@@ -966,3 +966,25 @@ test "a short trace's label isn't put above another fracture's symbol" with scen
     }
   })
 }
+
+test "a short prediction keeps both its label and a gap" with scenarios {
+  contents = """
+    id,chainage,place,dip,dip_direction,persistence,fault
+    F13,109,crown,90,90,6.4,yes
+    K14,109.1,L2,0,0,6.2,no
+    """
+  listing = """
+    Ungrouped: 2 fractures
+      id   chainage  dir/dip  fault  seen  inferred  predicted
+      F13  109       090/90   yes    4.2   0         to 112.2
+      K14  109.1     000/00   -      4     0         to 112.2
+
+    """
+  id = each("F13", "K14")
+  with_tool(() => {
+    page = sheet_for(contents, 110, listing)
+    expect pages.read_labels(page).any(label => label.lines == ["{id}?"])
+    expect page.filter(mark => mark.id() == id and mark.is_dashed()) is [trace]
+      and pages.shows_gap(page, trace, trace.lines()[0])
+  })
+}

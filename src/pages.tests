@@ -265,3 +265,32 @@ pub fn Label.distance_to(self, mark: Mark) -> F64 {
 
   distances.min() else panic("a box has corners")
 }
+
+// What a reader sees at a spot along a trace.
+pub type Sight = ink | blank | covered
+
+// Follows one line of a trace, and returns each stretch that looks the same, with its length.
+pub fn sights_along(page: [Mark], trace: Mark, line: [Spot]) -> List<(Sight, F64)> {
+  (labels, symbols) = (read_labels(page), symbols_in(page, :strip).map(symbol => symbol.spot()))
+  spots = dots_along(line, 0.1)[1..]
+  near = page.filter(mark => mark.distance_to(line[0]) < trace.length() + 1.0)
+  sights: List<Sight> = spots.map(spot => {
+    is_covered = labels.any(label => label.overlaps(spot, spot))
+      or symbols.any(symbol => (symbol - spot).length() < 1.5)
+    if is_covered { return :covered }
+    top = near.last_where(mark => mark.strokes(spot)) else return :blank
+    if top.text("d") == trace.text("d") and top.fracture == trace.fracture { return :ink }
+    if top.fracture is none and top.text("stroke") != svg.ink { :blank } else { :covered }
+  })
+
+  sights.chunks_by(sight => sight).map(run => (run[0], F64(run.size) / 10.0))
+}
+
+// Returns whether a line of a prediction shows a gap, with some dash on both sides of it.
+pub fn shows_gap(page: [Mark], trace: Mark, line: [Spot]) -> Bool {
+  sights = sights_along(page, trace, line).map(((sight, length)) => {
+    if length > 0.25 { sight.name } else { "speck" }
+  })
+
+  sights.join(" ").contains("ink blank ink")
+}
