@@ -568,3 +568,41 @@ test "two short traces side by side each have their whole label, on their own si
     expect label.distance_to(symbols[at]) < label.distance_to(symbols[1 - at])
   }
 }
+
+// Each line of a prediction that shows a gap without the labels has to show one with them.
+fn expect_gaps_in_sight(page: [Mark]) {
+  boxes = read_labels(page).map(label => label.box.text("d"))
+  bare = page.filter(mark => mark.words == "" and not boxes.has(mark.text("d")))
+  for trace in page.filter(mark => mark.fracture is not none and mark.is_dashed()) {
+    for line in trace.lines() {
+      expect pages.shows_gap(page, trace, line) or not pages.shows_gap(bare, trace, line)
+    }
+  }
+}
+
+// The prediction dies out, or else runs off the sheet, this far beyond the face.
+test "a lone prediction has its label and a gap in sight, whatever its length and slant" {
+  (length, runs_off) = (each(0..12) * 130 + 650, each(false, true))
+  face = if runs_off { 149_500 - length } else { 140_000 }
+  reading = Reading {
+    ..fracture(face - 500, 0, each(90.0, 50.0, 25.0), 90.0),
+    id: if runs_off { "F1" } else { each("F1", "Fault-12") },
+    persistence: if runs_off { :endless } else { :disc(2 * length + 2400) },
+    is_fault: each(false, true),
+  }
+
+  page = marks(drawings([reading], face)[1])
+  expect read_labels(page).any(label => label.lines == ["{reading.id}?"])
+  expect_gaps_in_sight(page)
+}
+
+test "a label leaves a gap in sight where other traces and symbols cover some" {
+  var rng = random.new(each(0..30))
+  readings = List.filled_by(7, at => {
+    (chainage, offset) = (rng.between(139_500, 140_001), rng.between(-4000, 4000))
+    reading = fracture(chainage, offset, F64(rng.between(20, 160)), F64(rng.between(10, 90)))
+    Reading { ..reading, id: "K{at}", persistence: :disc(rng.between(2000, 5000)) }
+  })
+
+  expect_gaps_in_sight(marks(drawings(with_faults(readings))[1]))
+}
