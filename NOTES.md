@@ -20,6 +20,7 @@
 14. Marking a fault changes no family, length or forecast, and moves no trace. A file without the `fault` column has no sign of faults in its list or on its sheets.
 15. A tight set is never left ungrouped for the sake of sets that are each smaller than it, unless rules 7 and 8 leave no way to group it.
 16. A label beside a trace is nearer to its own trace or symbol than to any other fracture's.
+17. Where a prediction has gaps, labels leave at least one in sight, with some dash on both sides. That holds for each of its separate parts.
 
 ## Other rules
 - The heading and the dip directions are measured from the same north. Nothing corrects for magnetic declination.
@@ -47,7 +48,7 @@
 - Where predictions or inferred traces run together, only the uppermost one's dashes or dots show, and a solid trace covers dots. A prediction that's shorter than a dash is told by its thin line and the tinted ground. A fault's isn't thin, so it has a gap however short it is.
 - Symbols go in front of every trace, even a fault's.
 - A label is shortened to its id, or left out, if it would hide another trace, or any of a fault's width. A prediction's label ends in a question mark. In a browser, pointing at any trace shows its id.
-- A label goes beside a short trace only if not even its id fits on it. It's then within 5 mm of the trace, on the same side of the face and with no other trace between. It's 1 mm nearer to its own fracture than to any other if it can be, measured from the edge of its box. Only if no place is nearer at all is it shortened to its id, and then left out.
+- A label goes beside a trace only if not even its id fits on it, because the trace is short or rule 17 forbids it. It's then within 5 mm of the trace, on the same side of the face and with no other trace between. It's 1 mm nearer to its own fracture than to any other if it can be, measured from the edge of its box. Only if no place is nearer at all is it shortened to its id, and then left out.
 - On each sheet, a fracture has at most one label on each side of the face, however many parts its trace has.
 - In the list, a length halfway between two tenths is rounded up. One under 0.05 m is written as 0, though it's drawn.
 - The list says how far each trace is predicted, rounded up to 0.1 m, with "or further" if it reaches the end of what's drawn.

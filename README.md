@@ -84,7 +84,7 @@ A *set* is the readings within half of `--spread` of a place where they're dense
 Readings alone can't always tell a set's fringe from a second set. A smaller `--spread` parts sets that are close, and a widely scattered set can still need a larger one.
 
 ## Reading a sheet
-The lining is seen from above, with the digging going to the right, the left wall at the top and the crown along the middle. A symbol marks where each fracture was measured. Up to the face, traces are solid where they were seen and dotted where they're inferred. Beyond it they're dashed, on a tinted ground. A heavy line is a fault. A label is on its trace, or beside one that's too short for it, and never hides where the trace dies out or turns dotted. One that's beside a trace is nearer to that fracture than to any other. The plot shows poles on an equal-area net of the lower hemisphere. Orientations are written as dip direction/dip.
+The lining is seen from above, with the digging going to the right, the left wall at the top and the crown along the middle. A symbol marks where each fracture was measured. Up to the face, traces are solid where they were seen and dotted where they're inferred. Beyond it they're dashed, on a tinted ground. A heavy line is a fault. A label is on its trace, or beside one that's too short for it, and never hides where the trace dies out or turns dotted, or every gap in a prediction. One that's beside a trace is nearer to that fracture than to any other. The plot shows poles on an equal-area net of the lower hemisphere. Orientations are written as dip direction/dip.
 
 ## What's proved
 Each proof covers one stage of a run. Most of the handing over between stages is only tested, and so are the trigonometry, the printed list and **everything about how a sheet looks**. The proofs don't rule out a crash.

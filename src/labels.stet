@@ -3,7 +3,7 @@
 //
 // Nor does it hide a *landmark*, which is where a trace dies out, or turns from solid to dotted. A
 // short trace may have no room between those, and then its label goes beside it.
-part nearness
+part nearness, signs
 
 import markup
 import vectors { vec2 }
@@ -211,14 +211,20 @@ fn size_of(lines: [Text]) -> Spot {
 }
 
 // The part of a trace that's on one side of the face, which gets one label.
-data Side { owner: Size, is_ahead: Bool, spots: List<Spot>, landmarks: List<Spot> }
+data Side {
+  owner: Size,
+  is_ahead: Bool,
+  spots: List<Spot>,
+  landmarks: List<Spot>,
+  signs: List<List<Sign>> = [],
+}
 
 // Reserves room for the first of `wordings` that fits on the trace, or else beside it. That's as
 // near as can be to `wanted`, or else to the trace's middle.
 fn Paper.place(edit self, side: Side, wordings: [List<Text>], wanted: Spot? = none) -> Label? {
   goal = wanted else try side.spots.get(side.spots.size / 2)
   for is_beside in [false, true] {
-    if is_beside and not side.is_short(size_of(wordings[0])) { break }
+    if is_beside and not @may_go_beside(side, wordings) { break }
     for lines in wordings {
       size = size_of(lines)
       found = if is_beside { @room_beside(side, size, goal) } else { @room_on(side, size, goal) }
@@ -233,9 +239,19 @@ fn Paper.place(edit self, side: Side, wordings: [List<Text>], wanted: Spot? = no
 }
 
 fn Paper.room_on(self, side: Side, size: Spot, goal: Spot) -> Spot? {
-  side.spots
-    .sorted_by(spot => (spot - goal).length_squared())
-    .first_where(spot => @has_room(Area.around(spot, size), side.owner))
+  side.spots.sorted_by(spot => (spot - goal).length_squared()).first_where(spot => {
+    area = Area.around(spot, size)
+    @has_room(area, side.owner) and @leaves_signs(area, side)
+  })
+}
+
+// A label that doesn't fit on its trace goes beside it only if the trace is short, or if just the
+// trace's signs are in the way. It doesn't if other traces crowd it out.
+fn Paper.may_go_beside(self, side: Side, wordings: [List<Text>]) -> Bool {
+  (largest, smallest) = (size_of(wordings[0]), size_of(wordings[wordings.size - 1]))
+  side.is_short(largest)
+    or (not side.signs.is_empty()
+      and side.spots.any(spot => @has_room(Area.around(spot, smallest), side.owner)))
 }
 
 fn Paper.room_beside(self, side: Side, size: Spot, goal: Spot) -> Spot? {
@@ -374,6 +390,7 @@ fn arrange(sheet: Sheet, face: Millimeters, crossings: [Crossing]) -> List<Label
       is_ahead: true,
       spots: spots_along(sheet, piece.predicted),
       landmarks: landmarks(sheet, face, piece.predicted),
+      signs: gap_signs(sheet, crossing),
     }
 
     if paper.place(ahead, [["{id}?"]]) is some(label) { labels.push(label) }

@@ -106,8 +106,10 @@ fn draw_predicted(sheet: Sheet, crossing: Crossing) -> Html {
   line = symbols.predicted_line(path, crossing.group, crossing.weight())
   var drawing =
     Html.join([symbols.clearing(path, crossing.weight()), with_title(crossing.reading, line)])
-  if crossing.reading.is_fault {
-    for spots in lines_of(sheet, crossing.piece.predicted) { drawing.add(symbols.extra_gap(spots)) }
+  for spots in lines_of(sheet, crossing.piece.predicted) {
+    gap = symbols.extra_gap(svg.length(spots), crossing.weight()) else continue
+    cut = svg.through(svg.spots_between(spots, gap.from, gap.to, 3))
+    drawing.add(symbols.clearing(cut, crossing.weight()))
   }
 
   drawing
@@ -129,7 +131,7 @@ fn path_of(sheet: Sheet, segments: [Segment]) -> Text {
 
 // Segments that meet have to be joined into one line. Dashes start afresh on each line, and most
 // segments are shorter than a dash, so a prediction would otherwise come out solid.
-fn lines_of(sheet: Sheet, segments: [Segment]) -> List<List<Spot>> {
+pub fn lines_of(sheet: Sheet, segments: [Segment]) -> List<List<Spot>> {
   var lines = List<List<Spot>>()
   for at, segment in segments {
     if at == 0 or segments[at - 1].end != segment.start { lines.push([sheet.place(segment.start)]) }

@@ -33,6 +33,11 @@ pub fn spot_along(spots: [Spot], distance: F64) -> Spot {
   spots[spots.size - 1]
 }
 
+// Returns `count` spots at even steps from one distance along a line to another.
+pub fn spots_between(line: [Spot], from: F64, to: F64, count: Size) -> List<Spot> {
+  List.filled_by(count, at => spot_along(line, from + (to - from) * F64(at) / F64(count - 1)))
+}
+
 // Returns how near a straight line comes to a spot.
 pub fn distance_to(spot: Spot, start: Spot, end: Spot) -> F64 {
   (along, away) = (end - start, spot - start)

@@ -72,14 +72,27 @@ pub fn clearing(path: Str, weight: Weight) -> Html {
   svg.stroke(path, undug_tint, weight.dash_width + 0.3)
 }
 
-// A heavy dash is as wide as an observation, and would pass for one if it were alone. So this goes
-// over a heavy line that's too short to show a second dash, and cuts its first in two.
-pub fn extra_gap(line: [Spot]) -> Html {
-  length = svg.length(line)
-  if length >= Weight.heavy.dash + dash_gap + 0.5 { return "" }
-  third = min(length, Weight.heavy.dash) / 3.0
-  gap = [1.0, 1.5, 2.0].map(thirds => svg.spot_along(line, thirds * third))
-  clearing(svg.through(gap), :heavy)
+// Where a gap begins and ends, as distances along its line.
+pub data Gap { from: F64, to: F64 }
+
+// Returns every gap in one line of a prediction. The last may run past the line's end.
+pub fn gaps(length: F64, weight: Weight) -> List<Gap> {
+  var found = List<Gap>(), from = weight.dash
+  if extra_gap(length, weight) is some(gap) { found.push(gap) }
+  while from < length {
+    found.push(Gap { from, to: from + dash_gap })
+    from += weight.dash + dash_gap
+  }
+
+  found
+}
+
+// A heavy dash is as wide as an observation, and would pass for one if it were alone. So a clearing
+// goes over a heavy line that's too short to show a second dash, and cuts its first in two.
+pub fn extra_gap(length: F64, weight: Weight) -> Gap? {
+  if weight == :thin or length >= weight.dash + dash_gap + 0.5 { return none }
+  third = min(length, weight.dash) / 3.0
+  Gap { from: third, to: 2.0 * third }
 }
 
 // A dot is a dash of almost no length, with round ends.

@@ -1,0 +1,53 @@
+// A *sign* is what tells a line from an observed one: a gap, with some dash on both sides. A label
+// on a line has to leave one of its signs in sight.
+part of labels
+
+// How much of the dash on each side belongs to the sign.
+const flank = 0.6
+
+// It takes up the paper within `radius` of its spots.
+data Sign { spots: List<Spot>, radius: F64, is_whole: Bool }
+
+// Returns the signs of each line of a prediction.
+fn gap_signs(sheet: Sheet, crossing: Crossing) -> List<List<Sign>> {
+  weight = crossing.weight()
+  strip.lines_of(sheet, crossing.piece.predicted).map(line => {
+    length = svg.length(line)
+    symbols.gaps(length, weight).filter(gap => gap.to < length).map(gap => Sign {
+      spots: svg.spots_between(line, max(gap.from - flank, 0.0), gap.to + flank, 8),
+      radius: weight.dash_width / 2.0 + 0.1,
+      is_whole: gap.to + flank <= length,
+    })
+  })
+}
+
+fn Sign.is_under(self, area: Area) -> Bool { @spots.any(spot => area.distance_to(spot) < @radius) }
+
+// Where no sign of a line is sure to be seen, the label has to keep off all of them.
+fn Paper.leaves_signs(self, area: Area, side: Side) -> Bool {
+  side.signs.all(line => {
+    not line.any(sign => sign.is_under(area))
+      or line.any(sign => not sign.is_under(area) and @is_exposed(sign, side))
+  })
+}
+
+// Returns whether a sign is clear of the face, of symbols, of other traces, and of its own trace
+// where that doubles back.
+fn Paper.is_exposed(self, sign: Sign, side: Side) -> Bool {
+  sign.is_whole and sign.spots.all(spot => {
+    point = Area { corner: spot, opposite: spot }
+    is_crossed = @strokes.any(stroke => {
+      reach = sign.radius + if stroke.is_symbol { 0.7 } else { 0.2 }
+      (stroke.is_symbol or stroke.owner != side.owner)
+        and stroke.may_be_within(reach, point)
+        and stroke.distance_to(point) < reach
+    })
+
+    if is_crossed or (spot.x - @face_x).abs() < sign.radius + 0.4 { return false }
+    signs_here = side.signs.sum(line => line.count(other => {
+      other.spots.any(its => (its - spot).length() < 2.0 * sign.radius)
+    }))
+
+    signs_here == 1
+  })
+}
