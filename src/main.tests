@@ -6,6 +6,7 @@ import vectors { vec2 }
 import ./model { Row, Site, random_rows }
 import ./pages { Look, Mark, symbols_in }
 import ./svg { Spot }
+import ./symbols { undug_tint }
 
 const survey_file = """
   id,chainage,place,dip,dip_direction
@@ -986,5 +987,30 @@ test "a short prediction keeps both its label and a gap" with scenarios {
     expect pages.read_labels(page).any(label => label.lines == ["{id}?"])
     expect page.filter(mark => mark.id() == id and mark.is_dashed()) is [trace]
       and pages.shows_gap(page, trace, trace.lines()[0])
+  })
+}
+
+// The face is at x = 78, K1 is at 77.75, and F1's first gap is from y = 50.8 to 52.2.
+test "an observed joint shows between a fault's dashes" with scenarios {
+  contents = """
+    id,chainage,place,dip,dip_direction,fault
+    K1,109.95,L1,90,0,no
+    F1,110,L4,89,0,yes
+    """
+  listing = """
+    Ungrouped: 2 fractures
+      id  chainage  dir/dip  fault  predicted
+      K1  109.95    000/90   -      -
+      F1  110       000/89   yes    to 110.1
+
+    """
+  with_tool(() => {
+    page = sheet_for(contents, 110, listing)
+    for gap in 0..4 {
+      y = 51.5 + 4.2 * F64(gap)
+      expect pages.stroke_at(page, vec2(77.75, y)) == "#555555"
+      expect pages.stroke_at(page, vec2(77.45, y)) is none
+      expect pages.stroke_at(page, vec2(78.2, y)) == undug_tint
+    }
   })
 }
