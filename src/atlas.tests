@@ -606,3 +606,50 @@ test "a label leaves a gap in sight where other traces and symbols cover some" {
 
   expect_gaps_in_sight(marks(drawings(with_faults(readings))[1]))
 }
+
+// Returns a fracture that crosses the face at a slant, which is often so slight that its prediction
+// runs along the face's line.
+fn grazing_face(edit rng: random.Rng) -> Reading {
+  tilt = rng.float() * [0.3, 2.0, 40.0][rng.below(3)]
+  Reading {
+    ..fracture(140_000, rng.between(-3000, 9000), 0.0, 90.0 - tilt),
+    persistence: if rng.chance(0.3) { :disc(rng.between(200, 1500)) } else { :endless },
+    is_fault: rng.chance(0.6),
+  }
+}
+
+test "only a prediction's dashes may cover anything on dug rock" {
+  var rng = random.new(each(0..20))
+  behind = fracture(140_000 - rng.below(70), 0, 0.0, 90.0)
+  readings =
+    List.filled_by(each(1, 4), _ => grazing_face(edit rng)) + [behind].first_items(rng.below(2))
+  page = marks(drawings(readings)[1]).filter(mark => {
+    mark.lines().any(line => line.any(spot => spot.x.is_near(178.0, 1.0)))
+  })
+
+  dug = page.filter(mark => not mark.is_dashed() and mark.text("stroke") != undug_tint)
+  for _ in 0..60 {
+    beside = 156.54 + F64(readings[rng.below(readings.size)].offset) / 100.0
+    spot = vec2(177.99 - 0.8 * rng.float(), beside + 12.0 * rng.float())
+    expect page.last_where(mark => mark.strokes(spot))?.is_dashed() == true
+      or pages.stroke_at(page, spot) == pages.stroke_at(dug, spot)
+  }
+}
+
+// They run down the right wall, less than 0.1 mm beyond the face, with their dashes out of step.
+test "predictions that run together along the face look dashed on both sides of it" {
+  var rng = random.new(each(0..4))
+  is_fault = each(false, true)
+  readings = List.filled_by(each(1, 2, 5), _ => {
+    Reading { ..fracture(140_000, rng.between(3000, 6000), 0.0, 89.94), is_fault }
+  })
+
+  near = marks(drawings(readings)[1]).filter(mark => mark.distance_to(vec2(178.0, 250.0)) < 1.0)
+  dug_x = if is_fault { 177.6 } else { 177.97 }
+  for (x, between) in [(dug_x, svg.ink), (178.1, undug_tint)] {
+    inks = List.filled_by(150, step => pages.stroke_at(near, vec2(x, 240.0 + F64(step) / 10.0)))
+    expect inks.all(ink => ink == between or ink == near[near.size - 1].text("stroke"))
+    runs = inks.map(ink => ink == between).chunks_by(is_gap => is_gap).map(run => run.size)
+    expect runs.size >= 5 and runs[1..runs.size - 1].all(tenths => 10 <= tenths <= 30)
+  }
+}

@@ -152,7 +152,7 @@ pub fn stroke_at(page: [Mark], spot: Spot) -> Text? {
   page.last_where(mark => mark.strokes(spot))?.text("stroke")
 }
 
-fn Mark.strokes(self, spot: Spot) -> Bool {
+pub fn Mark.strokes(self, spot: Spot) -> Bool {
   for line in @lines() {
     var done = 0.0
     for at in 1..line.size {
