@@ -21,6 +21,7 @@
 15. A tight set is never left ungrouped for the sake of sets that are each smaller than it, unless rules 7 and 8 leave no way to group it.
 16. A label beside a trace is nearer to its own trace or symbol than to any other fracture's.
 17. Where a prediction has gaps, labels leave at least one in sight, with some dash on both sides. That holds for each of its separate parts.
+18. Only a prediction's dashes may cover anything on the dug side of the face, including that half of the face's line. Nothing there is tinted.
 
 ## Other rules
 - The heading and the dip directions are measured from the same north. Nothing corrects for magnetic declination.
@@ -46,6 +47,7 @@
 - An angle of exactly `--spread` is within it, and means exactly one and a half times that apart are far enough. With a `--spread` over 60, there's at most one family.
 - After 35 families, their colors and symbols repeat. A title is cut short in the sheet's header after 70 characters.
 - Where predictions or inferred traces run together, only the uppermost one's dashes or dots show, and a solid trace covers dots. A prediction that's shorter than a dash is told by its thin line and the tinted ground. A fault's isn't thin, so it has a gap however short it is.
+- The width of a dash may overlap dug rock. But a prediction is cut off at the face if it would fill a gap there, either in one that's in front of it, or in its own if it's a very short fault.
 - Symbols go in front of every trace, even a fault's.
 - A label is shortened to its id, or left out, if it would hide another trace, or any of a fault's width. A prediction's label ends in a question mark. In a browser, pointing at any trace shows its id.
 - A label goes beside a trace only if not even its id fits on it, because the trace is short or rule 17 forbids it. It's then within 5 mm of the trace, on the same side of the face and with no other trace between. It's 1 mm nearer to its own fracture than to any other if it can be, measured from the edge of its box. Only if no place is nearer at all is it shortened to its id, and then left out.

@@ -336,10 +336,12 @@ test "a sheet uses only the parts of SVG that these tests understand" {
     understood = match tag.name {
       "svg" => "xmlns width height viewbox font-family stroke-linejoin"
       "title" => ""
-      "g" => if tag.get("class") == "fracture" { "class" } else { "transform" }
+      "g" => if tag.get("class") == "fracture" { "class clip-path" } else { "transform" }
       "path" if tag.get("class") == "inferred" =>
         "class d fill stroke stroke-width stroke-dasharray stroke-linecap"
-      "path" => "class d fill stroke stroke-width stroke-dasharray"
+      "path" => "class d fill stroke stroke-width stroke-dasharray clip-path"
+      "clippath" => "id"
+      "rect" => "x y width height"
       "circle" => "cx cy r fill stroke stroke-width"
       "text" => "x y font-size text-anchor fill font-weight font-style"
       else => panic("this element is new")

@@ -25,7 +25,9 @@ pub fn draw(sheet: Sheet, tunnel: Tunnel, underlay: Html) -> Html {
 fn undug_ground(sheet: Sheet, face: Millimeters) -> Html {
   if face >= sheet.drawn.to { return "" }
   (left, right) = (sheet.x(max(face, sheet.drawn.from)), sheet.x(sheet.drawn.to))
+  side = vec2(max(sheet.x(face), 0.0), 0.0)
   Html.join([
+    symbols.undug_side(side, vec2(layout.page_width, sheet.bottom() + 5.0) - side),
     svg.rectangle(vec2(left, sheet.top()), vec2(right, sheet.bottom()), symbols.undug_tint),
     svg.text("PREDICTED", vec2(left + 1.5, sheet.top() - 5.5), emphasis: :bold),
     svg.text("not yet dug", vec2(left + 1.5, sheet.top() - 2.0), emphasis: :italic),

@@ -11,7 +11,7 @@ import ./layout { Sheet }
 import ./lengths { Millimeters }
 import ./lining { Point, Segment }
 import ./strip { Crossing }
-import ./svg { Emphasis, Spot }
+import ./svg { Emphasis, Spot, whole_part }
 import ./symbols { Weight }
 
 const font_size = 2.5
@@ -56,8 +56,6 @@ fn Area.distance_to(self, spot: Spot) -> F64 { (@nearest_to(spot) - spot).length
 type Cell = (Int, Int)
 
 fn cell_at(spot: Spot) -> Cell { (whole_part(spot.x), whole_part(spot.y)) }
-
-fn whole_part(length: F64) -> Int { length.floor().to_int() else panic("a spot is on the paper") }
 
 // A cell that only one trace passes through may be covered by that trace's own label.
 type Use = only_trace(Size) | taken

@@ -7,26 +7,38 @@ import ./svg { Spot }
 pub data Mark {
   tag: html.Tag,
   words: Text = "",
-  fracture: Text?,  // the title of the trace that it's a part of
+  fracture: Text?,        // the title of the trace that it's a part of
+  window: (Spot, Spot)?,  // two corners of the rectangle that it's clipped to
 }
 
 // Returns a sheet's marks in the order that they're painted.
 pub fn marks(drawing: Str) -> List<Mark> {
   var found = List<Mark>(), inside = "", is_in_trace = false, title = ""
+  var windows = Map<Text, (Spot, Spot)>(), clip_id = "", group_clip: Text? = none
   for token in html.tokens(drawing) {
     match token {
+      :start(tag) if tag.name == "clippath" => clip_id = tag.get("id") else ""
+      :start(tag) if tag.name == "rect" => {
+        rect = Mark { tag, fracture: none, window: none }
+        corner = vec2(rect.number("x"), rect.number("y"))
+        windows["url(#{clip_id})"] =
+          (corner, corner + vec2(rect.number("width"), rect.number("height")))
+      }
       :start(tag) => {
         inside = tag.name
         if tag.get("class") == "fracture" { (is_in_trace, title) = (true, "") }
+        if tag.name == "g" { group_clip = tag.get("clip-path") }
         if tag.name is not "svg" | "g" | "title" {
-          found.push(Mark { tag, fracture: if is_in_trace { title } else { none } })
+          clip: Text? = tag.get("clip-path")
+          window = (clip else group_clip).map(name => windows[name])
+          found.push(Mark { tag, fracture: if is_in_trace { title } else { none }, window })
         }
       }
       :text(words) if inside == "title" => title.add(words)
       :text(words) if inside == "text" => found[found.size - 1].words.add(words)
       :end(name) => {
         inside = ""
-        if name == "g" { is_in_trace = false }
+        if name == "g" { (is_in_trace, group_clip) = (false, none) }
       }
       else => {}
     }
@@ -153,6 +165,7 @@ pub fn stroke_at(page: [Mark], spot: Spot) -> Text? {
 }
 
 pub fn Mark.strokes(self, spot: Spot) -> Bool {
+  if @window is some((corner, opposite)) and spot.max(corner).min(opposite) != spot { return false }
   for line in @lines() {
     var done = 0.0
     for at in 1..line.size {

@@ -27,9 +27,12 @@ pub fn Crossing.measured_spot(self, sheet: Sheet) -> Spot? {
 }
 
 pub fn draw(sheet: Sheet, tunnel: Tunnel, crossings: [Crossing]) -> Html {
+  trimmed = trimmed_at_face(sheet, tunnel.face, crossings)
+
   // Where other dots are over the frame, a fault's have to be too, to stay in front of them.
-  thin = draw_layers(sheet, tunnel.face, crossings, :thin, raise_dots: false)
-  heavy = draw_layers(sheet, tunnel.face, crossings, :heavy, raise_dots: thin.dots_over != "")
+  thin = draw_layers(sheet, tunnel.face, crossings, trimmed, :thin, raise_dots: false)
+  heavy =
+    draw_layers(sheet, tunnel.face, crossings, trimmed, :heavy, raise_dots: thin.dots_over != "")
 
   // Faults go in front, except that no dots may hide or break a solid line. Of lines of one weight,
   // dashes come first too, so that their clearings can't cut a gap in an observation.
@@ -59,20 +62,58 @@ fn draw_layers(
   sheet: Sheet,
   face: Millimeters,
   crossings: [Crossing],
+  trimmed: Set<Size>,
   weight: Weight,
   raise_dots: Bool,
 ) -> Layers {
   var layers = Layers {}
-  for crossing in crossings {
+  for at, crossing in crossings {
     if crossing.weight() != weight { continue }
     is_over = raise_dots or runs_along_edge(sheet, face, crossing.piece.inferred)
     edit dots = if is_over { layers.dots_over } else { layers.dots_under }
     dots.add(draw_inferred(sheet, crossing))
-    layers.dashed.add(draw_predicted(sheet, crossing))
+    layers.dashed.add(draw_predicted(sheet, crossing, trimmed.has(at)))
     layers.solid.add(draw_observed(sheet, crossing))
   }
 
   layers
+}
+
+// Dashes near the face overlap dug rock, where nothing may clear them away. So this returns the
+// predictions that have to stop at the face, since they'd fill a gap that's drawn over them there.
+fn trimmed_at_face(sheet: Sheet, face: Millimeters, crossings: [Crossing]) -> Set<Size> {
+  var trimmed = Set<Size>(), gap_rows = Set<Int>()
+  if not sheet.drawn.has(face) { return trimmed }
+
+  for weight in [Weight.heavy, :thin] {
+    for at, crossing in reverse crossings {
+      if crossing.weight() != weight { continue }
+      var own_rows = List<Int>()
+      for line in lines_of(sheet, crossing.piece.predicted) {
+        (length, limit) = (svg.length(line), sheet.x(face) + weight.dash_width / 2.0)
+        if rows_before(limit, line, 0.0, length).any(row => gap_rows.has(row)) { trimmed.add(at) }
+        for gap in symbols.gaps(length, weight) {
+          rows = rows_before(limit, line, gap.from, gap.to)
+          if gap == symbols.extra_gap(length, weight) and not rows.is_empty() { trimmed.add(at) }
+          own_rows += rows
+        }
+      }
+
+      gap_rows.extend(own_rows)
+    }
+  }
+
+  trimmed
+}
+
+// Returns the whole millimeters down the paper around which a stretch of a line is left of `x`.
+fn rows_before(x: F64, line: [Spot], from: F64, to: F64) -> List<Int> {
+  var rows = List<Int>()
+  for spot in svg.spots_between(line, from, to, svg.whole_part(2.0 * (to - from)) + 2) {
+    if spot.x < x { rows += [svg.whole_part(spot.y), svg.whole_part(spot.y) + 1] }
+  }
+
+  rows
 }
 
 // A trace runs along the face or the outline if it's within half a millimeter of it for 3 mm.
@@ -100,12 +141,14 @@ fn draw_inferred(sheet: Sheet, crossing: Crossing) -> Html {
   ])
 }
 
-fn draw_predicted(sheet: Sheet, crossing: Crossing) -> Html {
+fn draw_predicted(sheet: Sheet, crossing: Crossing, is_trimmed: Bool) -> Html {
   if crossing.piece.predicted.is_empty() { return "" }
   path = path_of(sheet, crossing.piece.predicted)
   line = symbols.predicted_line(path, crossing.group, crossing.weight())
-  var drawing =
-    Html.join([symbols.clearing(path, crossing.weight()), with_title(crossing.reading, line)])
+  var drawing = Html.join([
+    symbols.clearing(path, crossing.weight()),
+    with_title(crossing.reading, line, is_trimmed),
+  ])
   for spots in lines_of(sheet, crossing.piece.predicted) {
     gap = symbols.extra_gap(svg.length(spots), crossing.weight()) else continue
     cut = svg.through(svg.spots_between(spots, gap.from, gap.to, 3))
@@ -121,8 +164,13 @@ fn draw_observed(sheet: Sheet, crossing: Crossing) -> Html {
   with_title(crossing.reading, symbols.observed_line(path, crossing.group, crossing.weight()))
 }
 
-fn with_title(reading: Reading, line: Html) -> Html {
-  "<g class='fracture'><title>{reading.id} {reading.orientation.notation()}</title>\n{line}</g>\n"
+fn with_title(reading: Reading, line: Html, is_trimmed: Bool = false) -> Html {
+  inside: Html = "<title>{reading.id} {reading.orientation.notation()}</title>\n{line}"
+  if is_trimmed {
+    return "<g class='fracture' clip-path='url(#undug)'>{inside}</g>\n"
+  }
+
+  "<g class='fracture'>{inside}</g>\n"
 }
 
 fn path_of(sheet: Sheet, segments: [Segment]) -> Text {

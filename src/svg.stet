@@ -10,6 +10,10 @@ pub const faint_ink = "#cfcfcf"
 
 pub fn number(value: F64) -> Text { value.to_fixed(2) }
 
+pub fn whole_part(length: F64) -> Int {
+  length.floor().to_int() else panic("a spot is on the paper")
+}
+
 // Returns a path's data for a line through these spots.
 pub fn through(spots: [Spot]) -> Text {
   "M" + spots.map(spot => "{number(spot.x)},{number(spot.y)}").join(" ")

@@ -67,9 +67,21 @@ pub fn predicted_line(path: Str, group: Group, weight: Weight) -> Html {
     """
 }
 
-// Goes under a predicted line, so that no line below it can fill its gaps.
+// Marks out the paper that a clearing may cover. It draws nothing itself.
+pub fn undug_side(corner: Spot, size: Spot) -> Html {
+  (x, y) = (svg.number(corner.x), svg.number(corner.y))
+  (width, height) = (svg.number(size.x), svg.number(size.y))
+  "<clipPath id='undug'><rect x='{x}' y='{y}' width='{width}' height='{height}'/></clipPath>\n"
+}
+
+// Goes under a predicted line, so that no line below it can fill its gaps. It stops at the face,
+// which the width of a line can overlap.
 pub fn clearing(path: Str, weight: Weight) -> Html {
-  svg.stroke(path, undug_tint, weight.dash_width + 0.3)
+  """
+    <path d='{path}' fill='none' stroke='{undug_tint}' stroke-width='{weight.dash_width + 0.3}'
+     clip-path='url(#undug)'/>
+
+    """
 }
 
 // Where a gap begins and ends, as distances along its line.
