@@ -1014,3 +1014,25 @@ test "an observed joint shows between a fault's dashes" with scenarios {
     }
   })
 }
+
+test "half a meter of inferred fault has a dot, at either end and before the face" with scenarios {
+  contents = """
+    id,chainage,place,dip,dip_direction,persistence,seen_from,seen_to,fault
+    F1,104,R2,0,0,5,102,106,yes
+    F2,105,crown,90,90,,102,109.5,yes
+    """
+  listing = """
+    Ungrouped: 2 fractures
+      id  chainage  dir/dip  fault  seen  inferred  predicted
+      F1  104       000/00   yes    4     1         -
+      F2  105       090/90   yes    7.5   2.5       to 130 or further
+
+    """
+  with_tool(() => {
+    page = sheet_for(contents, 110, listing)
+    dotted = page.filter(mark => mark.fracture is not none and mark.is_dotted())
+    expect dotted.flat_map(
+      trace => trace.lines().map(line => pages.shows_clear_dot(page, trace, line))
+    ) == [true, true, true, true]
+  })
+}

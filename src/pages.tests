@@ -307,3 +307,19 @@ pub fn shows_gap(page: [Mark], trace: Mark, line: [Spot]) -> Bool {
 
   sights.join(" ").contains("ink blank ink")
 }
+
+// Returns the middle of each dot on one of a dotted mark's lines.
+pub fn Mark.dots_on(self, line: [Spot]) -> List<Spot> { dots_along(line, @dash_pattern().sum()) }
+
+// Returns whether a line of a fault has a dot that's half a millimeter clear of its solid part and
+// its dashes, is under no label, and has nothing over its middle but another solid trace.
+pub fn shows_clear_dot(page: [Mark], trace: Mark, line: [Spot]) -> Bool {
+  rest = page.filter(mark => mark.fracture == trace.fracture and not mark.is_dotted())
+  labels = read_labels(page)
+  trace.dots_on(line).any(dot => {
+    top = page.last_where(mark => mark.text("class") != "observed" and mark.strokes(dot))
+    top?.fracture == trace.fracture
+      and rest.all(mark => mark.distance_to(dot) >= 1.1)
+      and labels.all(label => label.distance_to_spot(dot) >= 0.6)
+  })
+}
