@@ -655,3 +655,66 @@ test "predictions that run together along the face look dashed on both sides of 
     expect runs.size >= 5 and runs[1..runs.size - 1].all(tenths => 10 <= tenths <= 30)
   }
 }
+
+fn expect_clear_dots(drawing: Str) {
+  page = marks(drawing)
+  for trace in page.filter(mark => mark.fracture is not none and mark.is_dotted()) {
+    for line in trace.lines() {
+      is_long_enough = pages.dots_along(line, 2.49).size > 1
+      if trace.number("stroke-width") == 1.2 and is_long_enough {
+        expect pages.shows_clear_dot(page, trace, line)
+      }
+    }
+  }
+}
+
+// The stretches run from the solid part to the disc's rim, to the face or to the sheet's edge.
+test "each inferred stretch of a fault that's 2.5 mm or longer has a clear dot" {
+  (direction, length) =
+    (each(90.0, 60.0, 120.0, 25.0, 155.0), each(250, 260, 300, 370, 500, 760, 1100, 1300))
+  (chainage, is_endless) = each((132_000, false), (132_000, true), (139_000, true), (126_000, true))
+  forward = direction.to_radians().sin()
+  (run, reach) = (lengths.nearest(F64(length) * forward), lengths.nearest(1500.0 * forward))
+  whole = if is_endless {
+    Span { from: 125_000, to: 140_000 }
+  } else {
+    Span { from: chainage - reach, to: chainage + reach }
+  }
+
+  fault = Reading {
+    ..as_fault(fracture(chainage, 0, direction, 90.0)),
+    id: "F",
+    persistence: if is_endless { :endless } else { :disc(3000) },
+    seen: Span { from: min(whole.from + run, chainage), to: max(whole.to - run, chainage) },
+  }
+
+  expect_clear_dots(drawings([fault])[1])
+}
+
+test "so does one that bends, at any scale" {
+  reading = as_fault(with_limits(random_readings(each(0..4), 140_000), 140_000)[each(0..30)])
+  survey = Survey(north_tunnel(), [reading], 20.0, none)
+  atlas = Atlas(survey, Span { from: 100_000, to: 160_000 }, each(200, 500, 1000, 2000))
+  for sheet in atlas.sheets { expect_clear_dots(atlas.draw(sheet, "")) }
+}
+
+// The level fault is inferred from 132.75 to 133 m on the right wall, and the other runs down it.
+test "another fault's dots don't rub out a short stretch's only one" {
+  level = Reading {
+    ..fracture(131_000, 9000, 0.0, 0.0),
+    persistence: :disc(4000),
+    seen: Span { from: 129_000, to: 132_750 },
+  }
+
+  var readings: List<Reading> = [
+    seen_only_where_measured(meeting_right_wall(each(132_880, 132_950, 133_000), 135.0)),
+  ]
+  readings.insert(each(0, 1), level)
+  expect_clear_dots(drawings(readings.map(as_fault))[1])
+}
+
+test "the face's line doesn't hide the dot of a short stretch that lies in it" {
+  reading = Reading { ..fracture(139_990, 9000, each(0.0, 180.0), 88.0), persistence: :disc(1000) }
+  fault = Reading { ..as_fault(reading), seen: Span { from: 139_000, to: 139_990 } }
+  expect_clear_dots(drawings([fault])[1])
+}
