@@ -2,6 +2,7 @@
 
 ## Open questions
 - May a small set that bridges two larger ones cost one of them its family? By rule 8, sets of 8 and 6 that are 35 degrees apart have to take in a set of 3 between them, and that can bring their means too near for rule 7. If they don't all fit in one family either, the 6 are ungrouped. Rules 7 and 8 are put before rule 15 there.
+- Should two faults' short inferred stretches both keep a dot where they cross or run together? Their dots would merge, which rule 10 forbids. So that's put before rule 19, and only the shorter stretch's dot shows whole.
 
 ## Rules that must always hold
 1. A trace is drawn wherever its fracture's disc, or its endless plane, cuts the lining on a sheet, and nowhere else. It's to the scale on the sheet.
@@ -22,6 +23,7 @@
 16. A label beside a trace is nearer to its own trace or symbol than to any other fracture's.
 17. Where a prediction has gaps, labels leave at least one in sight, with some dash on both sides. That holds for each of its separate parts.
 18. Only a prediction's dashes may cover anything on the dug side of the face, including that half of the face's line. Nothing there is tinted.
+19. Each inferred stretch of a fault that's 2.5 mm or longer on a sheet has a dot that stands clear of that fault's solid part and dashes. Symbols and other solid traces may cover it, but no label does.
 
 ## Other rules
 - The heading and the dip directions are measured from the same north. Nothing corrects for magnetic declination.

@@ -51,6 +51,8 @@ An optional column, `fault`, holds `yes` or `no`, in any case. A blank cell or a
 
 A fault's trace is a heavy line, 1.2 mm wide at any scale, in its family's color. It's solid, dotted or dashed just where any other trace would be. Faults go in front of the other traces, except that a fault's dots go behind a solid line, since dots never break one. If any sheet has a fault, the key on every sheet says what the heavy line is.
 
+A fault's dots are 2.5 mm apart. Each inferred stretch that's 2.5 mm or longer on a sheet, which is 0.5 m at 1:200, has a dot that stands clear of the fault's solid part and dashes. **A shorter stretch's dot may run into them,** or lie under the face's line, and so may that of a trace which doubles back within its own width. It then looks like a rounded end, so go by the list's `inferred`, or use a larger scale. A symbol, another solid trace, or another fault's dots that run together with it can still cover a dot.
+
 When the file has the column, so does the list, with `yes` for a fault and `-` for the rest. A fault is grouped, measured and predicted like any other fracture.
 
 ## Options

@@ -338,7 +338,7 @@ test "a sheet uses only the parts of SVG that these tests understand" {
       "title" => ""
       "g" => if tag.get("class") == "fracture" { "class clip-path" } else { "transform" }
       "path" if tag.get("class") == "inferred" =>
-        "class d fill stroke stroke-width stroke-dasharray stroke-linecap"
+        "class d fill stroke stroke-width stroke-dasharray stroke-dashoffset stroke-linecap"
       "path" => "class d fill stroke stroke-width stroke-dasharray clip-path"
       "clippath" => "id"
       "rect" => "x y width height"
@@ -482,7 +482,7 @@ test "a label never hides a fault's first or last dot" {
     page = marks(drawing)
     for mark in page.filter(mark => mark.fracture is not none and mark.is_dotted()) {
       for line in mark.lines() {
-        dots = pages.dots_along(line, mark.dash_pattern().sum())
+        dots = mark.dots_on(line)
         for (end, dot) in [(line[0], dots[0]), (line[line.size - 1], dots[dots.size - 1])] {
           if [28.0, 178.0, 278.0].has(end.x) or [48.0, 265.08].has(end.y) { continue }
           expect not read_labels(page).any(label => label.overlaps(dot - 0.4, dot + 0.4))
@@ -717,4 +717,20 @@ test "the face's line doesn't hide the dot of a short stretch that lies in it" {
   reading = Reading { ..fracture(139_990, 9000, each(0.0, 180.0), 88.0), persistence: :disc(1000) }
   fault = Reading { ..as_fault(reading), seen: Span { from: 139_000, to: 139_990 } }
   expect_clear_dots(drawings([fault])[1])
+}
+
+test "a shorter stretch still has a dot, which is as far from the solid part as it can be" {
+  length = each(5, 40, 90, 130)
+  fault = Reading {
+    ..as_fault(fracture(132_000, 0, 90.0, 90.0)),
+    persistence: :disc(3000),
+    seen: Span { from: 130_500 + length, to: 133_500 - length },
+  }
+
+  dotted =
+    marks(drawings([fault])[1]).filter(mark => mark.fracture is not none and mark.is_dotted())
+  expect dotted.flat_map(mark => mark.dots_on(mark.lines()[0])).map(dot => dot.x).sorted()
+      is [left, right]
+    and left.is_near(83.0, 0.11)
+    and right.is_near(113.0, 0.11)
 }

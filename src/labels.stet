@@ -7,6 +7,7 @@ part nearness, signs
 
 import markup
 import vectors { vec2 }
+import ./dots
 import ./layout { Sheet }
 import ./lengths { Millimeters }
 import ./lining { Point, Segment }
@@ -374,6 +375,7 @@ fn arrange(sheet: Sheet, face: Millimeters, crossings: [Crossing]) -> List<Label
       is_ahead: false,
       spots: spots_along(sheet, piece.observed) + spots_along(sheet, piece.inferred),
       landmarks: landmarks(sheet, face, piece.observed) + landmarks(sheet, face, piece.inferred),
+      signs: dot_signs(sheet, face, crossing),
     }
 
     var wordings: List<List<Text>> = [[id]]

@@ -907,9 +907,14 @@ test "just the faults are heavy, at any scale, and solid, dotted or dashed like 
   })
 }
 
-// Returns each trace's title, color and path, and each symbol, whatever their order.
+// Returns each line's title, color and spots, and each symbol, whatever their order.
 fn traces_and_symbols(page: [Mark]) -> List<Text> {
-  traces = page.filter_map(mark => "{try mark.fracture} {mark.text("stroke")} {mark.text("d")}")
+  var traces = List<Text>()
+  for mark in page {
+    title = mark.fracture else continue
+    traces += mark.lines().map(line => "{title} {mark.text("stroke")} {line}")
+  }
+
   symbols = symbols_in(page, :strip) + symbols_in(page, :plot)
   (traces + symbols.map(symbol => "{symbol.look()} {symbol.spot()}")).sorted()
 }

@@ -74,6 +74,11 @@ fn read_spot(pair: Str) -> Spot {
 // Returns the lengths of the dashes and the gaps in turn, or nothing for a solid line.
 pub fn Mark.dash_pattern(self) -> List<F64> { @text("stroke-dasharray").words().map(read_number) }
 
+// Returns how far into its pattern each line starts.
+fn Mark.dash_offset(self) -> F64 {
+  if @text("stroke-dashoffset") == "" { 0.0 } else { @number("stroke-dashoffset") }
+}
+
 // A pattern only counts if a reader can see both its dashes and its gaps, even on a short trace.
 pub fn Mark.is_dashed(self) -> Bool {
   not @dash_pattern().is_empty()
@@ -174,7 +179,7 @@ pub fn Mark.strokes(self, spot: Spot) -> Bool {
       (ahead, aside) = (away.dot(unit), away.dot(unit.perpendicular()).abs())
       if 0.0 <= ahead <= along.length() and aside <= @number("stroke-width") / 2.0 {
         [dash, gap] = @dash_pattern() else return true
-        phase = (done + ahead).floor_mod(dash + gap)
+        phase = (done + ahead + @dash_offset()).floor_mod(dash + gap)
         if phase < dash { return true }
         from_dash = vec2(min(phase - dash, dash + gap - phase), aside).length()
         is_round = @text("stroke-linecap") == "round"
@@ -189,8 +194,9 @@ pub fn Mark.strokes(self, spot: Spot) -> Bool {
 }
 
 // Returns the middle of each dot on an unbroken line.
-pub fn dots_along(line: [Spot], spacing: F64) -> List<Spot> {
-  var dots: List<Spot> = [line[0]], done = 0.0
+pub fn dots_along(line: [Spot], spacing: F64, first: F64 = 0.0) -> List<Spot> {
+  var dots = List<Spot>(), done = -first
+  if first == 0.0 { dots.push(line[0]) }
   for at in 1..line.size {
     length = (line[at] - line[at - 1]).length()
     while F64(dots.size) * spacing < done + length {
@@ -236,7 +242,10 @@ pub fn read_labels(page: [Mark]) -> List<Label> {
   var found = List<Label>()
   for mark in page[last_trace..] {
     if mark.region() != :strip or mark.spot().y > bottom { break }
-    if mark.tag.name == "text" { found[found.size - 1].lines.push(mark.words) }
+    if mark.tag.name == "text" and not found.is_empty() {
+      found[found.size - 1].lines.push(mark.words)
+    }
+
     if mark.text("stroke") == "none" and mark.lines() is [[corner, _, opposite, _]] {
       found.push(Label { corner, opposite, box: mark })
     }
@@ -309,7 +318,10 @@ pub fn shows_gap(page: [Mark], trace: Mark, line: [Spot]) -> Bool {
 }
 
 // Returns the middle of each dot on one of a dotted mark's lines.
-pub fn Mark.dots_on(self, line: [Spot]) -> List<Spot> { dots_along(line, @dash_pattern().sum()) }
+pub fn Mark.dots_on(self, line: [Spot]) -> List<Spot> {
+  spacing = @dash_pattern().sum()
+  dots_along(line, spacing, (spacing - @dash_offset()).floor_mod(spacing))
+}
 
 // Returns whether a line of a fault has a dot that's half a millimeter clear of its solid part and
 // its dashes, is under no label, and has nothing over its middle but another solid trace.

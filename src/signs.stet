@@ -1,11 +1,11 @@
-// A *sign* is what tells a line from an observed one: a gap, with some dash on both sides. A label
-// on a line has to leave one of its signs in sight.
+// A *sign* is what tells a line from an observed one. That's a gap with some dash on both sides, or
+// a fault's dot. A label on a line has to leave one of its signs in sight.
 part of labels
 
 // How much of the dash on each side belongs to the sign.
 const flank = 0.6
 
-// It takes up the paper within `radius` of its spots.
+// It takes up the paper within `radius` of its spots. One that's at its line's end isn't whole.
 data Sign { spots: List<Spot>, radius: F64, is_whole: Bool }
 
 // Returns the signs of each line of a prediction.
@@ -17,6 +17,19 @@ fn gap_signs(sheet: Sheet, crossing: Crossing) -> List<List<Sign>> {
       spots: svg.spots_between(line, max(gap.from - flank, 0.0), gap.to + flank, 8),
       radius: weight.dash_width / 2.0 + 0.1,
       is_whole: gap.to + flank <= length,
+    })
+  })
+}
+
+// Returns the signs of each inferred line of a fault. A joint's dots are too close to need this.
+fn dot_signs(sheet: Sheet, face: Millimeters, crossing: Crossing) -> List<List<Sign>> {
+  if not crossing.reading.is_fault { return [] }
+  strip.lines_of(sheet, crossing.piece.inferred).map(line => {
+    length = svg.length(line)
+    dots.distances(sheet, face, crossing.piece, line).map(distance => Sign {
+      spots: [svg.spot_along(line, distance)],
+      radius: Weight.heavy.width / 2.0 + 0.1,
+      is_whole: dots.clearance <= distance <= length - dots.clearance,
     })
   })
 }

@@ -1,5 +1,6 @@
 // Draws a sheet's strip, with the traces on it.
 import markup
+import ./dots
 import ./families { Group }
 import ./frame
 import ./layout { Sheet }
@@ -66,17 +67,35 @@ fn draw_layers(
   weight: Weight,
   raise_dots: Bool,
 ) -> Layers {
-  var layers = Layers {}
+  var layers = Layers {}, short = List<ShortLines>(), is_any_over = raise_dots
   for at, crossing in crossings {
     if crossing.weight() != weight { continue }
+    var dotted = lines_of(sheet, crossing.piece.inferred)
+    if weight == :heavy
+        and draw_short(sheet, face, crossing, dotted.filter(line => dots.is_short(line)))
+          is some(lines) {
+      short.push(lines)
+      dotted.retain(line => not dots.is_short(line))
+    }
+
     is_over = raise_dots or runs_along_edge(sheet, face, crossing.piece.inferred)
-    edit dots = if is_over { layers.dots_over } else { layers.dots_under }
-    dots.add(draw_inferred(sheet, crossing))
+    is_any_over = is_any_over or is_over
+    layers.add_dots(draw_inferred(crossing, dotted), is_over)
     layers.dashed.add(draw_predicted(sheet, crossing, trimmed.has(at)))
     layers.solid.add(draw_observed(sheet, crossing))
   }
 
+  // A fault's short line can't spare a dot, so it goes in front of longer ones, and of the face's
+  // line if its dot is in that.
+  for lines in short.sorted_by(its => -its.shortest) {
+    layers.add_dots(lines.drawing, is_any_over or lines.is_in_face)
+  }
+
   layers
+}
+
+fn Layers.add_dots(edit self, drawing: Html, is_over: Bool) {
+  if is_over { @dots_over.add(drawing) } else { @dots_under.add(drawing) }
 }
 
 // Dashes near the face overlap dug rock, where nothing may clear them away. So this returns the
@@ -131,14 +150,41 @@ fn runs_along_edge(sheet: Sheet, face: Millimeters, segments: [Segment]) -> Bool
   near.sum(part => part.length()) >= F64(3 * sheet.scale)
 }
 
-fn draw_inferred(sheet: Sheet, crossing: Crossing) -> Html {
-  if crossing.piece.inferred.is_empty() { return "" }
-  path = path_of(sheet, crossing.piece.inferred)
+fn draw_inferred(crossing: Crossing, lines: [List<Spot>]) -> Html {
+  if lines.is_empty() { return "" }
+  path = path_through(lines)
   line = symbols.inferred_line(path, crossing.group, crossing.weight())
   Html.join([
     symbols.clearing_for_dots(path, crossing.weight()),
     with_title(crossing.reading, line),
   ])
+}
+
+// The short inferred lines of one fault. Each is a path of its own, so that its dots can be placed.
+type ShortLines { drawing: Html, shortest: F64, is_in_face: Bool = false }
+
+fn draw_short(
+  sheet: Sheet,
+  face: Millimeters,
+  fault: Crossing,
+  lines: [List<Spot>],
+) -> ShortLines? {
+  var short = ShortLines {
+    shortest: try lines.map(line => svg.length(line)).min(),
+    drawing: symbols.clearing_for_dots(path_through(lines), :heavy),
+  }
+
+  for line in lines {
+    distance = dots.clearest(sheet, face, fault.piece, line)
+    dotted = symbols.inferred_line(svg.through(line), fault.group, :heavy, distance)
+    short.drawing.add(with_title(fault.reading, dotted))
+    has_room = svg.length(line) > 2.0 * dots.clearance
+    if has_room and svg.spot_along(line, distance).x > sheet.x(face) - 0.5 {
+      short.is_in_face = true
+    }
+  }
+
+  short
 }
 
 fn draw_predicted(sheet: Sheet, crossing: Crossing, is_trimmed: Bool) -> Html {
@@ -173,9 +219,9 @@ fn with_title(reading: Reading, line: Html, is_trimmed: Bool = false) -> Html {
   "<g class='fracture'>{inside}</g>\n"
 }
 
-fn path_of(sheet: Sheet, segments: [Segment]) -> Text {
-  lines_of(sheet, segments).map(line => svg.through(line)).join("")
-}
+fn path_of(sheet: Sheet, segments: [Segment]) -> Text { path_through(lines_of(sheet, segments)) }
+
+fn path_through(lines: [List<Spot>]) -> Text { lines.map(line => svg.through(line)).join("") }
 
 // Segments that meet have to be joined into one line. Dashes start afresh on each line, and most
 // segments are shorter than a dash, so a prediction would otherwise come out solid.

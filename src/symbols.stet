@@ -108,11 +108,18 @@ pub fn extra_gap(length: F64, weight: Weight) -> Gap? {
 }
 
 // A dot is a dash of almost no length, with round ends.
-pub fn inferred_line(path: Str, group: Group, weight: Weight) -> Html {
+const dot_length = 0.01
+
+pub fn dot_spacing(weight: Weight) -> F64 { dot_length + weight.dot_gap }
+
+// One of the dots is `dot_at` along each line of the path.
+pub fn inferred_line(path: Str, group: Group, weight: Weight, dot_at: F64 = 0.0) -> Html {
   (ink, width) = (color(group), weight.width)
+  offset = svg.number((0.0 - dot_at).floor_mod(dot_spacing(weight)))
   """
     <path class='inferred' d='{path}' fill='none' stroke='{ink}' stroke-width='{width}'
-     stroke-dasharray='0.01 {weight.dot_gap}' stroke-linecap='round'/>
+     stroke-dasharray='{dot_length} {weight.dot_gap}' stroke-dashoffset='{offset}'
+     stroke-linecap='round'/>
 
     """
 }
