@@ -254,15 +254,12 @@ fn Paper.may_go_beside(self, side: Side, wordings: [List<Text>]) -> Bool {
 }
 
 fn Paper.room_beside(self, side: Side, size: Spot, goal: Spot) -> Spot? {
-  // If none of the usual places is clearly this trace's, every place near it is tried.
-  nearby = Nearby.of(side, size, @strokes)
   usual = (side.landmarks + [goal]).flat_map(anchor => middles_around(anchor, size))
-  var best = @best_beside(side, size, goal, usual, nearby)
-  if best?.lead != clear_lead {
-    best = @best_beside(side, size, goal, usual + @vacancies(side.spots, size), nearby)
-  }
+  best = @best_beside(side, size, goal, usual, none)
+  if best?.lead == clear_lead { return best?.middle }
 
-  best?.middle
+  // None of the usual places is clearly this trace's, so every place near it is tried.
+  @best_beside(side, size, goal, @vacancies(side.spots, size), best)?.middle
 }
 
 data Choice { middle: Spot, lead: F64, detour: F64 }
@@ -273,18 +270,22 @@ fn Choice.beats(self, rival: Choice?) -> Bool {
 }
 
 // Returns the place nearest to `goal` that has a clear lead, or else the one with the largest.
+// `best` is the one to beat.
 fn Paper.best_beside(
   self,
   side: Side,
   size: Spot,
   goal: Spot,
   middles: [Spot],
-  nearby: Nearby,
+  take best: Choice?,
 ) -> Choice? {
+  // A crowded sheet has many strokes to look through, but hardly any room, so that's asked first.
+  first = middles.find_where(middle => @has_room(Area.around(middle, size), none)) else return best
+  nearby = Nearby.of(side, size, @strokes)
+
   // A label off the trace's tip looks as if it hid more of the trace, so that counts as further.
   along = (side.spots[side.spots.size - 1] - side.spots[0]).normalize_or_zero()
-  var best: Choice? = none
-  for middle in middles {
+  for middle in middles[first..] {
     if (middle.x > @face_x) != side.is_ahead { continue }
     detour = (middle - goal).length() + 2.0 * (middle - goal).dot(along).abs()
     area = Area.around(middle, size)
