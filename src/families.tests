@@ -526,3 +526,11 @@ test "the largest tight set is grouped however often each reading is repeated, a
   grouping = grouped(once.flat_map(plane => List.filled(copies, plane)) + strays)
   expect families_of(largest, grouping.centers.map(center => center.vector())).size == largest.size
 }
+
+test "a stray between two smaller sets doesn't make them count as one larger set" {
+  planes = List.filled(9, tipped(258, 42))
+    + List.filled(7, tipped(210, 31))
+    + List.filled(7, tipped(215, 49))
+    + [tipped(213, 40)]
+  expect not grouped(planes).group_of[..9].has(:ungrouped)
+}

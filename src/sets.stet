@@ -29,9 +29,10 @@ fn Search.keep_larger_sets(self, take centers: List<Pole>, singles: [Crowd]) -> 
 
 // Returns the sets, largest first.
 fn Search.sets(self) -> List<JointSet> {
-  close = @likeness_within(0.5)
+  // Poles count for less toward the rim, or the densest place could be between two sets.
+  (close, rim) = (@likeness_within(0.5), (@spread / 2.0).to_radians().cos())
   densest_first = surroundings(@grains, @spread / 2.0)
-    .sorted_by(around => (-around.size, -around.sum.dot(around.center.vector())))
+    .sorted_by(around => rim * F64(around.size) - around.sum.dot(around.center.vector()))
   var sets = List<JointSet>()
   for at, around in densest_first {
     if densest_first[..at].any(other => likeness(other.center, around.center) >= close) { continue }
