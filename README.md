@@ -81,7 +81,7 @@ When the file has the column, so does the list, with `yes` for a fault and `-` f
 
 A *set* is the readings within half of `--spread` of a place where they're densest, so sets that are nearer than about 15 degrees may count as one. It's *tight* if they're all within a third of `--spread` of their mean, which is usually 6.7 degrees, with at most half as many strays around them. Two readings are often alike by chance, so a pair only displaces families of one.
 
-**A set that isn't tight is promised less.** Room is made for most of its middle, but its other readings can be ungrouped for the sake of a smaller set. If it's so scattered that it has several dense places, each counts as a smaller set of its own.
+**A set that isn't tight is promised less.** Room is made for most of its middle, but its other readings can be ungrouped for the sake of a smaller set. If it's so scattered that it has several dense places, each counts as a smaller set of its own. Its outliers may not count toward its size, so it can also lose to a set that's just smaller. And even a tight set can lose a reading or two at its edge, where a neighbor that it has to be taken together with draws the mean away.
 
 Readings alone can't always tell a set's fringe from a second set. A smaller `--spread` parts sets that are close, and a widely scattered set can still need a larger one.
 
@@ -102,9 +102,9 @@ Each proof covers one stage of a run. Most of the handing over between stages is
 ## What's only tested
 - The geometry: that traces are complete and within 2 mm of their planes, and end within 2 mm of their discs' rims. Some tests run the whole command for level, rising and falling tunnels, and measure the saved sheets against a separate model (src/model.tests).
 - Finding families: that one scattered set gives one family, and two that are 40 degrees apart give two, in at least 95 of 100 surveys. Also that a set's middle stays whole, that tight sets stay apart or are taken together as above, that smaller sets don't keep out a tight one, that the rows' order doesn't matter, and that no tight crowd is left ungrouped where there's room for it as a family.
-- The drawing, which the tests read back from the SVG: the scale and rulers, the joins, visible dashes and tint beyond the face and nowhere else, even where predictions run together, dots that stay dots in a bundle and never break a solid line, the labels, the legend and the plot.
+- The drawing, which the tests read back from the SVG: the scale and rulers, the joins, visible dashes and tint beyond the face and nowhere else, even where predictions run together, dots that stay dots in a bundle and never break a solid line, the labels, the legend and the plot. That only a prediction's dashes cover anything on dug rock, that labels leave each prediction a gap, and that a label beside a trace is nearest to its own fracture.
 - That the printed list has each fracture once, in the family that the sheets show, with the right forecast, and with the lengths that the sheets hold. That sizes and seen stretches change no family.
-- Faults: that just the traces that the list marks are heavy, at several scales, that they're in front, that their dots and dashes stay apart, and that labels keep off them. That marking one changes no family, length or forecast, and moves nothing that's drawn of a trace.
+- Faults: that just the traces that the list marks are heavy, at several scales, that they're in front, that their dots and dashes stay apart, that a short inferred stretch has a clear dot, and that labels keep off them. That marking one changes no family, length or forecast, and moves nothing that's drawn of a trace.
 - The options and their defaults, the messages, and saving when the disk fails or two runs overlap.
 
-A survey of 100,000 readings over 57 km took about 20 seconds, and made 2,281 sheets. With sizes and seen stretches it took 15 to 30 seconds. Marking every fracture as a fault added up to a third.
+A survey of 100,000 readings over 57 km took about 20 seconds, and made 2,281 sheets. With sizes and seen stretches it took 15 to 30 seconds, or 35 with every fracture marked as a fault.

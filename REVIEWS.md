@@ -1,5 +1,7 @@
 # Reviews
 
+The six bugs in the two reviews below have since been fixed, and the owner has asked for no change over their questions.
+
 ## 2027-01-08, at f836955
 Three bugs, all in how a fault is drawn. The printed list is right in each. They show in the rendered sheet, which I looked at in Chromium.
 
