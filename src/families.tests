@@ -527,10 +527,11 @@ test "the largest tight set is grouped however often each reading is repeated, a
   expect families_of(largest, grouping.centers.map(center => center.vector())).size == largest.size
 }
 
-test "a stray between two smaller sets doesn't make them count as one larger set" {
-  planes = List.filled(9, tipped(258, 42))
-    + List.filled(7, tipped(210, 31))
-    + List.filled(7, tipped(215, 49))
-    + [tipped(213, 40)]
-  expect not grouped(planes).group_of[..9].has(:ungrouped)
+test "two smaller sets that are close together don't count as one larger set" {
+  sets: List<List<Plane>> = [
+    [(229, 55), (229, 59), (229, 54), (227, 57), (227, 58), (231, 61)],
+    [(200, 68), (205, 78), (199, 70), (201, 72), (203, 71)],
+    [(212, 85), (209, 85), (212, 87), (213, 88)],
+  ]
+  expect not grouped(sets.flat_map(set => set)).group_of[..sets[0].size].has(:ungrouped)
 }
