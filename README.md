@@ -81,7 +81,7 @@ When the file has the column, so does the list, with `yes` for a fault and `-` f
 
 A *set* is the readings within half of `--spread` of a place where they're densest, so sets that are nearer than about 15 degrees may count as one. It's *tight* if they're all within a third of `--spread` of their mean, which is usually 6.7 degrees, with at most half as many strays around them. Two readings are often alike by chance, so a pair only displaces families of one.
 
-**A set that isn't tight is promised less.** Room is made for most of its middle, but its other readings can be ungrouped for the sake of a smaller set. If it's so scattered that it has several dense places, each counts as a smaller set of its own. Its outliers may not count toward its size, so it can also lose to a set that's just smaller. And even a tight set can lose a reading or two at its edge, where a neighbor that it has to be taken together with draws the mean away.
+**A set that isn't tight is promised less.** Room is made for most of its middle, but its other readings can be ungrouped for the sake of a smaller set. If it's so scattered that it has several dense places, each counts as a smaller set of its own. Its outliers may not count toward its size, so it can also lose to a set that's just smaller. The search doesn't try every grouping, so in rare surveys even a tight set loses a reading or two at its edge.
 
 Readings alone can't always tell a set's fringe from a second set. A smaller `--spread` parts sets that are close, and a widely scattered set can still need a larger one.
 
