@@ -6,7 +6,7 @@ Draws where measured rock fractures cut a tunnel's walls and roof, unrolled flat
     tmp/main examples/north-drive.csv --out tmp/sheets \
       --heading 25 --width 10 --height 8 --face 1238 --title "North drive"
 
-That saves sheet-001.svg to sheet-003.svg. **Any file in that folder that's named like a sheet is removed first,** whoever made it and whatever it holds, so rename any that you want to keep.
+That saves sheet-001.svg to sheet-003.svg. **Any file in that folder that's named like a sheet is removed first,** whoever made it and whatever it holds, even the readings, so rename any that you want to keep.
 
 ## Readings
 A CSV file, separated by commas, semicolons or tabs, with a row for each fracture. Other columns are ignored. Lengths are in meters and angles in degrees.
@@ -51,7 +51,7 @@ An optional column, `fault`, holds `yes` or `no`, in any case. A blank cell or a
 
 A fault's trace is a heavy line, 1.2 mm wide at any scale, in its family's color. It's solid, dotted or dashed just where any other trace would be. Faults go in front of the other traces, except that a fault's dots go behind a solid line, since dots never break one. If any sheet has a fault, the key on every sheet says what the heavy line is.
 
-A fault's dots are 2.5 mm apart. Each inferred stretch that's 2.5 mm or longer on a sheet, which is 0.5 m at 1:200, has a dot that stands clear of the fault's solid part and dashes. **A shorter stretch's dot may run into them,** or lie under the face's line, and so may that of a trace which doubles back within its own width. It then looks like a rounded end, so go by the list's `inferred`, or use a larger scale. A symbol, another solid trace, or another fault's dots that run together with it can still cover a dot.
+A fault's dots are 2.5 mm apart. Each inferred stretch that's 2.5 mm or longer on a sheet, which is 0.5 m at 1:200, has a dot that stands clear of the fault's solid part and dashes. **A shorter stretch's dot may run into them,** or lie under the face's line, and so may that of a trace which doubles back within its own width. It then looks like a rounded end, so go by the list's `inferred`, or use a larger scale. A symbol, another solid trace, or another fault's dots that run together with it can still cover a dot. Where two faults' short inferred stretches meet, only the shorter one's dot need show whole.
 
 When the file has the column, so does the list, with `yes` for a fault and `-` for the rest. A fault is grouped, measured and predicted like any other fracture.
 
@@ -81,7 +81,11 @@ When the file has the column, so does the list, with `yes` for a fault and `-` f
 
 A *set* is the readings within half of `--spread` of a place where they're densest, so sets that are nearer than about 15 degrees may count as one. It's *tight* if they're all within a third of `--spread` of their mean, which is usually 6.7 degrees, with at most half as many strays around them. Two readings are often alike by chance, so a pair only displaces families of one.
 
-**A set that isn't tight is promised less.** Room is made for most of its middle, but its other readings can be ungrouped for the sake of a smaller set. If it's so scattered that it has several dense places, each counts as a smaller set of its own. Its outliers may not count toward its size, so it can also lose to a set that's just smaller. The search doesn't try every grouping, so in rare surveys even a tight set loses a reading or two at its edge.
+**A set that isn't tight is promised less.** Room is made for most of its middle, but its other readings can be ungrouped for the sake of a smaller set. If it's so scattered that it has several dense places, each counts as a smaller set of its own. Its outliers may not count toward its size, so it can also lose to a set that's just smaller.
+
+**A small set that bridges two larger ones may cost one of them its family.** Sets of 8 and 6 that are 35 degrees apart have to take in a set of 3 between them, and that can bring their means too near. If they don't all fit in one family either, the 6 are ungrouped.
+
+**The search doesn't try every grouping.** In rare surveys even a tight set loses a reading or two at its edge, and in a chain of near sets the search can miss a whole set. Among evenly scattered readings, it can miss a better grouping too.
 
 Readings alone can't always tell a set's fringe from a second set. A smaller `--spread` parts sets that are close, and a widely scattered set can still need a larger one.
 
