@@ -16,7 +16,7 @@ type Distance = Meters where it >= 0.0, "can't be negative"
 // Draws where fractures cut a tunnel's walls and roof, unrolled flat, and lists their families.
 pub data Options {
   // a CSV file with the columns id, chainage, place, dip and dip_direction, and optionally
-  // persistence, seen_from and seen_to
+  // persistence, seen_from, seen_to and fault
   readings: cli.File,
   out: cli.File,  // where to save the sheets, in place of those of an earlier run
   heading: Bearing,  // the compass direction of the digging
