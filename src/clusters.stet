@@ -23,6 +23,10 @@ const max_single_poles = 2000
 // The search starts with no more centers than this, since adding the rest one by one is quicker.
 const max_first_centers = 20
 
+// Two families' means are at least one and a half spreads apart, so this is the most likeness that
+// they can have. The claims spell the rule out for themselves.
+fn most_likeness(spread: Spread) -> Int { most_likeness_at(1.5 * spread) }
+
 // Returns the mean pole of each crowd, largest crowd first.
 pub fn find_centers(poles: [Pole], spread: Spread, quorum: Quorum) -> List<Pole> {
   claim have_quorums(result, poles, likeness_at(spread), quorum)
@@ -143,7 +147,7 @@ fn Search.first_centers(self) -> List<Pole> {
 
 // Leaves out each pole that's too near one that was kept before it.
 fn Search.thinned(self, poles: [Pole]) -> List<Pole> {
-  most = most_likeness_at(1.5 * @spread)
+  most = most_likeness(@spread)
   var centers = List<Pole>()
   for pole in poles {
     if centers.all(center => likeness(center, pole) <= most) { centers.push(pole) }
@@ -180,32 +184,33 @@ fn Search.seeds(self, centers: [Pole], sources: [Crowd]) -> List<Seed> {
   })
 
   together = knots
-    .flat_map(knot => @crowds_with(knot, knots, families))
+    .flat_map(knot => @crowds_from_knot(knot, knots, families))
     .filter(crowd => crowd.size >= @quorum)
     .sorted_by(crowd => -crowd.size)
   alone.map(knot => Seed { pole: knot.center, displaces: false })
     + together.map(crowd => Seed { pole: crowd.mean(), displaces: true })
 }
 
-// Returns the crowds that could come of a knot and those that it's too near to stand beside.
-fn Search.crowds_with(self, knot: Crowd, knots: [Crowd], families: [Crowd]) -> List<Crowd> {
-  too_alike = most_likeness_at(1.5 * @spread) + 1
+// Returns the families that could come of a knot and what it's too near. It may join a family, or
+// oust a smaller one. If it has no quorum by itself, it may also join the other knots.
+fn Search.crowds_from_knot(self, knot: Crowd, knots: [Crowd], families: [Crowd]) -> List<Crowd> {
   var crowds = List<Crowd>()
-  for family in near(knot.center, families, too_alike) {
+  for family in @too_near(knot.center, families) {
     crowds.push(family.plus(knot))
     if knot.size > family.size { crowds.push(knot) }
   }
 
-  neighbors = near(knot.center, knots, too_alike)
+  neighbors = @too_near(knot.center, knots)
   if @has_quorum_near(knot, neighbors) { return crowds }
 
-  var whole = copy knot
-  for other in neighbors.filter(neighbor => neighbor != knot) {
-    crowds.push(knot.plus(other))
-    whole = whole.plus(other)
-  }
+  others = neighbors.filter(neighbor => neighbor != knot)
+  crowds + knot.plus_each(others) + [knot.plus_all(others)]
+}
 
-  crowds + [whole]
+// Returns the crowds that couldn't be families beside one whose mean is `pole`.
+fn Search.too_near(self, pole: Pole, crowds: [Crowd]) -> List<Crowd> {
+  most = most_likeness(@spread)
+  crowds.filter(crowd => likeness(crowd.center, pole) > most)
 }
 
 fn Search.has_quorum_near(self, knot: Crowd, knots: [Crowd]) -> Bool {
@@ -216,7 +221,7 @@ fn Search.has_quorum_near(self, knot: Crowd, knots: [Crowd]) -> Bool {
 // of it may move.
 fn Search.trial(self, seed: Seed, centers: [Pole], reach: F64) -> List<Pole>? {
   (fixed, movable, free) = @split_around(seed.pole, centers, reach)
-  most = most_likeness_at(1.5 * @spread)
+  most = most_likeness(@spread)
   kept = movable.filter(center => not seed.displaces or likeness(center, seed.pole) <= most)
   moved = settle(kept + [seed.pole], free, @spread, @quorum, rounds_to_part)
   if @merit(moved, free) > @merit(movable, free) { fixed + moved } else { none }
@@ -249,9 +254,7 @@ fn near(pole: Pole, crowds: [Crowd], least: Int) -> List<Crowd> {
 }
 
 fn total_near(pole: Pole, crowds: [Crowd], least: Int) -> Crowd {
-  var total = Crowd { center: pole }
-  for crowd in near(pole, crowds, least) { total = total.plus(crowd) }
-  total
+  Crowd { center: pole }.plus_all(near(pole, crowds, least))
 }
 
 // Joins grains into bunches, each within this many degrees of its first grain.
@@ -288,7 +291,7 @@ fn settle(
 
   claim are_apart(result, most_likeness_at(1.5 * spread))
 
-  (least, most) = (likeness_at(spread), most_likeness_at(1.5 * spread))
+  (least, most) = (likeness_at(spread), most_likeness(spread))
   var rounds = 0
   loop {
     crowds = gather(centers, grains, least)
@@ -368,6 +371,14 @@ fn Crowd.of(pole: Pole) -> Crowd { Crowd { center: pole, size: 1, sum: pole.vect
 fn Crowd.plus(self, other: Crowd) -> Crowd {
   turned = if other.sum.dot(@center.vector()) < 0.0 { -other.sum } else { other.sum }
   Crowd { center: @center, size: @size + other.size, sum: @sum + turned }
+}
+
+fn Crowd.plus_each(self, others: [Crowd]) -> List<Crowd> { others.map(other => @plus(other)) }
+
+fn Crowd.plus_all(self, others: [Crowd]) -> Crowd {
+  var total = copy self
+  for other in others { total = total.plus(other) }
+  total
 }
 
 fn Crowd.mean(self) -> Pole { upper_side(Pole.along(@sum)) }

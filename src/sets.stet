@@ -14,13 +14,13 @@ type JointSet {
 
 // Makes room for each set that the centers leave out. `singles` has a grain for every pole.
 fn Search.keep_larger_sets(self, take centers: List<Pole>, singles: [Crowd]) -> List<Pole> {
-  (sets, too_alike) = (@sets(), most_likeness_at(1.5 * @spread) + 1)
+  sets = @sets()
   crowds = gather(centers, @grains, likeness_at(@spread)).filter(family => family.size > 1)
   for set in sets {
     if set.core.size < @quorum.clamp(2, 3) or @keeps(set, centers) { continue }
 
     // Two poles are often close by chance, so they only displace families of one.
-    if set.core.size == 2 and not near(set.core.center, crowds, too_alike).is_empty() { continue }
+    if set.core.size == 2 and not @too_near(set.core.center, crowds).is_empty() { continue }
     centers = @make_room(set, sets, centers, singles) else continue
   }
 
@@ -129,19 +129,19 @@ fn Search.force_in(self, set: JointSet, others: [JointSet], centers: [Pole]) -> 
   var rests: List<List<Pole>> = [centers, afresh]
 
   // A peer that's far enough away can still be drawn too near by its partners, so it tries others.
-  if near(set.core.center, peers, most_likeness_at(1.5 * @spread) + 1).is_empty() {
+  if @too_near(set.core.center, peers).is_empty() {
     for peer in near(set.core.center, peers, @likeness_within(2.5)) {
-      for seed in @seeds_with(peer, cores.filter(core => core != peer), families) {
-        rests.push([seed] + afresh)
+      for crowd in @crowds_from_core(peer, cores.filter(core => core != peer), families) {
+        rests.push([crowd.mean()] + afresh)
       }
     }
   }
 
   var settled = List<List<Pole>>()
-  for seed in @seeds_with(set.core, cores, families) {
+  for crowd in @crowds_from_core(set.core, cores, families) {
     for rest in rests {
       settled.push_unique(
-        settle(@thinned([seed] + rest), @grains, @spread, @quorum, rounds_to_part)
+        settle(@thinned([crowd.mean()] + rest), @grains, @spread, @quorum, rounds_to_part)
       )
     }
   }
@@ -149,13 +149,12 @@ fn Search.force_in(self, set: JointSet, others: [JointSet], centers: [Pole]) -> 
   settled
 }
 
-// Suggests a center for a set alone, with each set or family that it's too near, and with all of
-// those sets.
-fn Search.seeds_with(self, set: Crowd, others: [Crowd], families: [Crowd]) -> List<Pole> {
-  too_alike = most_likeness_at(1.5 * @spread) + 1
-  partners =
-    near(set.center, others + families, too_alike) + [total_near(set.center, others, too_alike)]
-  [set.mean()] + partners.map(partner => set.plus(partner).mean())
+// Returns the families that could come of a set's core: the core alone, with each other core or
+// family that it's too near, and with all of those cores.
+fn Search.crowds_from_core(self, core: Crowd, others: [Crowd], families: [Crowd]) -> List<Crowd> {
+  cores = @too_near(core.center, others)
+  all_cores = Crowd { center: core.center }.plus_all(cores)
+  [core] + core.plus_each(cores + @too_near(core.center, families) + [all_cores])
 }
 
 // Returns whether a move groups more of a set, and most of it.
