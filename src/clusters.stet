@@ -107,12 +107,21 @@ fn upper_side(pole: Pole) -> Pole {
 }
 
 // Finds centers by trial and error. A grain is a pole, or a few that are never parted.
-type Search {
-  grains: [Crowd],
-  spread: Spread,
-  quorum: Quorum,
-  favored: List<List<Crowd>> = [],  // grains to group before all else, the most important first
+type Search { grains: [Crowd], spread: Spread, quorum: Quorum }
+
+// The grains to group before all others: those of a set that needs room, and those of its peers.
+type Priority { set: [Crowd] = [], peers: [Crowd] = [] }
+
+// How good some centers are. Each field only counts if those above it are equal, so a set that has
+// priority may cost several families, but two sets are never joined just to take in a stray.
+type Merit {
+  of_set: Int,    // how many poles of the set that has priority are grouped
+  of_peers: Int,  // the same for its peers
+  families: Int,
+  members: Int,
 }
+
+Merit is Ordered
 
 // A center to try, either beside the others, or in place of those that it's too near.
 type Seed { pole: Pole, displaces: Bool }
@@ -124,17 +133,22 @@ fn Search.run(self) -> List<Pole> {
 
 // As centers move they may leave poles behind, and those can be a crowd of their own. This tries
 // new centers for the ones that are among `sources`.
-fn Search.improve(self, take centers: List<Pole>, sources: [Crowd]) -> List<Pole> {
+fn Search.improve(
+  self,
+  take centers: List<Pole>,
+  sources: [Crowd],
+  priority: Priority = Priority {},
+) -> List<Pole> {
   loop {
-    before = @merit(centers, @grains)
+    before = @merit(centers, @grains, priority)
     for seed in @seeds(centers, sources) {
       // Most seeds fail, and it's quicker to see that among just the centers that they touch.
-      if @trial(seed, centers, reach: 2.5) is none { continue }
-      centers = @trial(seed, centers, reach: 4.5) else continue
+      if @trial(seed, centers, priority, reach: 2.5) is none { continue }
+      centers = @trial(seed, centers, priority, reach: 4.5) else continue
     }
 
     centers = settle(centers, @grains, @spread, @quorum, max_rounds)
-    if @merit(centers, @grains) <= before { return centers }
+    if @merit(centers, @grains, priority) <= before { return centers }
   }
 }
 
@@ -161,13 +175,18 @@ fn Search.knots_in(self, grains: [Crowd]) -> List<Crowd> {
   bunch(grains, @spread / 3.0).sorted_by(knot => -knot.size)
 }
 
-// Families count ahead of members, so two sets are never joined just to take in a stray.
-fn Search.merit(self, centers: [Pole], grains: [Crowd]) -> (List<Int>, Int, Int) {
-  (@favored.map(rank => @grouped(rank, centers)), centers.size, @grouped(grains, centers))
+fn Search.merit(self, centers: [Pole], grains: [Crowd], priority: Priority) -> Merit {
+  Merit {
+    of_set: @grouped(priority.set, centers),
+    of_peers: @grouped(priority.peers, centers),
+    families: centers.size,
+    members: @grouped(grains, centers),
+  }
 }
 
 // Returns how many of these poles go to some center.
 fn Search.grouped(self, grains: [Crowd], centers: [Pole]) -> Int {
+  if grains.is_empty() { return 0 }
   gather(centers, grains, likeness_at(@spread)).sum(crowd => crowd.size)
 }
 
@@ -219,12 +238,13 @@ fn Search.has_quorum_near(self, knot: Crowd, knots: [Crowd]) -> Bool {
 
 // Returns the centers that a seed leads to, if they're better. Only those within `reach` spreads
 // of it may move.
-fn Search.trial(self, seed: Seed, centers: [Pole], reach: F64) -> List<Pole>? {
+fn Search.trial(self, seed: Seed, centers: [Pole], priority: Priority, reach: F64) -> List<Pole>? {
   (fixed, movable, free) = @split_around(seed.pole, centers, reach)
   most = most_likeness(@spread)
   kept = movable.filter(center => not seed.displaces or likeness(center, seed.pole) <= most)
   moved = settle(kept + [seed.pole], free, @spread, @quorum, rounds_to_part)
-  if @merit(moved, free) > @merit(movable, free) { fixed + moved } else { none }
+  is_better = @merit(moved, free, priority) > @merit(movable, free, priority)
+  if is_better { fixed + moved } else { none }
 }
 
 // Returns the centers that are beyond `reach` spreads of a pole, those that are within it, and the

@@ -73,8 +73,7 @@ fn Search.keeps(self, set: JointSet, centers: [Pole]) -> Bool {
   if is_tight { grouped == set.size } else { 2 * grouped > set.core.size }
 }
 
-// Returns the best centers that group more of a set, if only smaller sets have to pay for that. The
-// sets that are at least as large are its *peers*.
+// Returns the best centers that group more of a set, if only smaller sets have to pay for that.
 fn Search.make_room(
   self,
   set: JointSet,
@@ -85,63 +84,96 @@ fn Search.make_room(
   middle = set.core.center
   if total_near(middle, @grains, @likeness_within(2.0)).size < @quorum { return none }
 
-  (least, in_reach) = (likeness_at(@spread), @likeness_within(room_reach + 1.0))
   (fixed, movable, free) = @split_around(middle, centers, room_reach)
-  others = sets.filter(other => likeness(other.core.center, middle) >= in_reach and other != set)
-  held = others
-    .filter(other => other.size >= set.size)
-    .flat_map(peer => peer.grains)
-    .filter(grain => nearest_center(grain.center, movable, least) is not none)
-  search = Search { grains: free, spread: @spread, quorum: @quorum, favored: [set.grains, held] }
-
-  // The peers have to find room again before it's worth seeking any for the smaller sets. Only the
-  // best option is searched for crowds of strays.
-  var options = List<List<Pole>>()
-  for forced in search.force_in(set, others, movable) {
-    if not @gains(set, movable, forced) { continue }
-    bare = search.improve(forced, held)
-    if options.has(bare) or not @spares(held, movable, bare) { continue }
-    options.push(bare)
-    options.push_unique(search.improve(bare, others.map(other => other.core)))
-  }
-
-  options.retain(option => @spares(held, movable, option))
-  options.sort_by(option => search.merit(option, free))
-  options.push(search.improve(try options.last(), free))
+  contest = Contest(Search { ..self, grains: free }, set, sets, movable)
+  options = try contest.ranked(contest.options())
 
   // Centers that rest among the grains can still drift off once the poles are taken singly.
   (_, _, poles) = Search { ..self, grains: singles }.split_around(middle, centers, room_reach)
   for option in reverse options {
     moved = settle(option, poles, @spread, @quorum, rounds_to_part)
-    if @gains(set, movable, moved) and @spares(held, movable, moved) { return fixed + moved }
+    if contest.helps_set(moved) and contest.spares_peers(moved) { return fixed + moved }
   }
 
   none
 }
 
-// Returns the ways in which centers settle if a set goes first. The rest start from where they are,
-// or afresh from its peers.
-fn Search.force_in(self, set: JointSet, others: [JointSet], centers: [Pole]) -> List<List<Pole>> {
-  (cores, families) =
-    (others.map(other => other.core), gather(centers, @grains, likeness_at(@spread)))
-  peers = others.filter(other => other.size >= set.size).map(peer => peer.core)
-  afresh = peers.map(peer => peer.center)
-  var rests: List<List<Pole>> = [centers, afresh]
+// A set that needs room, and what's around it. Its *peers* are the sets that are at least as large.
+type Contest {
+  search: Search,  // among the grains that the movable centers are free to take
+  set: read JointSet,
+  movable: [Pole],     // the centers that may move, where they are now
+  cores: List<Crowd>,  // of the other sets that those centers can reach
+  peers: List<Crowd>,  // the cores of the peers among them
+  held: List<Crowd>,   // the peers' grains that are grouped now
+}
+
+fn Contest.new(search: Search, set: JointSet, sets: [JointSet], movable: [Pole]) -> Contest {
+  (least, in_reach) = (likeness_at(search.spread), search.likeness_within(room_reach + 1.0))
+  others =
+    sets.filter(other => likeness(other.core.center, set.core.center) >= in_reach and other != set)
+  peers = others.filter(other => other.size >= set.size)
+  Contest {
+    search,
+    set,
+    movable,
+    cores: others.map(other => other.core),
+    peers: peers.map(peer => peer.core),
+    held: peers
+      .flat_map(peer => peer.grains)
+      .filter(grain => nearest_center(grain.center, movable, least) is not none),
+  }
+}
+
+fn Contest.priority(self) -> Priority { Priority { set: @set.grains, peers: @held } }
+
+// Returns lists of centers that could replace the movable ones.
+fn Contest.options(self) -> List<List<Pole>> {
+  var options = List<List<Pole>>()
+  for forced in @force_in() {
+    if not @helps_set(forced) { continue }
+
+    // The peers have to find room again before it's worth seeking any for the smaller sets.
+    bare = @search.improve(forced, @held, @priority())
+    if options.has(bare) or not @spares_peers(bare) { continue }
+    options.push(bare)
+    options.push_unique(@search.improve(bare, @cores, @priority()))
+  }
+
+  options.filter(option => @spares_peers(option))
+}
+
+// Puts the options in order, with the best last, unless there are none. Only the best is searched
+// for crowds of strays, which gives one more.
+fn Contest.ranked(self, take options: List<List<Pole>>) -> List<List<Pole>>? {
+  options.sort_by(option => @search.merit(option, @search.grains, @priority()))
+  options.push(@search.improve(try options.last(), @search.grains, @priority()))
+  options
+}
+
+// Returns the ways in which centers settle if the set goes first. The rest start from where they
+// are, or afresh from its peers.
+fn Contest.force_in(self) -> List<List<Pole>> {
+  (search, core) = (@search, @set.core)
+  families = gather(@movable, search.grains, likeness_at(search.spread))
+  afresh = @peers.map(peer => peer.center)
+  var rests: List<List<Pole>> = [@movable, afresh]
 
   // A peer that's far enough away can still be drawn too near by its partners, so it tries others.
-  if @too_near(set.core.center, peers).is_empty() {
-    for peer in near(set.core.center, peers, @likeness_within(2.5)) {
-      for crowd in @crowds_from_core(peer, cores.filter(core => core != peer), families) {
+  if search.too_near(core.center, @peers).is_empty() {
+    for peer in near(core.center, @peers, search.likeness_within(2.5)) {
+      for crowd in search.crowds_from_core(peer, @cores.filter(other => other != peer), families) {
         rests.push([crowd.mean()] + afresh)
       }
     }
   }
 
   var settled = List<List<Pole>>()
-  for crowd in @crowds_from_core(set.core, cores, families) {
+  for crowd in search.crowds_from_core(core, @cores, families) {
     for rest in rests {
+      start = search.thinned([crowd.mean()] + rest)
       settled.push_unique(
-        settle(@thinned([crowd.mean()] + rest), @grains, @spread, @quorum, rounds_to_part)
+        settle(start, search.grains, search.spread, search.quorum, rounds_to_part)
       )
     }
   }
@@ -157,17 +189,18 @@ fn Search.crowds_from_core(self, core: Crowd, others: [Crowd], families: [Crowd]
   [core] + core.plus_each(cores + @too_near(core.center, families) + [all_cores])
 }
 
-// Returns whether a move groups more of a set, and most of it.
-fn Search.gains(self, set: JointSet, before: [Pole], after: [Pole]) -> Bool {
-  @grouped(set.grains, after) > max(@grouped(set.grains, before), set.core.size / 2)
+// Returns whether these centers group more of the set than the movable ones do, and most of it.
+fn Contest.helps_set(self, centers: [Pole]) -> Bool {
+  before = @search.grouped(@set.grains, @movable)
+  @search.grouped(@set.grains, centers) > max(before, @set.core.size / 2)
 }
 
-// Returns whether as many of these poles are grouped after a move, and in as many families.
-fn Search.spares(self, grains: [Crowd], before: [Pole], after: [Pole]) -> Bool {
-  @grouped(grains, after) >= @grouped(grains, before)
-    and @family_count(grains, after) >= @family_count(grains, before)
+// Returns whether these centers group as many of the peers' poles, and in as many families.
+fn Contest.spares_peers(self, centers: [Pole]) -> Bool {
+  @search.grouped(@held, centers) >= @search.grouped(@held, @movable)
+    and @peer_families(centers) >= @peer_families(@movable)
 }
 
-fn Search.family_count(self, grains: [Crowd], centers: [Pole]) -> Int {
-  gather(centers, grains, likeness_at(@spread)).count(crowd => crowd.size > 0)
+fn Contest.peer_families(self, centers: [Pole]) -> Int {
+  gather(centers, @held, likeness_at(@search.spread)).count(crowd => crowd.size > 0)
 }
