@@ -52,19 +52,6 @@ fn Search.sets(self) -> List<JointSet> {
   sets.sorted_by(set => -set.size)
 }
 
-// Returns the crowd within this many degrees of each grain. Poles that are close are about as steep
-// as each other, which saves comparing every pair.
-fn surroundings(grains: [Crowd], degrees: F64) -> List<Crowd> {
-  (least, margin) = (likeness_at(degrees), (1.1 * degrees).to_radians())
-  ordered = grains.sorted_by(grain => grain.center.up.abs())
-  heights = ordered.map(grain => grain.center.vector().z.abs())
-  List.filled_by(ordered.size, at => {
-    from = heights.partition_point(height => height < heights[at] - margin)
-    to = heights.partition_point(height => height < heights[at] + margin)
-    total_near(ordered[at].center, ordered[from..to], least)
-  })
-}
-
 // A tight set has to be grouped whole. For a looser one most of the core will do, or else a single
 // outlier could cost a whole smaller set its family.
 fn Search.keeps(self, set: JointSet, centers: [Pole]) -> Bool {
