@@ -10,27 +10,26 @@ import ./tunnel { Tunnel }
 
 // `underlay` goes over the rulers' faint lines, and under the strip's outline and the face.
 pub fn draw(sheet: Sheet, tunnel: Tunnel, underlay: Html) -> Html {
-  corner = vec2(sheet.x(sheet.drawn.from), sheet.top())
-  opposite = vec2(sheet.x(sheet.drawn.to), sheet.bottom())
+  strip = sheet.strip()
   Html.join([
     undug_ground(sheet, tunnel.face),
     chainage_ruler(sheet),
     section_ruler(sheet, tunnel.section),
     underlay,
-    svg.rectangle(corner, opposite, "none", outline: ink),
+    svg.rectangle(strip.corner, strip.opposite, "none", outline: ink),
     face_line(sheet, tunnel.face),
   ])
 }
 
 fn undug_ground(sheet: Sheet, face: Millimeters) -> Html {
   if face >= sheet.drawn.to { return "" }
-  (left, right) = (sheet.x(max(face, sheet.drawn.from)), sheet.x(sheet.drawn.to))
+  ground = sheet.undug(face)
   side = vec2(max(sheet.x(face), 0.0), 0.0)
   Html.join([
     symbols.undug_side(side, vec2(layout.page_width, sheet.bottom() + 5.0) - side),
-    svg.rectangle(vec2(left, sheet.top()), vec2(right, sheet.bottom()), symbols.undug_tint),
-    svg.text("PREDICTED", vec2(left + 1.5, sheet.top() - 5.5), emphasis: :bold),
-    svg.text("not yet dug", vec2(left + 1.5, sheet.top() - 2.0), emphasis: :italic),
+    svg.rectangle(ground.corner, ground.opposite, symbols.undug_tint),
+    svg.text("PREDICTED", ground.corner + vec2(1.5, -5.5), emphasis: :bold),
+    svg.text("not yet dug", ground.corner + vec2(1.5, -2.0), emphasis: :italic),
   ])
 }
 

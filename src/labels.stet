@@ -8,11 +8,12 @@ part nearness, signs
 import markup
 import vectors { vec2 }
 import ./dots
+import ./geometry { Area, Spot, whole_part }
 import ./layout { Sheet }
 import ./lengths { Millimeters }
 import ./lining { Point, Segment }
 import ./strip { Crossing }
-import ./svg { Emphasis, Spot, whole_part }
+import ./svg { Emphasis }
 import ./symbols { Weight }
 
 const font_size = 2.5
@@ -37,22 +38,6 @@ table letter_width(letter: Char) -> F64 {
   else                            => 2.55
 }
 
-data Area { corner: Spot, opposite: Spot }
-
-fn Area.around(middle: Spot, size: Spot) -> Area {
-  Area { corner: middle - size / 2.0, opposite: middle + size / 2.0 }
-}
-
-fn Area.holding(spots: [Spot]) -> Area {
-  var corner = spots[0], opposite = spots[0]
-  for spot in spots { (corner, opposite) = (corner.min(spot), opposite.max(spot)) }
-  Area { corner, opposite }
-}
-
-fn Area.nearest_to(self, spot: Spot) -> Spot { spot.max(@corner).min(@opposite) }
-
-fn Area.distance_to(self, spot: Spot) -> F64 { (@nearest_to(spot) - spot).length() }
-
 // A square millimeter of the paper, by its column and row.
 type Cell = (Int, Int)
 
@@ -70,9 +55,7 @@ type Paper {
 }
 
 fn Paper.new(sheet: Sheet, face: Millimeters, crossings: [Crossing]) -> Paper {
-  corner = vec2(sheet.x(sheet.drawn.from), sheet.top())
-  opposite = vec2(sheet.x(sheet.drawn.to), sheet.bottom())
-  var paper = Paper { strip: Area { corner, opposite }, face_x: sheet.x(face) }
+  var paper = Paper { strip: sheet.strip(), face_x: sheet.x(face) }
   var kept_clear = List<Spot>()
   for owner, crossing in crossings {
     for segments in [

@@ -1,8 +1,9 @@
 // Divides the tunnel among sheets, and places the lining on the paper. Paper is measured in
 // millimeters from its top left corner.
-import vectors { Vec2, vec2 }
+import vectors { vec2 }
+import ./geometry { Area, Spot }
 import ./lengths { Millimeters }
-import ./lining { Point, Span }
+import ./lining { Point, Segment, Span }
 import ./section { Section }
 
 // The N of 1:N.
@@ -90,7 +91,28 @@ pub fn Sheet.on_paper(self, length: Int) -> F64 { F64(length) / F64(@scale) }
 // The lining is seen from above, with the digging going to the right, so the left wall is on top.
 pub fn Sheet.x(self, chainage: Millimeters) -> F64 { strip_left + @on_paper(chainage - @room.from) }
 pub fn Sheet.y(self, offset: Millimeters) -> F64 { strip_top + @on_paper(offset + @foot) }
-pub fn Sheet.place(self, point: Point) -> Vec2<F64> { vec2(@x(point.chainage), @y(point.offset)) }
+pub fn Sheet.place(self, point: Point) -> Spot { vec2(@x(point.chainage), @y(point.offset)) }
 
 pub fn Sheet.top(self) -> F64 { @y(-@foot) }
 pub fn Sheet.bottom(self) -> F64 { @y(@foot) }
+
+// The strip is the paper that the lining is drawn on. The face parts it in two.
+pub fn Sheet.strip(self) -> Area { @between(@drawn.from, @drawn.to) }
+pub fn Sheet.dug(self, face: Millimeters) -> Area { @between(@drawn.from, min(@drawn.to, face)) }
+pub fn Sheet.undug(self, face: Millimeters) -> Area { @between(max(@drawn.from, face), @drawn.to) }
+
+fn Sheet.between(self, from: Millimeters, to: Millimeters) -> Area {
+  Area { corner: vec2(@x(from), @top()), opposite: vec2(@x(to), @bottom()) }
+}
+
+// Segments that meet have to be joined into one line. Dashes start afresh on each line, and most
+// segments are shorter than a dash, so a prediction would otherwise come out solid.
+pub fn Sheet.lines(self, segments: [Segment]) -> List<List<Spot>> {
+  var lines = List<List<Spot>>()
+  for at, segment in segments {
+    if at == 0 or segments[at - 1].end != segment.start { lines.push([@place(segment.start)]) }
+    lines[lines.size - 1].push(@place(segment.end))
+  }
+
+  lines
+}

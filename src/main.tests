@@ -1,11 +1,11 @@
 // These tests run the real main on a simulated machine.
+import vectors { vec2 }
 import server/scenarios {
   CommandResult, check_concurrent, read_file, run_command, start_command, write_file,
 }
-import vectors { vec2 }
+import ./geometry { Spot }
 import ./model { Row, Site, random_rows }
 import ./pages { Look, Mark, symbols_in }
-import ./svg { Spot }
 import ./symbols { undug_tint }
 
 const survey_file = """

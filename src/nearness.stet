@@ -34,7 +34,7 @@ fn Stroke.distance_to(self, area: Area) -> F64 {
   (near, far) = (area.corner, area.opposite)
   var distance = min(area.distance_to(@start), area.distance_to(@end))
   for corner in [near, vec2(far.x, near.y), far, vec2(near.x, far.y)] {
-    distance = min(distance, svg.distance_to(corner, @start, @end))
+    distance = min(distance, geometry.distance_to(corner, @start, @end))
   }
 
   distance - @radius

@@ -1,7 +1,8 @@
 // Reads a finished SVG back, so that tests can judge what a geologist would see.
 import html
 import vectors { vec2 }
-import ./svg { Spot }
+import ./geometry { Spot }
+import ./svg
 
 // An element that puts ink on the paper.
 pub data Mark {

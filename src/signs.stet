@@ -11,10 +11,10 @@ data Sign { spots: List<Spot>, radius: F64, is_whole: Bool }
 // Returns the signs of each line of a prediction.
 fn gap_signs(sheet: Sheet, crossing: Crossing) -> List<List<Sign>> {
   weight = crossing.weight()
-  strip.lines_of(sheet, crossing.piece.predicted).map(line => {
-    length = svg.length(line)
+  sheet.lines(crossing.piece.predicted).map(line => {
+    length = geometry.length(line)
     symbols.gaps(length, weight).filter(gap => gap.to < length).map(gap => Sign {
-      spots: svg.spots_between(line, max(gap.from - flank, 0.0), gap.to + flank, 8),
+      spots: geometry.spots_between(line, max(gap.from - flank, 0.0), gap.to + flank, 8),
       radius: weight.dash_width / 2.0 + 0.1,
       is_whole: gap.to + flank <= length,
     })
@@ -24,10 +24,10 @@ fn gap_signs(sheet: Sheet, crossing: Crossing) -> List<List<Sign>> {
 // Returns the signs of each inferred line of a fault. A joint's dots are too close to need this.
 fn dot_signs(sheet: Sheet, face: Millimeters, crossing: Crossing) -> List<List<Sign>> {
   if not crossing.reading.is_fault { return [] }
-  strip.lines_of(sheet, crossing.piece.inferred).map(line => {
-    length = svg.length(line)
+  sheet.lines(crossing.piece.inferred).map(line => {
+    length = geometry.length(line)
     dots.distances(sheet, face, crossing.piece, line).map(distance => Sign {
-      spots: [svg.spot_along(line, distance)],
+      spots: [geometry.spot_along(line, distance)],
       radius: Weight.heavy.width / 2.0 + 0.1,
       is_whole: dots.clearance <= distance <= length - dots.clearance,
     })

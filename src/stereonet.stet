@@ -2,10 +2,11 @@
 import markup
 import math { pi }
 import vectors { Vec3, vec2, vec3 }
+import ./geometry { Spot }
 import ./orientation { Pole }
 import ./strip { Crossing }
 import ./survey { Survey }
-import ./svg { Spot, faint_ink, ink, soft_ink }
+import ./svg { faint_ink, ink, soft_ink }
 import ./symbols
 
 const center: Spot = vec2(352.0, 102.0)

@@ -3,12 +3,13 @@ import markup
 import ./dots
 import ./families { Group }
 import ./frame
+import ./geometry { Spot }
 import ./layout { Sheet }
 import ./lengths { Millimeters }
 import ./lining { Point, Segment, Span }
 import ./pieces { Piece }
 import ./readings { Reading }
-import ./svg { Spot }
+import ./svg
 import ./symbols { Weight }
 import ./tunnel { Tunnel }
 
@@ -70,7 +71,7 @@ fn draw_layers(
   var layers = Layers {}, short = List<ShortLines>(), is_any_over = raise_dots
   for at, crossing in crossings {
     if crossing.weight() != weight { continue }
-    var dotted = lines_of(sheet, crossing.piece.inferred)
+    var dotted = sheet.lines(crossing.piece.inferred)
     if weight == :heavy
         and draw_short(sheet, face, crossing, dotted.filter(line => dots.is_short(line)))
           is some(lines) {
@@ -108,8 +109,8 @@ fn trimmed_at_face(sheet: Sheet, face: Millimeters, crossings: [Crossing]) -> Se
     for at, crossing in reverse crossings {
       if crossing.weight() != weight { continue }
       var own_rows = List<Int>()
-      for line in lines_of(sheet, crossing.piece.predicted) {
-        (length, limit) = (svg.length(line), sheet.x(face) + weight.dash_width / 2.0)
+      for line in sheet.lines(crossing.piece.predicted) {
+        (length, limit) = (geometry.length(line), sheet.x(face) + weight.dash_width / 2.0)
         if rows_before(limit, line, 0.0, length).any(row => gap_rows.has(row)) { trimmed.add(at) }
         for gap in symbols.gaps(length, weight) {
           rows = rows_before(limit, line, gap.from, gap.to)
@@ -128,8 +129,10 @@ fn trimmed_at_face(sheet: Sheet, face: Millimeters, crossings: [Crossing]) -> Se
 // Returns the whole millimeters down the paper around which a stretch of a line is left of `x`.
 fn rows_before(x: F64, line: [Spot], from: F64, to: F64) -> List<Int> {
   var rows = List<Int>()
-  for spot in svg.spots_between(line, from, to, svg.whole_part(2.0 * (to - from)) + 2) {
-    if spot.x < x { rows += [svg.whole_part(spot.y), svg.whole_part(spot.y) + 1] }
+  for spot in geometry.spots_between(line, from, to, geometry.whole_part(2.0 * (to - from)) + 2) {
+    if spot.x < x {
+      rows += [geometry.whole_part(spot.y), geometry.whole_part(spot.y) + 1]
+    }
   }
 
   rows
@@ -170,7 +173,7 @@ fn draw_short(
   lines: [List<Spot>],
 ) -> ShortLines? {
   var short = ShortLines {
-    shortest: try lines.map(line => svg.length(line)).min(),
+    shortest: try lines.map(line => geometry.length(line)).min(),
     drawing: symbols.clearing_for_dots(path_through(lines), :heavy),
   }
 
@@ -178,8 +181,8 @@ fn draw_short(
     distance = dots.clearest(sheet, face, fault.piece, line)
     dotted = symbols.inferred_line(svg.through(line), fault.group, :heavy, distance)
     short.drawing.add(with_title(fault.reading, dotted))
-    has_room = svg.length(line) > 2.0 * dots.clearance
-    if has_room and svg.spot_along(line, distance).x > sheet.x(face) - 0.5 {
+    has_room = geometry.length(line) > 2.0 * dots.clearance
+    if has_room and geometry.spot_along(line, distance).x > sheet.x(face) - 0.5 {
       short.is_in_face = true
     }
   }
@@ -195,9 +198,9 @@ fn draw_predicted(sheet: Sheet, crossing: Crossing, is_trimmed: Bool) -> Html {
     symbols.clearing(path, crossing.weight()),
     with_title(crossing.reading, line, is_trimmed),
   ])
-  for spots in lines_of(sheet, crossing.piece.predicted) {
-    gap = symbols.extra_gap(svg.length(spots), crossing.weight()) else continue
-    cut = svg.through(svg.spots_between(spots, gap.from, gap.to, 3))
+  for spots in sheet.lines(crossing.piece.predicted) {
+    gap = symbols.extra_gap(geometry.length(spots), crossing.weight()) else continue
+    cut = svg.through(geometry.spots_between(spots, gap.from, gap.to, 3))
     drawing.add(symbols.clearing(cut, crossing.weight()))
   }
 
@@ -219,18 +222,6 @@ fn with_title(reading: Reading, line: Html, is_trimmed: Bool = false) -> Html {
   "<g class='fracture'>{inside}</g>\n"
 }
 
-fn path_of(sheet: Sheet, segments: [Segment]) -> Text { path_through(lines_of(sheet, segments)) }
+fn path_of(sheet: Sheet, segments: [Segment]) -> Text { path_through(sheet.lines(segments)) }
 
 fn path_through(lines: [List<Spot>]) -> Text { lines.map(line => svg.through(line)).join("") }
-
-// Segments that meet have to be joined into one line. Dashes start afresh on each line, and most
-// segments are shorter than a dash, so a prediction would otherwise come out solid.
-pub fn lines_of(sheet: Sheet, segments: [Segment]) -> List<List<Spot>> {
-  var lines = List<List<Spot>>()
-  for at, segment in segments {
-    if at == 0 or segments[at - 1].end != segment.start { lines.push([sheet.place(segment.start)]) }
-    lines[lines.size - 1].push(sheet.place(segment.end))
-  }
-
-  lines
-}

@@ -1,8 +1,7 @@
 // The few SVG elements that a sheet is made of. Every length is in millimeters of paper.
 import markup
-import vectors { Vec2, vec2 }
-
-pub type Spot = Vec2<F64>
+import vectors { vec2 }
+import ./geometry { Spot }
 
 pub const ink = "#1c1c1c"
 pub const soft_ink = "#606060"
@@ -10,43 +9,9 @@ pub const faint_ink = "#cfcfcf"
 
 pub fn number(value: F64) -> Text { value.to_fixed(2) }
 
-pub fn whole_part(length: F64) -> Int {
-  length.floor().to_int() else panic("a spot is on the paper")
-}
-
 // Returns a path's data for a line through these spots.
 pub fn through(spots: [Spot]) -> Text {
   "M" + spots.map(spot => "{number(spot.x)},{number(spot.y)}").join(" ")
-}
-
-pub fn length(spots: [Spot]) -> F64 {
-  var total = 0.0
-  for at in 1..spots.size { total += (spots[at] - spots[at - 1]).length() }
-  total
-}
-
-// Returns the spot that's `distance` along a line through these spots, or else the line's end.
-pub fn spot_along(spots: [Spot], distance: F64) -> Spot {
-  var rest = distance
-  for at in 1..spots.size {
-    step = (spots[at] - spots[at - 1]).length()
-    if rest < step { return spots[at - 1].mix(spots[at], rest / step) }
-    rest -= step
-  }
-
-  spots[spots.size - 1]
-}
-
-// Returns `count` spots at even steps from one distance along a line to another.
-pub fn spots_between(line: [Spot], from: F64, to: F64, count: Size) -> List<Spot> {
-  List.filled_by(count, at => spot_along(line, from + (to - from) * F64(at) / F64(count - 1)))
-}
-
-// Returns how near a straight line comes to a spot.
-pub fn distance_to(spot: Spot, start: Spot, end: Spot) -> F64 {
-  (along, away) = (end - start, spot - start)
-  if start == end { return away.length() }
-  (away - along * (away.dot(along) / along.length_squared()).clamp(0.0, 1.0)).length()
 }
 
 pub fn stroke(path: Str, color: Str, width: F64) -> Html {

@@ -2,7 +2,8 @@
 import markup
 import vectors { vec2 }
 import ./families { Group }
-import ./svg { Spot }
+import ./geometry { Spot }
+import ./svg
 
 // Seven colors and five shapes make 35 different pairs. The shapes survive a gray photocopy.
 const colors: List<Text> = [
