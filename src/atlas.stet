@@ -2,6 +2,7 @@
 import markup
 import unicode
 import vectors { vec2 }
+import ./crossing { Crossing }
 import ./frame
 import ./labels
 import ./layout { Scale, Sheet, strip_left }
@@ -11,7 +12,7 @@ import ./lining { Point, Segment, Span, everywhere }
 import ./pieces { Piece, reaches }
 import ./readings { Reading }
 import ./stereonet
-import ./strip { Crossing }
+import ./strip
 import ./survey { Survey }
 import ./svg
 import ./traces { trace_of }

@@ -7,12 +7,14 @@ part nearness, signs
 
 import markup
 import vectors { vec2 }
+import ./crossing { Crossing }
+import ./dashes
 import ./dots
 import ./geometry { Area, Spot, whole_part }
 import ./layout { Sheet }
 import ./lengths { Millimeters }
 import ./lining { Point, Segment }
-import ./strip { Crossing }
+import ./strip
 import ./svg { Emphasis }
 import ./symbols { Weight }
 

@@ -13,7 +13,7 @@ fn gap_signs(sheet: Sheet, crossing: Crossing) -> List<List<Sign>> {
   weight = crossing.weight()
   sheet.lines(crossing.piece.predicted).map(line => {
     length = geometry.length(line)
-    symbols.gaps(length, weight).filter(gap => gap.to < length).map(gap => Sign {
+    dashes.gaps(length, weight).filter(gap => gap.to < length).map(gap => Sign {
       spots: geometry.spots_between(line, max(gap.from - flank, 0.0), gap.to + flank, 8),
       radius: weight.dash_width / 2.0 + 0.1,
       is_whole: gap.to + flank <= length,

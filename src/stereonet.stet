@@ -2,9 +2,9 @@
 import markup
 import math { pi }
 import vectors { Vec3, vec2, vec3 }
+import ./crossing { Crossing }
 import ./geometry { Spot }
 import ./orientation { Pole }
-import ./strip { Crossing }
 import ./survey { Survey }
 import ./svg { faint_ink, ink, soft_ink }
 import ./symbols

@@ -14,6 +14,9 @@ pub fn through(spots: [Spot]) -> Text {
   "M" + spots.map(spot => "{number(spot.x)},{number(spot.y)}").join(" ")
 }
 
+// Returns a path's data for several lines.
+pub fn through_each(lines: [List<Spot>]) -> Text { lines.map(line => through(line)).join("") }
+
 pub fn stroke(path: Str, color: Str, width: F64) -> Html {
   "<path d='{path}' fill='none' stroke='{color}' stroke-width='{width}'/>\n"
 }

@@ -50,7 +50,7 @@ pub table Weight | width: F64 | dash_width: F64 | dash: F64 | dot_gap: F64 {
   heavy          | 1.2        | 1.2             | 2.8       | 2.49
 }
 
-const dash_gap = 1.4
+pub const dash_gap = 1.4
 
 pub fn observed_line(path: Str, group: Group, weight: Weight) -> Html {
   (ink, width) = (color(group), weight.width)
@@ -68,11 +68,14 @@ pub fn predicted_line(path: Str, group: Group, weight: Weight) -> Html {
     """
 }
 
-// Marks out the paper that a clearing may cover. It draws nothing itself.
+// The id of the clip for anything that has to stop at the face.
+pub const undug_clip: Literal = "undug"
+
+// Marks out the paper that such a thing may cover. It draws nothing itself.
 pub fn undug_side(corner: Spot, size: Spot) -> Html {
   (x, y) = (svg.number(corner.x), svg.number(corner.y))
   (width, height) = (svg.number(size.x), svg.number(size.y))
-  "<clipPath id='undug'><rect x='{x}' y='{y}' width='{width}' height='{height}'/></clipPath>\n"
+  "<clipPath id='{undug_clip}'><rect x='{x}' y='{y}' width='{width}' height='{height}'/></clipPath>\n"
 }
 
 // Goes under a predicted line, so that no line below it can fill its gaps. It stops at the face,
@@ -80,32 +83,9 @@ pub fn undug_side(corner: Spot, size: Spot) -> Html {
 pub fn clearing(path: Str, weight: Weight) -> Html {
   """
     <path d='{path}' fill='none' stroke='{undug_tint}' stroke-width='{weight.dash_width + 0.3}'
-     clip-path='url(#undug)'/>
+     clip-path='url(#{undug_clip})'/>
 
     """
-}
-
-// Where a gap begins and ends, as distances along its line.
-pub data Gap { from: F64, to: F64 }
-
-// Returns every gap in one line of a prediction. The last may run past the line's end.
-pub fn gaps(length: F64, weight: Weight) -> List<Gap> {
-  var found = List<Gap>(), from = weight.dash
-  if extra_gap(length, weight) is some(gap) { found.push(gap) }
-  while from < length {
-    found.push(Gap { from, to: from + dash_gap })
-    from += weight.dash + dash_gap
-  }
-
-  found
-}
-
-// A heavy dash is as wide as an observation, and would pass for one if it were alone. So a clearing
-// goes over a heavy line that's too short to show a second dash, and cuts its first in two.
-pub fn extra_gap(length: F64, weight: Weight) -> Gap? {
-  if weight == :thin or length >= weight.dash + dash_gap + 0.5 { return none }
-  third = min(length, weight.dash) / 3.0
-  Gap { from: third, to: 2.0 * third }
 }
 
 // A dot is a dash of almost no length, with round ends.
