@@ -24,12 +24,11 @@ fn gap_signs(sheet: Sheet, crossing: Crossing) -> List<List<Sign>> {
 // Returns the signs of each inferred line of a fault. A joint's dots are too close to need this.
 fn dot_signs(sheet: Sheet, face: Millimeters, crossing: Crossing) -> List<List<Sign>> {
   if not crossing.reading.is_fault { return [] }
-  sheet.lines(crossing.piece.inferred).map(line => {
-    length = geometry.length(line)
-    dots.distances(sheet, face, crossing.piece, line).map(distance => Sign {
-      spots: [geometry.spot_along(line, distance)],
+  dots.fault_lines(sheet, face, crossing.piece).map(line => {
+    line.dot_distances().map(distance => Sign {
+      spots: [geometry.spot_along(line.spots, distance)],
       radius: Weight.heavy.width / 2.0 + 0.1,
-      is_whole: dots.clearance <= distance <= length - dots.clearance,
+      is_whole: dots.clearance <= distance <= line.length - dots.clearance,
     })
   })
 }
