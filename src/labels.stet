@@ -10,7 +10,8 @@ import vectors { vec2 }
 import ./crossing { Crossing }
 import ./dashes
 import ./dots
-import ./geometry { Area, Spot, whole_part }
+import ./geometry { Area, Spot }
+import ./grid { Grid }
 import ./layout { Sheet }
 import ./lengths { Millimeters }
 import ./lining { Point, Segment }
@@ -22,7 +23,7 @@ const font_size = 2.5
 const line_height = 2.7
 
 // The paper that's kept clear around a symbol or a landmark.
-const clearance = vec2(3.0, 3.0)
+const clear_box = vec2(3.0, 3.0)
 
 // A label beside a trace is no further from it than this.
 const max_distance = 5.0
@@ -40,60 +41,58 @@ table letter_width(letter: Char) -> F64 {
   else                            => 2.55
 }
 
-// A square millimeter of the paper, by its column and row.
-type Cell = (Int, Int)
-
-fn cell_at(spot: Spot) -> Cell { (whole_part(spot.x), whole_part(spot.y)) }
-
-// A cell that only one trace passes through may be covered by that trace's own label.
-type Use = only_trace(Size) | taken
-
+// The traces are kept in three forms, to answer three questions.
 type Paper {
   strip: Area,
   face_x: F64,
-  cells: Map<Cell, Use> = Map(),
-  traced: Map<Cell, Use> = Map(),  // the cells as they are with nothing on them but traces
-  strokes: List<Stroke> = [],
+
+  // Is there room here? This has the traces, what's kept clear, and the labels so far.
+  occupied: Grid,
+
+  // Is another trace between a label and its own? This has only the traces, since the way from a
+  // label to its trace may cross paper that's kept clear.
+  traces: Grid,
+
+  // Which fracture is nearest, and is a sign covered? Cells are too coarse for that, so this has
+  // the exact lines of the traces and symbols. They're much slower to search.
+  strokes: List<Stroke>,
 }
 
 fn Paper.new(sheet: Sheet, face: Millimeters, crossings: [Crossing]) -> Paper {
-  var paper = Paper { strip: sheet.strip(), face_x: sheet.x(face) }
-  var kept_clear = List<Spot>()
+  var traces = Grid(), strokes = List<Stroke>(), kept_clear = List<Area>()
   for owner, crossing in crossings {
-    for segments in [
-      crossing.piece.observed[..],
-      crossing.piece.inferred[..],
-      crossing.piece.predicted[..],
-    ] {
+    piece = crossing.piece
+    for segments in [piece.observed[..], piece.inferred[..], piece.predicted[..]] {
       for segment in segments {
-        paper.add_line(sheet.place(segment.start), sheet.place(segment.end), owner)
+        traces.add_line(sheet.place(segment.start), sheet.place(segment.end), owner)
       }
 
-      if crossing.reading.is_fault { paper.add_width(spots_along(sheet, segments), owner) }
-      kept_clear += landmarks(sheet, face, segments)
+      if crossing.reading.is_fault {
+        for spot in spots_along(sheet, segments) {
+          traces.add_patch(Area.around(spot, heavy_pen), owner)
+        }
+      }
+
+      kept_clear += landmarks(sheet, face, segments).map(spot => Area.around(spot, clear_box))
     }
 
-    if crossing.measured_spot(sheet) is some(spot) { kept_clear.push(spot) }
-    paper.strokes += strokes_of(sheet, crossing, owner)
+    if crossing.measured_spot(sheet) is some(spot) { kept_clear.push(Area.around(spot, clear_box)) }
+    if crossing.reading.is_fault { kept_clear += end_dot_areas(sheet, face, piece.inferred) }
+    strokes += strokes_of(sheet, crossing, owner)
   }
 
-  paper.traced = paper.cells
-  for spot in kept_clear { paper.reserve(Area.around(spot, clearance)) }
-  for crossing in crossings {
-    if crossing.reading.is_fault { paper.reserve_end_dots(sheet, face, crossing.piece.inferred) }
-  }
-
-  paper
+  var occupied = copy traces
+  for area in kept_clear { occupied.reserve(area) }
+  Paper { strip: sheet.strip(), face_x: sheet.x(face), occupied, traces, strokes }
 }
 
-// Heavy dots are so far apart that the one which shows a landmark can be outside its clearance.
-fn Paper.reserve_end_dots(edit self, sheet: Sheet, face: Millimeters, inferred: [Segment]) {
+// Heavy dots are so far apart that the one which shows a landmark can be outside its clear box.
+// This returns the paper that such a dot could be on.
+fn end_dot_areas(sheet: Sheet, face: Millimeters, inferred: [Segment]) -> List<Area> {
   ends = landmarks(sheet, face, inferred)
-  for spot in spots_along(sheet, inferred) {
-    if ends.any(end => (spot - end).length() <= Weight.heavy.dot_gap) {
-      @reserve(Area.around(spot, heavy_pen))
-    }
-  }
+  spots_along(sheet, inferred)
+    .filter(spot => ends.any(end => (spot - end).length() <= Weight.heavy.dot_gap))
+    .map(spot => Area.around(spot, heavy_pen))
 }
 
 // Returns where lines of one kind stop, other than at the face or the strip's edge.
@@ -109,47 +108,6 @@ fn landmarks(sheet: Sheet, face: Millimeters, segments: [Segment]) -> List<Spot>
   ends.map(end => sheet.place(end))
 }
 
-fn Paper.add_line(edit self, start: Spot, end: Spot, owner: Size) {
-  var previous = cell_at(start)
-  @pass_through(previous, owner)
-  steps = step_count(start, end)
-  for step in 1..=steps {
-    cell = cell_at(start.mix(end, F64(step) / F64(steps)))
-    if cell != previous { @pass_through(cell, owner) }
-
-    // A diagonal step cuts a corner off one of the two cells beside it.
-    if cell.0 != previous.0 and cell.1 != previous.1 {
-      @pass_through((cell.0, previous.1), owner)
-      @pass_through((previous.0, cell.1), owner)
-    }
-
-    previous = cell
-  }
-}
-
-// A heavy line also covers cells that its middle doesn't pass through.
-fn Paper.add_width(edit self, spots: [Spot], owner: Size) {
-  for spot in spots {
-    area = Area.around(spot, heavy_pen)
-    (first, last) = (cell_at(area.corner), cell_at(area.opposite))
-    for column in first.0..=last.0 {
-      for row in first.1..=last.1 { @pass_through((column, row), owner) }
-    }
-  }
-}
-
-fn Paper.pass_through(edit self, cell: Cell, owner: Size) {
-  edit use = @cells.get_or_insert(cell, :only_trace(owner))
-  if use != :only_trace(owner) { use = :taken }
-}
-
-fn Paper.reserve(edit self, area: Area) {
-  (first, last) = (cell_at(area.corner), cell_at(area.opposite))
-  for column in first.0..=last.0 {
-    for row in first.1..=last.1 { @cells[(column, row)] = :taken }
-  }
-}
-
 // The area may cover the `owner`'s trace, if one is given.
 fn Paper.has_room(self, area: Area, owner: Size?) -> Bool {
   (near, far) = (area.corner - 1.5, area.opposite + 1.5)
@@ -158,28 +116,14 @@ fn Paper.has_room(self, area: Area, owner: Size?) -> Bool {
   }
 
   if near.x < @face_x < far.x { return false }
-  @are_free(cell_at(area.corner), cell_at(area.opposite), owner)
+  @occupied.is_free(area, owner)
 }
-
-fn Paper.are_free(self, first: Cell, last: Cell, owner: Size?) -> Bool {
-  for column in first.0..=last.0 {
-    for row in first.1..=last.1 {
-      use = @cells.get((column, row)) else continue
-      if not (use is :only_trace(trace) and owner == trace) { return false }
-    }
-  }
-
-  true
-}
-
-// A line is followed in steps of at most half a millimeter.
-fn step_count(start: Spot, end: Spot) -> Int { whole_part(2.0 * (end - start).length()) + 1 }
 
 fn spots_along(sheet: Sheet, segments: [Segment]) -> List<Spot> {
   var spots = List<Spot>()
   for segment in segments {
     (start, end) = (sheet.place(segment.start), sheet.place(segment.end))
-    steps = step_count(start, end)
+    steps = grid.step_count(start, end)
     for step in 0..steps { spots.push(start.mix(end, F64(step) / F64(steps))) }
   }
 
@@ -214,7 +158,7 @@ fn Paper.place(edit self, side: Side, wordings: [List<Text>], wanted: Spot? = no
       found = if is_beside { @room_beside(side, size, goal) } else { @room_on(side, size, goal) }
       middle = found else continue
       area = Area.around(middle, size)
-      @reserve(area)
+      @occupied.reserve(area)
       return Label { owner: side.owner, lines, area }
     }
   }
@@ -244,7 +188,7 @@ fn Paper.room_beside(self, side: Side, size: Spot, goal: Spot) -> Spot? {
   if best?.lead == clear_lead { return best?.middle }
 
   // None of the usual places is clearly this trace's, so every place near it is tried.
-  @best_beside(side, size, goal, @vacancies(side.spots, size), best)?.middle
+  @best_beside(side, size, goal, @occupied.vacancies(side.spots, size, max_distance), best)?.middle
 }
 
 data Choice { middle: Spot, lead: F64, detour: F64 }
@@ -285,61 +229,24 @@ fn Paper.best_beside(
   best
 }
 
-// Returns the middles of the places near these spots where a label would cover only empty cells. It
-// can be in any corner of such a block of cells.
-fn Paper.vacancies(self, spots: [Spot], size: Spot) -> List<Spot> {
-  (columns, rows) = cell_at(size + 1.02)
-  slack = vec2(F64(columns), F64(rows)) - size - 0.02
-  var middles = List<Spot>(), searched: Area? = none
-  for run in spots.chunks(12) {
-    near = Area.holding(run)
-    corners = Area { corner: near.corner - size - 4.0, opposite: near.opposite + 4.0 }
-    (first, last) = (cell_at(corners.corner), cell_at(corners.opposite))
-    for row in first.1..=last.1 {
-      var empty = 0
-      for column in first.0..last.0 + columns {
-        empty = if @are_free((column, row), (column, row + rows - 1), none) { empty + 1 } else { 0 }
-        corner = vec2(F64(column + 1 - columns), F64(row))
-        if empty < columns or searched?.distance_to(corner) == 0.0 { continue }
-        for shift in [vec2(0.0, 0.0), vec2(slack.x, 0.0), vec2(0.0, slack.y), slack] {
-          middles.push(corner + 0.01 + shift + size / 2.0)
-        }
-      }
-    }
-
-    searched = corners
-  }
-
-  middles
-}
-
 // With another trace between a label and its own, it would seem to belong to that one.
 fn Paper.is_in_sight(self, area: Area, side: Side) -> Bool {
   anchor = side.spots.min_by(spot => area.distance_to(spot)) else panic("a labeled trace has spots")
-  if area.distance_to(anchor) > max_distance { return false }
-
-  edge = area.nearest_to(anchor)
-  steps = step_count(anchor, edge)
-  for step in 1..=steps {
-    cell = cell_at(anchor.mix(edge, F64(step) / F64(steps)))
-    if cell == cell_at(anchor) { continue }
-    if @traced.get(cell) is some(use) and use != :only_trace(side.owner) { return false }
-  }
-
-  true
+  area.distance_to(anchor) <= max_distance
+    and @traces.is_free_between(anchor, area.nearest_to(anchor), side.owner)
 }
 
 // A trace that gets further than this from its landmarks has room for a label next to its symbol.
 fn Side.is_short(self, size: Spot) -> Bool {
-  reach = 2.0 * (size + clearance).length()
+  reach = 2.0 * (size + clear_box).length()
   @spots.all(spot => @landmarks.any(landmark => (spot - landmark).length() <= reach))
 }
 
-// Returns where the middle of a label can go, to be just outside the clearance around `anchor`.
+// Returns where the middle of a label can go, to be just outside the clear box around `anchor`.
 fn middles_around(anchor: Spot, size: Spot) -> List<Spot> {
   var middles = List<Spot>()
   for gap in [0.5, 1.0, 2.0] {
-    step = (size + clearance) / 2.0 + vec2(gap, gap)
+    step = (size + clear_box) / 2.0 + vec2(gap, gap)
     for across in [-1.0, 1.0] {
       for slide in [0.0, -0.5, 0.5, -1.0, 1.0] {
         middles.push(anchor + step.times(vec2(slide, across)))
