@@ -106,6 +106,13 @@ fn meeting_right_wall(chainage: Millimeters, direction: F64) -> Reading {
   fracture(chainage + lengths.nearest(5000.0 * direction.to_radians().tan()), 0, direction, 90.0)
 }
 
+// Takes whether there's ink at each tenth of a millimeter along a line. Its dashes and gaps have to
+// be from 1 to 3 mm long.
+fn expect_dashes(is_inked: [Bool]) {
+  runs = is_inked.chunks_by(inked => inked).map(run => run.size)
+  expect runs.size >= 5 and runs[1..runs.size - 1].all(tenths => 10 <= tenths <= 30)
+}
+
 // Looks down the right wall at 143 m, a tenth of a millimeter at a time, for dashes and gaps.
 fn expect_dashes_on_wall(readings: [Reading]) {
   near = marks(drawings(readings)[1]).filter(mark => mark.distance_to(vec2(208.0, 250.0)) < 1.0)
@@ -113,8 +120,7 @@ fn expect_dashes_on_wall(readings: [Reading]) {
     pages.stroke_at(near, vec2(208.0, 240.0 + F64(step) / 10.0)) is some(ink) and ink != undug_tint
   })
 
-  runs = is_inked.chunks_by(inked => inked).map(run => run.size)
-  expect runs.size >= 5 and runs[1..runs.size - 1].all(tenths => 10 <= tenths <= 30)
+  expect_dashes(is_inked)
 }
 
 test "two predictions that run together don't fill each other's gaps" {
@@ -166,31 +172,27 @@ fn ink_on_wall(readings: [Reading], x: F64) -> List<Text> {
   List.filled_by(300, step => pages.stroke_at(near, vec2(x, 240.0 + F64(step) / 20.0)) else "white")
 }
 
-fn expect_dots(inks: [Text]) {
-  runs =
-    inks.map(ink => ink != "white").chunks_by(is_inked => is_inked).map(run => (run[0], run.size))
-  expect runs.size >= 20
-  for (is_inked, twentieths) in runs[1..runs.size - 1] {
-    expect if is_inked { 6 <= twentieths <= 11 } else { twentieths >= 12 }
+// How wide a dot is, and how far it has to be from the next, in twentieths of a millimeter. `runs`
+// is the fewest dots and gaps that 15 mm may have between them.
+table DotSize | narrowest: Int | widest: Int | gap: Int | runs: Int {
+  joint       | 6              | 11          | 12       | 20
+  fault       | 22             | 25          | 25       | 11
+}
+
+fn expect_dots(inks: [Text], size: DotSize) {
+  runs = inks.map(ink => ink != "white").chunks_by(is_inked => is_inked)
+  expect runs.size >= size.runs
+  for run in runs[1..runs.size - 1] {
+    expect if run[0] { size.narrowest <= run.size <= size.widest } else { run.size >= size.gap }
   }
 }
 
 test "any bundle of inferred traces looks dotted" {
-  expect_dots(ink_on_wall(dotted_bundle(each(0..5), each(1, 2, 8)), 108.0))
-}
-
-// Each dot is about 1.2 mm across, and is more than that from the next.
-fn expect_heavy_dots(inks: [Text]) {
-  runs =
-    inks.map(ink => ink != "white").chunks_by(is_inked => is_inked).map(run => (run[0], run.size))
-  expect runs.size >= 11
-  for (is_inked, twentieths) in runs[1..runs.size - 1] {
-    expect if is_inked { 22 <= twentieths <= 25 } else { twentieths >= 25 }
-  }
+  expect_dots(ink_on_wall(dotted_bundle(each(0..5), each(1, 2, 8)), 108.0), :joint)
 }
 
 test "a bundle of inferred faults looks dotted too" {
-  expect_heavy_dots(ink_on_wall(dotted_bundle(each(0..5), each(1, 2, 8)).map(as_fault), 108.0))
+  expect_dots(ink_on_wall(dotted_bundle(each(0..5), each(1, 2, 8)).map(as_fault), 108.0), :fault)
 }
 
 test "dots never hide or break a solid line, whichever row comes first" {
@@ -206,16 +208,24 @@ test "dots that reach the face or the strip's edge don't break its line" {
 }
 
 test "the face's line doesn't hide a dotted trace that lies in the face" {
-  expect_dots(ink_on_wall([seen_only_where_measured(meeting_right_wall(140_000, 135.0))], 178.0))
+  expect_dots(
+    ink_on_wall([seen_only_where_measured(meeting_right_wall(140_000, 135.0))], 178.0),
+    :joint,
+  )
 }
 
 test "the strip's outline doesn't hide a dotted trace that runs along it" {
-  expect_dots(ink_on_wall([seen_only_where_measured(meeting_right_wall(125_000, 135.0))], 28.0))
+  expect_dots(
+    ink_on_wall([seen_only_where_measured(meeting_right_wall(125_000, 135.0))], 28.0),
+    :joint,
+  )
 
   page = marks(drawings([seen_only_where_measured(fracture(110_000, 10_854, 0.0, 0.0))])[1])
-  expect_dots(List.filled_by(300, step => {
+  inks = List.filled_by(300, step => {
     pages.stroke_at(page, vec2(40.0 + F64(step) / 20.0, 48.0)) else "white"
-  }))
+  })
+
+  expect_dots(inks, :joint)
 }
 
 test "a fault's dots don't break the face's line, and aren't hidden by it or the outline" {
@@ -224,7 +234,7 @@ test "a fault's dots don't break the face's line, and aren't hidden by it or the
 
   for (chainage, x) in [(140_000, 178.0), (125_000, 28.0)] {
     along = as_fault(seen_only_where_measured(meeting_right_wall(chainage, 135.0)))
-    expect_heavy_dots(ink_on_wall([along], x))
+    expect_dots(ink_on_wall([along], x), :fault)
   }
 }
 
@@ -420,7 +430,7 @@ test "a label is on its own trace, and has a question mark and a tint just if th
   page = marks(drawings(readings)[1])
   expect not read_labels(page).is_empty()
   for label in read_labels(page) {
-    reading = readings.first_where(reading => reading.id == label.lines[0].trim_suffix("?"))
+    reading = readings.first_where(reading => reading.id == label.id())
       else panic("a label names a fracture")
     (id, lie) = (reading.id, reading.orientation.notation())
     is_ahead = label.opposite.x > 178.0
@@ -464,7 +474,7 @@ test "a label hides none of another fault's width" {
     faults = page.filter(mark => mark.fracture is not none and mark.number("stroke-width") == 1.2)
     for label in read_labels(page) {
       for fault in faults {
-        if fault.id() == label.lines[0].trim_suffix("?") { continue }
+        if fault.id() == label.id() { continue }
         expect label.box.lines()[0].all(corner => fault.distance_to(corner) > 0.58)
         for line in fault.lines() {
           expect not line.any(spot => label.overlaps(spot - 0.4, spot + 0.4))
@@ -500,7 +510,7 @@ fn expect_nothing_hidden(readings: [Reading]) {
       expect not all_labels[..at].any(other => label.overlaps(other.corner, other.opposite))
       expect not symbols.any(symbol => label.overlaps(symbol.spot() - 1.2, symbol.spot() + 1.2))
       for line in lines {
-        if line.title.cut(' ').0 == label.lines[0].trim_suffix("?") { continue }
+        if line.title.cut(' ').0 == label.id() { continue }
         for end in 1..line.spots.size {
           expect not label.hides(line.spots[end - 1], line.spots[end])
         }
@@ -651,8 +661,7 @@ test "predictions that run together along the face look dashed on both sides of 
   for (x, between) in [(dug_x, svg.ink), (178.1, undug_tint)] {
     inks = List.filled_by(150, step => pages.stroke_at(near, vec2(x, 240.0 + F64(step) / 10.0)))
     expect inks.all(ink => ink == between or ink == near[near.size - 1].text("stroke"))
-    runs = inks.map(ink => ink == between).chunks_by(is_gap => is_gap).map(run => run.size)
-    expect runs.size >= 5 and runs[1..runs.size - 1].all(tenths => 10 <= tenths <= 30)
+    expect_dashes(inks.map(ink => ink != between))
   }
 }
 

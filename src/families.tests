@@ -1,13 +1,6 @@
 import random
 import vectors { Vec3, vec3 }
-
-type WholeDip = Int where 0 <= it <= 90
-type WholeBearing = Int where 0 <= it <= 360
-type Plane = (WholeBearing, WholeDip)
-
-fn pole_of(plane: Plane) -> Pole {
-  Orientation { direction: F64(plane.0), dip: F64(plane.1) }.pole()
-}
+import ./samples { Plane, pole_of }
 
 fn grouped(planes: [Plane], quorum: Quorum = 3) -> Grouping {
   Grouping.of(planes.map(pole_of), 20.0, quorum)
@@ -139,16 +132,10 @@ test "where families compete, each has a quorum, is no larger than the last, and
     members = grouping.members(:family(index)).map(at => planes[at])
     expect quorum <= members.size <= last_size
     last_size = members.size
-
-    var sum = vec3(0.0, 0.0, 0.0)
-    for plane in members {
-      expect degrees_between(plane, center.orientation()) < 20.001
-      pole = pole_of(plane).vector()
-      sum += if pole.dot(center.vector()) < 0.0 { -pole } else { pole }
-    }
-
-    expect sum.cross(center.vector()).length() < 1e-6
+    expect members.all(plane => degrees_between(plane, center.orientation()) < 20.001)
   }
+
+  expect grouping.has_true_means(planes.map(pole_of))
 }
 
 // A plain model. It gives each plane to the nearest mean within 20 degrees, and moves each mean to
@@ -166,7 +153,7 @@ fn settled_means(starts: [Pole], planes: [Plane], quorum: Quorum) -> List<Vec3<F
     if members.any(family => family.is_empty()) { return none }
     moved = List.filled_by(means.size, at => mean_of(members[at], means[at]))
     if moved == means {
-      is_allowed = members.all(family => family.size >= quorum) and are_apart_by(means, 30.0)
+      is_allowed = members.all(family => family.size >= quorum) and are_at_least_apart(means, 30.0)
       return if is_allowed { means } else { none }
     }
 
@@ -174,7 +161,7 @@ fn settled_means(starts: [Pole], planes: [Plane], quorum: Quorum) -> List<Vec3<F
   }
 }
 
-fn are_apart_by(means: [Vec3<F64>], degrees: F64) -> Bool {
+fn are_at_least_apart(means: [Vec3<F64>], degrees: F64) -> Bool {
   means.all(mean => means.count(other => degrees_apart(mean, other) < degrees - 1e-4) == 1)
 }
 
@@ -295,7 +282,7 @@ test "fractures that dip 80 degrees opposite ways are alike, whatever their stri
 test "no two families are nearer than one and a half spreads" {
   (planes, spread) = (crowded_planes(each(0..100)), each(5.0, 12.5, 20.0, 45.0, 61.0, 89.0))
   grouping = Grouping.of(planes.map(pole_of), spread, each(1, 3))
-  expect are_apart_by(grouping.centers.map(center => center.vector()), 1.5 * spread)
+  expect are_at_least_apart(grouping.centers.map(center => center.vector()), 1.5 * spread)
 }
 
 // Draws 100 surveys, and returns how many families each has with the usual options.

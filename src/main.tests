@@ -250,15 +250,19 @@ test "a reader that goes away ends the tool with 141" with scenarios {
 // A row of the printed list. `group` is its heading, as in "Family 1, mean 040/89".
 data Listed { group: Text, is_fault: Bool, lengths: List<Text>, forecast: Text }
 
-// All that a run makes: the list, by id, and the marks on each sheet.
-data Outcome { listed: Map<Text, Listed> = Map(), sheets: List<List<Mark>> = [] }
+// All that a run makes: the list as it's printed and by id, and the marks on each sheet.
+data Outcome { listing: Text, listed: Map<Text, Listed>, sheets: List<List<Mark>> }
+
+// Runs the command on a file with these contents, and reads back what it made.
+fn run_on(contents: Str, options: Str) -> Outcome {
+  write_file("in.csv", contents)
+  ran = run_command("in.csv --out sheets {options}")
+  expect ran.exit_code == 0
+  Outcome { listing: ran.stdout, listed: read_listing(ran.stdout), sheets: saved_sheets() }
+}
 
 fn run_survey(site: Site, rows: [Row], more_options: Str = "") -> Outcome {
-  write_file("in.csv", model.table_of(rows))
-  ran = run_command("in.csv --out sheets {site.options()} {more_options}")
-  expect ran.exit_code == 0
-
-  outcome = Outcome { listed: read_listing(ran.stdout), sheets: saved_sheets() }
+  outcome = run_on(model.table_of(rows), "{site.options()} {more_options}")
   expect outcome.listed.keys().sorted() == rows.map(row => row.id).sorted()
   outcome
 }
@@ -617,18 +621,19 @@ fn has_line(page: [Mark], from: Spot, to: Spot) -> Bool {
   page.any(mark => mark.lines() is [[start, end]] and is_at(start, from) and is_at(end, to))
 }
 
-// Checks the whole list, and that the sheets hold the faults and the lengths that it gives.
+// Checks the whole list, and that the sheets hold the faults and the lengths that it gives. The
+// tunnel heads 100 degrees, and is 10 m wide and 8 m high, unless the options say otherwise.
 fn expect_listing(contents: Str, options: Str, listing: Str) {
-  write_file("in.csv", contents)
-  ran = run_command("in.csv --out sheets --heading 100 --width 10 --height 8 {options}")
-  expect ran.exit_code == 0 and ran.stdout == listing
-
-  drawn = saved_sheets().flat_map(page => page)
-  for id, listed in read_listing(listing) {
-    paths = drawn.filter(mark => mark.id() == id)
-    expect_weight(paths, listed.is_fault)
-    if listed.lengths is [seen, inferred] { expect_lengths(paths, seen, inferred) }
+  outcome = run_on(contents, "--heading 100 --width 10 --height 8 {options}")
+  expect outcome.listing == listing
+  for id, listed in outcome.listed {
+    expect_weight(outcome.paths_of(id), listed.is_fault)
+    if not listed.lengths.is_empty() { outcome.expect_lengths(id) }
   }
+}
+
+fn Outcome.paths_of(self, id: Str) -> List<Mark> {
+  @sheets.flat_map(page => page.filter(mark => mark.id() == id))
 }
 
 fn expect_weight(paths: [Mark], is_fault: Bool) {
@@ -638,12 +643,14 @@ fn expect_weight(paths: [Mark], is_fault: Bool) {
   }
 }
 
-// The paths have to be at 1:100.
-fn expect_lengths(paths: [Mark], seen: Str, inferred: Str) {
+// Checks that the sheets hold as much solid and dotted trace of a fracture as the list says.
+fn Outcome.expect_lengths(self, id: Str) {
+  [seen, inferred] = @listed[id].lengths else panic("the list has both lengths")
+  (paths, meters_per_mm) = (@paths_of(id), pages.caption(@sheets[0]).scale / 1000.0)
   solid = paths.filter(path => path.dash_pattern().is_empty())
   dotted = paths.filter(path => path.is_dotted())
   for (listed, lines) in [(seen, solid), (inferred, dotted)] {
-    meters = lines.sum(line => line.length()) / 10.0
+    meters = lines.sum(line => line.length()) * meters_per_mm
     expect listed.to_float() is some(rounded) and (rounded - meters).abs() < 0.052
   }
 }
@@ -778,11 +785,9 @@ test "sizes and seen stretches change no family, and the sheets hold the listed 
   with_tool(() => {
     endless = run_survey(site, rows, options)
     limited = run_survey(site, model.with_limits(rows, site, seed), options)
-    drawn = limited.sheets.flat_map(page => page)
     for id, listed in limited.listed {
       expect listed.group == endless.listed[id].group
-      [seen, inferred] = listed.lengths else panic("the list has both lengths")
-      expect_lengths(drawn.filter(mark => mark.id() == id), seen, inferred)
+      limited.expect_lengths(id)
     }
   })
 }
@@ -941,13 +946,8 @@ test "a fault column that marks nothing changes no sheet" with scenarios {
   })
 }
 
-// Checks the whole list for a tunnel that's drawn at 1:200, and returns its first sheet.
-fn sheet_for(contents: Str, face: Int, listing: Str) -> List<Mark> {
-  write_file("in.csv", contents)
-  ran = run_command("in.csv --out sheets --heading 0 --width 12 --height 9 --face {face}")
-  expect ran.exit_code == 0 and ran.stdout == listing
-  saved_sheets()[0]
-}
+// This tunnel is drawn at 1:200.
+const wide_tunnel = "--heading 0 --width 12 --height 9"
 
 test "a short trace's label isn't put above another fracture's symbol" with scenarios {
   contents = """
@@ -963,7 +963,8 @@ test "a short trace's label isn't put above another fracture's symbol" with scen
 
     """
   with_tool(() => {
-    page = sheet_for(contents, 135, listing)
+    expect_listing(contents, "{wide_tunnel} --face 135", listing)
+    page = saved_sheets()[0]
     labels = pages.read_labels(page)
     expect labels.map(label => label.lines.join(" ")) == ["K15 324/66", "K28 064/44", "K28?"]
     traces = page.filter(mark => mark.fracture is not none)
@@ -988,7 +989,8 @@ test "a short prediction keeps both its label and a gap" with scenarios {
     """
   id = each("F13", "K14")
   with_tool(() => {
-    page = sheet_for(contents, 110, listing)
+    expect_listing(contents, "{wide_tunnel} --face 110", listing)
+    page = saved_sheets()[0]
     expect pages.read_labels(page).any(label => label.lines == ["{id}?"])
     expect page.filter(mark => mark.id() == id and mark.is_dashed()) is [trace]
       and pages.shows_gap(page, trace, trace.lines()[0])
@@ -1010,7 +1012,8 @@ test "an observed joint shows between a fault's dashes" with scenarios {
 
     """
   with_tool(() => {
-    page = sheet_for(contents, 110, listing)
+    expect_listing(contents, "{wide_tunnel} --face 110", listing)
+    page = saved_sheets()[0]
     for gap in 0..4 {
       y = 51.5 + 4.2 * F64(gap)
       expect pages.stroke_at(page, vec2(77.75, y)) == "#555555"
@@ -1034,7 +1037,8 @@ test "half a meter of inferred fault has a dot, at either end and before the fac
 
     """
   with_tool(() => {
-    page = sheet_for(contents, 110, listing)
+    expect_listing(contents, "{wide_tunnel} --face 110", listing)
+    page = saved_sheets()[0]
     dotted = page.filter(mark => mark.fracture is not none and mark.is_dotted())
     expect dotted.flat_map(
       trace => trace.lines().map(line => pages.shows_clear_dot(page, trace, line))

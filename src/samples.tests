@@ -1,6 +1,6 @@
 // Values that several modules' tests start from.
 import ./lengths { Millimeters }
-import ./orientation { Bearing, Dip, Orientation }
+import ./orientation { Bearing, Dip, Orientation, Pole }
 import ./readings { Reading }
 import ./section { Section }
 import ./tunnel { Tunnel }
@@ -27,4 +27,14 @@ pub fn fracture(
     offset,
     orientation: Orientation { dip, direction },
   }
+}
+
+pub type WholeDip = Int where 0 <= it <= 90
+pub type WholeBearing = Int where 0 <= it <= 360
+
+// An orientation in whole degrees, as its dip direction and its dip.
+pub type Plane = (WholeBearing, WholeDip)
+
+pub fn pole_of(plane: Plane) -> Pole {
+  Orientation { direction: F64(plane.0), dip: F64(plane.1) }.pole()
 }
