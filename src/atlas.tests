@@ -4,7 +4,7 @@ import random
 import ./lengths { Millimeters }
 import ./pages { Mark, marks, read_labels, trace_lines }
 import ./readings { Reading }
-import ./samples { fracture, north_tunnel }
+import ./samples { Kind, fracture, north_tunnel, random_readings }
 import ./symbols { undug_tint }
 import ./tunnel { Tunnel }
 
@@ -15,34 +15,7 @@ fn drawings(readings: [Reading], face: Millimeters = 140_000) -> List<Text> {
   atlas.sheets.map(sheet => atlas.draw(sheet, "North drive"))
 }
 
-// Round numbers are common, so that traces often begin, turn or lie just on an edge or the face.
-fn random_readings(seed: Int, face: Millimeters) -> List<Reading> {
-  var rng = random.new(seed)
-  List.filled_by(30, at => {
-    (length, angle) = if at % 2 == 0 { (5000, 45) } else { (1, 1) }
-    chainage = rng.between(90_000, face) / length * length
-    (direction, dip) = (rng.below(360) / angle * angle, rng.below(90 / angle + 1) * angle)
-    offset = rng.between(-10_000, 10_000) / length * length
-    Reading { ..fracture(chainage, offset, F64(direction), F64(dip)), id: "K{at}" }
-  })
-}
-
-// Gives each reading a persistence and a seen stretch, which are often round numbers too.
-fn with_limits(readings: [Reading], face: Millimeters) -> List<Reading> {
-  var rng = random.new(0)
-  readings.map(reading => {
-    length = [100, 1000, 5000][rng.below(3)]
-    from = reading.chainage - length * rng.below(4)
-    to = min(reading.chainage + length * rng.below(4), face)
-    Reading { ..reading, persistence: :disc(length * rng.between(1, 20)), seen: Span { from, to } }
-  })
-}
-
 fn as_fault(reading: Reading) -> Reading { Reading { ..reading, is_fault: true } }
-
-fn with_faults(readings: [Reading]) -> List<Reading> {
-  List.filled_by(readings.size, at => Reading { ..readings[at], is_fault: at % 3 == 0 })
-}
 
 test "a trace is to scale, and turns dashed at the face" {
   sheets = drawings([fracture(137_000, 0, 135.0, 90.0)])
@@ -71,7 +44,7 @@ fn meeting_edge(drawing: Str, x: F64) -> Set<Text> {
 
 test "each trace enters a sheet just where it left the one before" {
   face = each(125_000, 137_777, 150_000)
-  sheets = drawings(random_readings(each(0..10), face), face)
+  sheets = drawings(random_readings(:planes, each(0..10), face), face)
   for at in 1..sheets.size {
     leaving = meeting_edge(sheets[at - 1], 278.0)
     expect not leaving.is_empty() and leaving == meeting_edge(sheets[at], 28.0)
@@ -80,7 +53,7 @@ test "each trace enters a sheet just where it left the one before" {
 
 test "discs and dotted traces join up from sheet to sheet too" {
   face = each(125_000, 137_777, 150_000)
-  sheets = drawings(with_limits(random_readings(each(0..10), face), face), face)
+  sheets = drawings(random_readings(:discs, each(0..10), face), face)
   for at in 1..sheets.size {
     expect meeting_edge(sheets[at - 1], 278.0) == meeting_edge(sheets[at], 28.0)
   }
@@ -88,7 +61,7 @@ test "discs and dotted traces join up from sheet to sheet too" {
 
 test "traces are dashed beyond the face, and only there" {
   face = each(100_000, 125_000, 137_500, 175_000)
-  for at, drawing in drawings(random_readings(each(0..10), face), face) {
+  for at, drawing in drawings(random_readings(:planes, each(0..10), face), face) {
     face_x = 28.0 + F64(face - 100_000 - 25_000 * at) / 100.0
     for line in trace_lines(drawing) {
       expect line.spots.all(spot => 28.0 <= spot.x <= 278.0 and 48.0 <= spot.y <= 265.08)
@@ -268,7 +241,7 @@ test "no crowd chops up a fault, or fills its gaps" {
 }
 
 test "the only traces in front of a fault are solid ones over its dots, and dashes beyond them" {
-  readings = with_faults(with_limits(random_readings(each(0..10), 140_000), 140_000))
+  readings = random_readings(:discs_and_faults, each(0..10))
   in_face = seen_only_where_measured(meeting_right_wall(140_000, 135.0))
   for drawing in drawings(readings + [in_face].first_items(each(0, 1))) {
     traces = marks(drawing).filter(mark => mark.fracture is not none)
@@ -339,9 +312,8 @@ test "the key on every sheet has a row for faults, just if some sheet draws one"
 // Round caps would narrow the gaps between dashes, and a style or an inherited pattern could undo
 // the dashes altogether. Teach the pages module about a new attribute before you add it here.
 test "a sheet uses only the parts of SVG that these tests understand" {
-  endless = random_readings(0, 140_000)
-  limited = with_limits(endless, 140_000)
-  for token in html.tokens(drawings(each(endless, limited, with_faults(limited)))[1]) {
+  readings = random_readings(each(Kind.all), 0)
+  for token in html.tokens(drawings(readings)[1]) {
     :start(tag) = token else continue
     understood = match tag.name {
       "svg" => "xmlns width height viewbox font-family stroke-linejoin"
@@ -363,7 +335,7 @@ test "a sheet uses only the parts of SVG that these tests understand" {
 
 test "all the undug rock and no other is tinted, under the traces so that it can't hide one" {
   face = each(100_000, 125_000, 137_500, 175_000)
-  for at, drawing in drawings(random_readings(0, face), face) {
+  for at, drawing in drawings(random_readings(:planes, 0, face), face) {
     page = marks(drawing)
     left = 28.0 + F64(max(face - 100_000 - 25_000 * at, 0)) / 100.0
     tint = page.find_where(mark => mark.text("fill") == undug_tint and mark.region() == :strip)
@@ -426,7 +398,7 @@ test "the page grows to hold many families, or a wide strip" {
 }
 
 test "a label is on its own trace, and has a question mark and a tint just if that's predicted" {
-  readings = random_readings(each(0..10), 140_000)
+  readings = random_readings(:planes, each(0..10))
   page = marks(drawings(readings)[1])
   expect not read_labels(page).is_empty()
   for label in read_labels(page) {
@@ -451,15 +423,15 @@ test "a label is on its own trace, and has a question mark and a tint just if th
 
 // With seed 33, a trace cuts only the corner of a square that a label would otherwise take.
 test "a label hides no other trace, symbol or label" {
-  expect_nothing_hidden(random_readings(each(0..40), 140_000))
+  expect_nothing_hidden(random_readings(:planes, each(0..40)))
 }
 
 test "nor does a label that's on a dotted trace, or beside a short one" {
-  expect_nothing_hidden(with_limits(random_readings(each(0..20), 140_000), 140_000))
+  expect_nothing_hidden(random_readings(:discs, each(0..20)))
 }
 
 test "a label never hides where a trace dies out, or turns from solid to dotted" {
-  for drawing in drawings(with_limits(random_readings(each(0..20), 140_000), 140_000)) {
+  for drawing in drawings(random_readings(:discs, each(0..20))) {
     ends = trace_lines(drawing).flat_map(line => [line.spots[0], line.spots[line.spots.size - 1]])
     for label in read_labels(marks(drawing)) {
       expect not ends.any(end => label.overlaps(end - 1.2, end + 1.2))
@@ -468,8 +440,8 @@ test "a label never hides where a trace dies out, or turns from solid to dotted"
 }
 
 test "a label hides none of another fault's width" {
-  endless = random_readings(each(0..10), 140_000)
-  for drawing in drawings(with_faults(each(endless, with_limits(endless, 140_000)))) {
+  kind = each(Kind.planes_and_faults, Kind.discs_and_faults)
+  for drawing in drawings(random_readings(kind, each(0..10))) {
     page = marks(drawing)
     faults = page.filter(mark => mark.fracture is not none and mark.number("stroke-width") == 1.2)
     for label in read_labels(page) {
@@ -487,7 +459,7 @@ test "a label hides none of another fault's width" {
 
 // The last dot can be 2.5 mm short of the end, and is all that shows where the end is.
 test "a label never hides a fault's first or last dot" {
-  readings = with_limits(random_readings(each(0..20), 140_000), 140_000).map(as_fault)
+  readings = random_readings(:discs, each(0..20)).map(as_fault)
   for drawing in drawings(readings) {
     page = marks(drawing)
     for mark in page.filter(mark => mark.fracture is not none and mark.is_dotted()) {
@@ -531,12 +503,17 @@ test "a sheet that falls between two parts of a trace doesn't mark its pole" {
 // Returns small discs of three families and some strays, in the last 8 m before the face.
 fn small_discs(seed: Int, count: Size) -> List<Reading> {
   var rng = random.new(seed)
-  with_faults(List.filled_by(count, at => {
+  List.filled_by(count, at => {
     (chainage, offset) = (rng.between(132_000, 140_000), rng.between(-4000, 4000))
     direction = [40, 100, 170, rng.below(360)][rng.below(4)]
     reading = fracture(chainage, offset, F64(direction), F64(rng.between(60, 90)))
-    Reading { ..reading, id: "K{at}", persistence: :disc(rng.between(100, 2500)) }
-  }))
+    Reading {
+      ..reading,
+      id: "K{at}",
+      persistence: :disc(rng.between(100, 2500)),
+      is_fault: at % 3 == 0,
+    }
+  })
 }
 
 test "a label beside a trace is nearer to its own fracture than to any other" {
@@ -613,10 +590,15 @@ test "a label leaves a gap in sight where other traces and symbols cover some" {
   readings = List.filled_by(7, at => {
     (chainage, offset) = (rng.between(139_500, 140_001), rng.between(-4000, 4000))
     reading = fracture(chainage, offset, F64(rng.between(20, 160)), F64(rng.between(10, 90)))
-    Reading { ..reading, id: "K{at}", persistence: :disc(rng.between(2000, 5000)) }
+    Reading {
+      ..reading,
+      id: "K{at}",
+      persistence: :disc(rng.between(2000, 5000)),
+      is_fault: at % 3 == 0,
+    }
   })
 
-  expect_gaps_in_sight(marks(drawings(with_faults(readings))[1]))
+  expect_gaps_in_sight(marks(drawings(readings)[1]))
 }
 
 // Returns a fracture that crosses the face at a slant, which is often so slight that its prediction
@@ -701,7 +683,7 @@ test "each inferred stretch of a fault that's 2.5 mm or longer has a clear dot" 
 }
 
 test "so does one that bends, at any scale" {
-  reading = as_fault(with_limits(random_readings(each(0..4), 140_000), 140_000)[each(0..30)])
+  reading = as_fault(random_readings(:discs, each(0..4))[each(0..30)])
   survey = Survey(north_tunnel(), [reading], 20.0, none)
   atlas = Atlas(survey, Span { from: 100_000, to: 160_000 }, each(200, 500, 1000, 2000))
   for sheet in atlas.sheets { expect_clear_dots(atlas.draw(sheet, "")) }

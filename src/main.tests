@@ -897,7 +897,7 @@ test "a fault column that can't be understood is refused" with scenarios {
 test "just the faults are heavy, at any scale, and solid, dotted or dashed like any other trace"
     with scenarios {
   (site, scale) = (each(sites), each(50, 100, 500))
-  rows = model.with_faults(model.with_limits(random_rows(1, site, 14), site, scale), scale)
+  rows = model.with_faults(model.with_limits(random_rows(1, site, 14), site, scale), each(0..3))
   with_tool(() => {
     outcome = run_survey(site, rows, "--scale {scale}")
     for page in outcome.sheets {

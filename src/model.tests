@@ -145,24 +145,67 @@ pub fn random_rows(seed: Int, site: Site, count: Size) -> List<Row> {
   })
 }
 
-// Gives most of the rows a persistence, and one or both ends of a seen stretch.
-pub fn with_limits(rows: [Row], site: Site, seed: Int) -> List<Row> {
+// Returns 30 readings from 90 m to the face, every other one in round numbers. So traces often
+// begin, turn or lie just on a sheet's edge or the face.
+pub fn round_rows(seed: Int, site: Site) -> List<Row> {
   var rng = random.new(seed)
-  rows.map(row => {
-    size = F64(rng.between(1, [20, 250, 600][rng.below(3)])) / 10.0
-    from = row.chainage - F64(rng.below(8)) / 2.0
-    to = min(row.chainage + F64(rng.below(8)) / 2.0, site.face)
+  face = (site.face * 1000.0).round().to_int() else panic("a face is finite")
+  List.filled_by(30, at => {
+    (millimeters, degrees) = if at % 2 == 0 { (5000, 45) } else { (1, 1) }
+    chainage = rng.between(90_000, face) / millimeters * millimeters
+    (direction, dip) = (rng.below(360) / degrees * degrees, rng.below(90 / degrees + 1) * degrees)
+    offset = rng.between(-10_000, 10_000) / millimeters * millimeters
     Row {
-      ..row,
-      persistence: if rng.chance(0.8) { size } else { none },
-      seen_from: if rng.chance(0.7) { from } else { none },
-      seen_to: if rng.chance(0.7) { to } else { none },
+      id: "K{at}",
+      chainage: F64(chainage) / 1000.0,
+      place: "{F64(offset) / 1000.0}",
+      dip: F64(dip),
+      direction: F64(direction),
     }
   })
 }
 
-// Marks about a third of the rows as faults.
-pub fn with_faults(rows: [Row], seed: Int) -> List<Row> {
+// A persistence, and how far a trace was followed before and after its reading.
+pub data Limits { size: F64?, before: F64?, after: F64? }
+
+// Draws limits of any size, and leaves some of them blank.
+pub fn mixed_limits(edit rng: random.Rng) -> Limits {
+  size = F64(rng.between(1, [20, 250, 600][rng.below(3)])) / 10.0
+  (before, after) = (F64(rng.below(8)) / 2.0, F64(rng.below(8)) / 2.0)
+  Limits {
+    size: if rng.chance(0.8) { size } else { none },
+    before: if rng.chance(0.7) { before } else { none },
+    after: if rng.chance(0.7) { after } else { none },
+  }
+}
+
+// Draws limits in round numbers, to go with `round_rows`.
+pub fn round_limits(edit rng: random.Rng) -> Limits {
+  step = [0.1, 1.0, 5.0][rng.below(3)]
+  (before, after) = (step * F64(rng.below(4)), step * F64(rng.below(4)))
+  Limits { size: step * F64(rng.between(1, 20)), before, after }
+}
+
+// Gives each row the persistence and the seen stretch that `draw` picks for it.
+pub fn with_limits(
+  rows: [Row],
+  site: Site,
+  seed: Int,
+  draw: fn(edit random.Rng) -> Limits = mixed_limits,
+) -> List<Row> {
   var rng = random.new(seed)
-  rows.map(row => Row { ..row, is_fault: rng.chance(0.35) })
+  rows.map(row => {
+    limits = draw(edit rng)
+    Row {
+      ..row,
+      persistence: limits.size,
+      seen_from: limits.before.map(meters => row.chainage - meters),
+      seen_to: limits.after.map(meters => min(row.chainage + meters, site.face)),
+    }
+  })
+}
+
+// Marks every third row as a fault, starting with the row at `first`, which is 0, 1 or 2.
+pub fn with_faults(rows: [Row], first: Size = 0) -> List<Row> {
+  List.filled_by(rows.size, at => Row { ..rows[at], is_fault: at % 3 == first })
 }

@@ -1,5 +1,6 @@
 // Values that several modules' tests start from.
 import ./lengths { Millimeters }
+import ./model { Site }
 import ./orientation { Bearing, Dip, Orientation, Pole }
 import ./readings { Reading }
 import ./section { Section }
@@ -37,4 +38,22 @@ pub type Plane = (WholeBearing, WholeDip)
 
 pub fn pole_of(plane: Plane) -> Pole {
   Orientation { direction: F64(plane.0), dip: F64(plane.1) }.pole()
+}
+
+// What a random survey has. Discs come with seen stretches, and a third of the fractures are faults
+// in the kinds that have any.
+pub table Kind      | has_discs: Bool | has_faults: Bool {
+  planes            | false           | false
+  discs             | true            | false
+  planes_and_faults | false           | true
+  discs_and_faults  | true            | true
+}
+
+// Returns 30 readings in the north tunnel, many of them in round numbers.
+pub fn random_readings(kind: Kind, seed: Int, face: Millimeters = 140_000) -> List<Reading> {
+  site = Site { face: F64(face) / 1000.0 }
+  var rows = model.round_rows(seed, site)
+  if kind.has_discs { rows = model.with_limits(rows, site, 0, model.round_limits) }
+  if kind.has_faults { rows = model.with_faults(rows) }
+  readings.parse(model.table_of(rows), Tunnel { ..north_tunnel(), face }).readings
 }
