@@ -1,21 +1,18 @@
 // These tests read the finished SVG back.
 import html
 import random
+import ./drawings {
+  bottom_edge, corners_from, crown_y, drawings, face_x, ink_on_wall, left_edge, right_edge,
+  top_edge, wall_y, x_at, y_at,
+}
 import ./lengths { Millimeters }
 import ./pages { Mark, marks, read_labels, trace_lines }
 import ./readings { Reading }
-import ./samples { Kind, fracture, north_tunnel, random_readings }
-import ./symbols { undug_tint }
-import ./tunnel { Tunnel }
-
-// Draws three sheets at 1:100, from 100 m to 175 m. Each strip runs from x = 28 to x = 278.
-fn drawings(readings: [Reading], face: Millimeters = 140_000) -> List<Text> {
-  survey = Survey(Tunnel { ..north_tunnel(), face }, readings, 20.0, none)
-  atlas = Atlas(survey, Span { from: 100_000, to: 175_000 }, 100)
-  atlas.sheets.map(sheet => atlas.draw(sheet, "North drive"))
+import ./samples {
+  Kind, as_fault, fracture, meeting_right_wall, north_tunnel, random_readings,
+  seen_only_where_measured,
 }
-
-fn as_fault(reading: Reading) -> Reading { Reading { ..reading, is_fault: true } }
+import ./symbols { undug_tint }
 
 test "a trace is to scale, and turns dashed at the face" {
   sheets = drawings([fracture(137_000, 0, 135.0, 90.0)])
@@ -25,10 +22,11 @@ test "a trace is to scale, and turns dashed at the face" {
 
   // It runs from 132 m at the left foot to 142 m at the right, and meets the face 3 m to the right
   // of the middle, which is 3.218 m along the arch.
-  expect solid.spots.first() == vec2(98.0, 48.0) and solid.spots.has(vec2(148.0, 156.54))
+  expect solid.spots.first() == vec2(x_at(132_000), top_edge)
+  expect solid.spots.has(vec2(x_at(137_000), crown_y))
   expect solid.spots.last() == dashed.spots.first()
-  expect (dashed.spots[0] - vec2(178.0, 188.72)).length() < 0.015
-  expect dashed.spots.last() == vec2(198.0, 265.08)
+  expect (dashed.spots[0] - vec2(face_x, y_at(3218))).length() < 0.015
+  expect dashed.spots.last() == vec2(x_at(142_000), bottom_edge)
 }
 
 fn meeting_edge(drawing: Str, x: F64) -> Set<Text> {
@@ -46,8 +44,8 @@ test "each trace enters a sheet just where it left the one before" {
   face = each(125_000, 137_777, 150_000)
   sheets = drawings(random_readings(:planes, each(0..10), face), face)
   for at in 1..sheets.size {
-    leaving = meeting_edge(sheets[at - 1], 278.0)
-    expect not leaving.is_empty() and leaving == meeting_edge(sheets[at], 28.0)
+    leaving = meeting_edge(sheets[at - 1], right_edge)
+    expect not leaving.is_empty() and leaving == meeting_edge(sheets[at], left_edge)
   }
 }
 
@@ -55,28 +53,25 @@ test "discs and dotted traces join up from sheet to sheet too" {
   face = each(125_000, 137_777, 150_000)
   sheets = drawings(random_readings(:discs, each(0..10), face), face)
   for at in 1..sheets.size {
-    expect meeting_edge(sheets[at - 1], 278.0) == meeting_edge(sheets[at], 28.0)
+    expect meeting_edge(sheets[at - 1], right_edge) == meeting_edge(sheets[at], left_edge)
   }
 }
 
 test "traces are dashed beyond the face, and only there" {
   face = each(100_000, 125_000, 137_500, 175_000)
   for at, drawing in drawings(random_readings(:planes, each(0..10), face), face) {
-    face_x = 28.0 + F64(face - 100_000 - 25_000 * at) / 100.0
+    divide = x_at(face, sheet: at)
     for line in trace_lines(drawing) {
-      expect line.spots.all(spot => 28.0 <= spot.x <= 278.0 and 48.0 <= spot.y <= 265.08)
+      expect line.spots.all(
+        spot => left_edge <= spot.x <= right_edge and top_edge <= spot.y <= bottom_edge
+      )
       expect line.spots.all(spot => if line.is_dashed {
-        spot.x >= face_x
+        spot.x >= divide
       } else {
-        spot.x <= face_x
+        spot.x <= divide
       })
     }
   }
-}
-
-// Returns an upright fracture, measured at the crown, that meets the right wall at `chainage`.
-fn meeting_right_wall(chainage: Millimeters, direction: F64) -> Reading {
-  fracture(chainage + lengths.nearest(5000.0 * direction.to_radians().tan()), 0, direction, 90.0)
 }
 
 // Takes whether there's ink at each tenth of a millimeter along a line. Its dashes and gaps have to
@@ -88,9 +83,11 @@ fn expect_dashes(is_inked: [Bool]) {
 
 // Looks down the right wall at 143 m, a tenth of a millimeter at a time, for dashes and gaps.
 fn expect_dashes_on_wall(readings: [Reading]) {
-  near = marks(drawings(readings)[1]).filter(mark => mark.distance_to(vec2(208.0, 250.0)) < 1.0)
+  x = x_at(143_000)
+  near = marks(drawings(readings)[1]).filter(mark => mark.distance_to(vec2(x, wall_y)) < 1.0)
   is_inked = List.filled_by(150, step => {
-    pages.stroke_at(near, vec2(208.0, 240.0 + F64(step) / 10.0)) is some(ink) and ink != undug_tint
+    pages.stroke_at(near, vec2(x, wall_y - 10.0 + F64(step) / 10.0)) is some(ink)
+      and ink != undug_tint
   })
 
   expect_dashes(is_inked)
@@ -120,14 +117,10 @@ test "a fault's prediction shows a gap between two dashes, however short it is" 
   fault = Reading { ..fracture(139_000, 0, 90.0, 90.0), persistence: :disc(2000 + 20 * tenths) }
   page = marks(drawings([as_fault(fault)])[1])
   is_inked = List.filled_by(tenths, step => {
-    pages.stroke_at(page, vec2(178.05 + F64(step) / 10.0, 157.04)) == "#555555"
+    pages.stroke_at(page, vec2(face_x + 0.05 + F64(step) / 10.0, crown_y + 0.5)) == "#555555"
   })
 
   expect is_inked.chunks_by(inked => inked).map(run => run[0]) is [true, false, true, ..]
-}
-
-fn seen_only_where_measured(reading: Reading) -> Reading {
-  Reading { ..reading, seen: Span { from: reading.chainage, to: reading.chainage } }
 }
 
 // Returns dotted traces that run together down the right wall, at about 133 m.
@@ -137,12 +130,6 @@ fn dotted_bundle(seed: Int, count: Size) -> List<Reading> {
     chainage = 133_000 + rng.between(-10, 10)
     seen_only_where_measured(meeting_right_wall(chainage, F64(rng.between(125, 160))))
   })
-}
-
-// Returns the ink down the right wall of the second sheet, a twentieth of a millimeter at a time.
-fn ink_on_wall(readings: [Reading], x: F64) -> List<Text> {
-  near = marks(drawings(readings)[1]).filter(mark => mark.distance_to(vec2(x, 250.0)) < 1.0)
-  List.filled_by(300, step => pages.stroke_at(near, vec2(x, 240.0 + F64(step) / 20.0)) else "white")
 }
 
 // How wide a dot is, and how far it has to be from the next, in twentieths of a millimeter. `runs`
@@ -161,41 +148,37 @@ fn expect_dots(inks: [Text], size: DotSize) {
 }
 
 test "any bundle of inferred traces looks dotted" {
-  expect_dots(ink_on_wall(dotted_bundle(each(0..5), each(1, 2, 8)), 108.0), :joint)
+  expect_dots(ink_on_wall(dotted_bundle(each(0..5), each(1, 2, 8)), 133_000), :joint)
 }
 
 test "a bundle of inferred faults looks dotted too" {
-  expect_dots(ink_on_wall(dotted_bundle(each(0..5), each(1, 2, 8)).map(as_fault), 108.0), :fault)
+  expect_dots(ink_on_wall(dotted_bundle(each(0..5), each(1, 2, 8)).map(as_fault), 133_000), :fault)
 }
 
 test "dots never hide or break a solid line, whichever row comes first" {
   var readings = dotted_bundle(each(0..3), 8)
   readings.insert(each(0, 8), fracture(133_000, 0, 0.0, 90.0))
-  expect ink_on_wall(readings, 108.0).all(ink => ink != "white")
+  expect ink_on_wall(readings, 133_000).all(ink => ink != "white")
 }
 
 test "dots that reach the face or the strip's edge don't break its line" {
-  (at, x) = each((0, 277.9), (1, 177.7))
+  (at, x) = each((0, right_edge - 0.1), (1, face_x - 0.3))
   page = marks(drawings([seen_only_where_measured(fracture(130_000, 0, 90.0, 90.0))])[at])
-  expect pages.stroke_at(page, vec2(x, 156.9)) == svg.ink
+  expect pages.stroke_at(page, vec2(x, crown_y + 0.36)) == svg.ink
 }
 
 test "the face's line doesn't hide a dotted trace that lies in the face" {
-  expect_dots(
-    ink_on_wall([seen_only_where_measured(meeting_right_wall(140_000, 135.0))], 178.0),
-    :joint,
-  )
+  in_face = seen_only_where_measured(meeting_right_wall(140_000, 135.0))
+  expect_dots(ink_on_wall([in_face], 140_000), :joint)
 }
 
 test "the strip's outline doesn't hide a dotted trace that runs along it" {
-  expect_dots(
-    ink_on_wall([seen_only_where_measured(meeting_right_wall(125_000, 135.0))], 28.0),
-    :joint,
-  )
+  in_edge = seen_only_where_measured(meeting_right_wall(125_000, 135.0))
+  expect_dots(ink_on_wall([in_edge], 125_000), :joint)
 
   page = marks(drawings([seen_only_where_measured(fracture(110_000, 10_854, 0.0, 0.0))])[1])
   inks = List.filled_by(300, step => {
-    pages.stroke_at(page, vec2(40.0 + F64(step) / 20.0, 48.0)) else "white"
+    pages.stroke_at(page, vec2(x_at(126_200) + F64(step) / 20.0, top_edge)) else "white"
   })
 
   expect_dots(inks, :joint)
@@ -203,26 +186,26 @@ test "the strip's outline doesn't hide a dotted trace that runs along it" {
 
 test "a fault's dots don't break the face's line, and aren't hidden by it or the outline" {
   ending = as_fault(seen_only_where_measured(fracture(130_000, 0, 90.0, 90.0)))
-  expect pages.stroke_at(marks(drawings([ending])[1]), vec2(177.7, 157.2)) == svg.ink
+  expect pages.stroke_at(marks(drawings([ending])[1]), vec2(face_x - 0.3, crown_y + 0.66))
+    == svg.ink
 
-  for (chainage, x) in [(140_000, 178.0), (125_000, 28.0)] {
+  for chainage in [140_000, 125_000] {
     along = as_fault(seen_only_where_measured(meeting_right_wall(chainage, 135.0)))
-    expect_dots(ink_on_wall([along], x), :fault)
+    expect_dots(ink_on_wall([along], chainage), :fault)
   }
 }
 
 test "nor do a fault's dots hide or break a solid line, even where they're over the frame" {
-  (chainage, x) = each((133_000, 108.0), (140_000, 178.0))
+  chainage = each(133_000, 140_000)
   fault = as_fault(seen_only_where_measured(meeting_right_wall(chainage, 135.0)))
   var readings: List<Reading> = [fault]
   readings.insert(each(0, 1), fracture(chainage, 0, 0.0, 90.0))
-  expect ink_on_wall(readings, x).all(ink => ink != "white")
+  expect ink_on_wall(readings, chainage).all(ink => ink != "white")
 }
 
 // The fault runs down the right wall. The others run with it, or cross it on their way to the face.
 test "no crowd chops up a fault, or fills its gaps" {
-  (chainage, x, is_seen) =
-    each((133_000, 108.0, true), (133_000, 108.0, false), (143_000, 208.0, true))
+  (chainage, is_seen) = each((133_000, true), (133_000, false), (143_000, true))
   var fault = as_fault(meeting_right_wall(chainage, 135.0))
   if not is_seen { fault = seen_only_where_measured(fault) }
 
@@ -237,7 +220,7 @@ test "no crowd chops up a fault, or fills its gaps" {
   }
 
   crowd.insert(each(0, 3, 6), fault)
-  expect ink_on_wall(crowd, x) == ink_on_wall([fault], x)
+  expect ink_on_wall(crowd, chainage) == ink_on_wall([fault], chainage)
 }
 
 test "the only traces in front of a fault are solid ones over its dots, and dashes beyond them" {
@@ -263,7 +246,9 @@ test "a prediction is thinner than an observation, the key shows both, and nothi
   for (trace, words) in [(solid, "rock that has been dug"), (dashed, "rock not yet dug")] {
     row = page.first_where(mark => mark.words.ends_with(words)) else panic("the key has this row")
     sample = page.first_where(mark => {
-      mark.lines() is [[start, _]] and start.x > 290.0 and start.y.is_near(row.number("y"), 2.0)
+      mark.lines() is [[start, _]]
+        and start.x > pages.legend_left
+        and start.y.is_near(row.number("y"), 2.0)
     }) else panic("the row has a line")
 
     expect trace.text("fill") == "none"
@@ -337,17 +322,17 @@ test "all the undug rock and no other is tinted, under the traces so that it can
   face = each(100_000, 125_000, 137_500, 175_000)
   for at, drawing in drawings(random_readings(:planes, 0, face), face) {
     page = marks(drawing)
-    left = 28.0 + F64(max(face - 100_000 - 25_000 * at, 0)) / 100.0
+    left = max(x_at(face, sheet: at), left_edge)
     tint = page.find_where(mark => mark.text("fill") == undug_tint and mark.region() == :strip)
     headings = page.filter(mark => mark.words == "PREDICTED")
-    if left >= 278.0 {
+    if left >= right_edge {
       expect tint is none and headings.is_empty()
       continue
     }
 
     ground = tint else panic("the undug rock has a ground")
-    undug = [vec2(left, 48.0), vec2(278.0, 48.0), vec2(278.0, 265.08), vec2(left, 265.08)]
-    expect page[ground].lines()[0] == undug and page[..ground].all(mark => mark.fracture is none)
+    expect page[ground].lines()[0] == corners_from(left)
+      and page[..ground].all(mark => mark.fracture is none)
     expect headings is [heading] and heading.spot().x > left
   }
 }
@@ -405,9 +390,9 @@ test "a label is on its own trace, and has a question mark and a tint just if th
     reading = readings.first_where(reading => reading.id == label.id())
       else panic("a label names a fracture")
     (id, lie) = (reading.id, reading.orientation.notation())
-    is_ahead = label.opposite.x > 178.0
+    is_ahead = label.opposite.x > face_x
     if is_ahead {
-      expect label.corner.x > 178.0 and label.lines == ["{id}?"]
+      expect label.corner.x > face_x and label.lines == ["{id}?"]
     } else {
       expect label.lines == [id] or label.lines == [id, lie]
     }
@@ -466,7 +451,10 @@ test "a label never hides a fault's first or last dot" {
       for line in mark.lines() {
         dots = mark.dots_on(line)
         for (end, dot) in [(line[0], dots[0]), (line[line.size - 1], dots[dots.size - 1])] {
-          if [28.0, 178.0, 278.0].has(end.x) or [48.0, 265.08].has(end.y) { continue }
+          if [left_edge, face_x, right_edge].has(end.x) or [top_edge, bottom_edge].has(end.y) {
+            continue
+          }
+
           expect not read_labels(page).any(label => label.overlaps(dot - 0.4, dot + 0.4))
         }
       }
@@ -618,13 +606,13 @@ test "only a prediction's dashes may cover anything on dug rock" {
   readings =
     List.filled_by(each(1, 4), _ => grazing_face(edit rng)) + [behind].first_items(rng.below(2))
   page = marks(drawings(readings)[1]).filter(mark => {
-    mark.lines().any(line => line.any(spot => spot.x.is_near(178.0, 1.0)))
+    mark.lines().any(line => line.any(spot => spot.x.is_near(face_x, 1.0)))
   })
 
   dug = page.filter(mark => not mark.is_dashed() and mark.text("stroke") != undug_tint)
   for _ in 0..60 {
-    beside = 156.54 + F64(readings[rng.below(readings.size)].offset) / 100.0
-    spot = vec2(177.99 - 0.8 * rng.float(), beside + 12.0 * rng.float())
+    beside = y_at(readings[rng.below(readings.size)].offset)
+    spot = vec2(face_x - 0.01 - 0.8 * rng.float(), beside + 12.0 * rng.float())
     expect page.last_where(mark => mark.strokes(spot))?.is_dashed() == true
       or pages.stroke_at(page, spot) == pages.stroke_at(dug, spot)
   }
@@ -638,10 +626,11 @@ test "predictions that run together along the face look dashed on both sides of 
     Reading { ..fracture(140_000, rng.between(3000, 6000), 0.0, 89.94), is_fault }
   })
 
-  near = marks(drawings(readings)[1]).filter(mark => mark.distance_to(vec2(178.0, 250.0)) < 1.0)
-  dug_x = if is_fault { 177.6 } else { 177.97 }
-  for (x, between) in [(dug_x, svg.ink), (178.1, undug_tint)] {
-    inks = List.filled_by(150, step => pages.stroke_at(near, vec2(x, 240.0 + F64(step) / 10.0)))
+  near = marks(drawings(readings)[1]).filter(mark => mark.distance_to(vec2(face_x, wall_y)) < 1.0)
+  dug_x = face_x - if is_fault { 0.4 } else { 0.03 }
+  for (x, between) in [(dug_x, svg.ink), (face_x + 0.1, undug_tint)] {
+    inks =
+      List.filled_by(150, step => pages.stroke_at(near, vec2(x, wall_y - 10.0 + F64(step) / 10.0)))
     expect inks.all(ink => ink == between or ink == near[near.size - 1].text("stroke"))
     expect_dashes(inks.map(ink => ink != between))
   }
@@ -722,6 +711,6 @@ test "a shorter stretch still has a dot, which is as far from the solid part as 
     marks(drawings([fault])[1]).filter(mark => mark.fracture is not none and mark.is_dotted())
   expect dotted.flat_map(mark => mark.dots_on(mark.lines()[0])).map(dot => dot.x).sorted()
       is [left, right]
-    and left.is_near(83.0, 0.11)
-    and right.is_near(113.0, 0.11)
+    and left.is_near(x_at(130_500), 0.11)
+    and right.is_near(x_at(133_500), 0.11)
 }

@@ -1,3 +1,4 @@
+import ./drawings { corners_from, crown_y, face_x, left_edge }
 import ./layout
 import ./lining { Span }
 import ./pages
@@ -13,8 +14,11 @@ test "only rock beyond the face is tinted and called predicted" {
   expect frames(100).map(frame => frame.contains(">FACE<")) == [false, true, false]
   expect frames(100).map(frame => frame.contains(">PREDICTED<")) == [false, true, true]
   expect not frames(100)[0].contains(symbols.undug_tint)
-  tinted = "M178.00,48.00 278.00,48.00 278.00,265.08 178.00,265.08Z' fill='{symbols.undug_tint}'"
-  expect frames(100)[1].contains(tinted)
+  expect pages.marks(frames(100)[1]).any(mark => {
+    mark.text("fill") == symbols.undug_tint
+      and mark.text("d").ends_with("Z")
+      and mark.lines() == [corners_from(face_x)]
+  })
 }
 
 test "the ruler numbers round chainages within what's drawn" {
@@ -28,12 +32,12 @@ test "a narrow strip names only its sides" {
   expect frames(500)[0].contains(">LEFT<") and not frames(500)[0].contains("WALL")
 }
 
-// At 1:100 the strip runs from y = 48 to 265.08, with the springlines 30 from its edges.
+// At 1:100 the springlines are 30 mm from the strip's top and bottom edges.
 test "each side's name is beside that side, with the left wall on top" {
   (name, y) = each(
     ("LEFT WALL", 63.0),
     ("LEFT ARCH", 117.27),
-    ("CROWN", 156.54),
+    ("CROWN", crown_y),
     ("RIGHT ARCH", 195.81),
     ("RIGHT WALL", 250.08),
   )
@@ -41,6 +45,6 @@ test "each side's name is beside that side, with the left wall on top" {
 }
 
 test "the ruler across the strip numbers every meter, from foot to foot" {
-  beside = pages.marks(frames(100)[1]).filter(mark => mark.spot().x < 28.0)
+  beside = pages.marks(frames(100)[1]).filter(mark => mark.spot().x < left_edge)
   expect beside.filter_map(mark => mark.words.to_int()) == List.filled_by(21, at => at - 10)
 }

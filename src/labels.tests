@@ -1,3 +1,4 @@
+import ./drawings { crown_y, face_x, x_at }
 import ./layout
 import ./lining { Span }
 import ./pieces { Piece }
@@ -5,7 +6,7 @@ import ./readings { Reading }
 import ./samples { fracture, north_tunnel }
 import ./traces { trace_of }
 
-// The face is at 140 m, where x is 178.
+// This is the middle one of the sheets that drawings.tests describes.
 const span = Span { from: 125_000, to: 150_000 }
 
 fn labels_for(readings: [Reading]) -> List<Label> {
@@ -29,13 +30,13 @@ test "an orientation is only written where it was measured, and a prediction get
 
 test "a label keeps to its side of the face" {
   [seen, ahead] = labels_for([fracture(140_000, 0, 135.0, 90.0)]) else panic("there are two labels")
-  expect seen.area.opposite.x < 178.0 < ahead.area.corner.x
+  expect seen.area.opposite.x < face_x < ahead.area.corner.x
 }
 
 test "a label is beside its symbol, and not on it" {
   area = labels_for([across(130_000)])[0].area
-  expect area.corner.x < 78.0 < area.opposite.x
-  expect 1.5 <= max(area.corner.y - 156.54, 156.54 - area.opposite.y) < 3.0
+  expect area.corner.x < x_at(130_000) < area.opposite.x
+  expect 1.5 <= max(area.corner.y - crown_y, crown_y - area.opposite.y) < 3.0
 }
 
 test "a label is shortened, or left out, so as not to hide another trace or an edge" {
@@ -78,17 +79,19 @@ fn with_size(reading: Reading, diameter: Millimeters) -> Reading {
 test "a short trace has its whole label beside it, and not off its tip" {
   [label] = labels_for([with_size(across(130_000), each(100, 1000))]) else panic("it has a label")
   expect label.lines == ["K130", "000/90"]
-  expect label.area.corner.y < 156.54 < label.area.opposite.y
-  expect 1.5 <= label.area.distance_to(vec2(78.0, 156.54)) < 3.0
+  expect label.area.corner.y < crown_y < label.area.opposite.y
+  expect 1.5 <= label.area.distance_to(vec2(x_at(130_000), crown_y)) < 3.0
 }
 
 test "a label is on a dotted trace that has room for it" {
   along = fracture(130_000, 0, 90.0, 90.0)
   reading = Reading { ..with_size(along, 8000), seen: Span { from: 129_500, to: 130_500 } }
   [label] = labels_for([reading]) else panic("it has a label")
-  expect label.area.corner.y < 156.54 < label.area.opposite.y
-  expect [38.0, 73.0, 83.0, 118.0].all(x => label.area.distance_to(vec2(x, 156.54)) >= 1.5)
-  expect 38.0 < label.area.corner.x < 118.0
+  expect label.area.corner.y < crown_y < label.area.opposite.y
+  expect [126_000, 129_500, 130_500, 134_000].all(
+    end => label.area.distance_to(vec2(x_at(end), crown_y)) >= 1.5
+  )
+  expect x_at(126_000) < label.area.corner.x < x_at(134_000)
 }
 
 test "a trace that's alone has a label, whatever its size and however little was seen" {
@@ -109,7 +112,7 @@ test "a trace that's alone has a label, whatever its size and however little was
 test "labels beside a short trace keep to their sides of the face" {
   reading = with_size(fracture(139_900, 0, each(45.0, 90.0), 90.0), 600)
   [seen, ahead] = labels_for([reading]) else panic("there are two labels")
-  expect seen.area.opposite.x < 178.0 < ahead.area.corner.x and ahead.lines == ["K139?"]
+  expect seen.area.opposite.x < face_x < ahead.area.corner.x and ahead.lines == ["K139?"]
 }
 
 test "a label isn't put beside a long trace, or where other traces leave no room" {

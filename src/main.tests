@@ -3,6 +3,7 @@ import vectors { vec2 }
 import server/scenarios {
   CommandResult, check_concurrent, read_file, run_command, start_command, write_file,
 }
+import ./drawings { left_edge, top_edge }
 import ./geometry { Spot }
 import ./model { Row, Site, random_rows }
 import ./pages { Look, Mark, symbols_in }
@@ -997,7 +998,6 @@ test "a short prediction keeps both its label and a gap" with scenarios {
   })
 }
 
-// The face is at x = 78, K1 is at 77.75, and F1's first gap is from y = 50.8 to 52.2.
 test "an observed joint shows between a fault's dashes" with scenarios {
   contents = """
     id,chainage,place,dip,dip_direction,fault
@@ -1014,11 +1014,14 @@ test "an observed joint shows between a fault's dashes" with scenarios {
   with_tool(() => {
     expect_listing(contents, "{wide_tunnel} --face 110", listing)
     page = saved_sheets()[0]
+
+    // K1 is a quarter of a millimeter behind the face. F1's dashes repeat every 4.2 mm.
+    (face, first_gap) = (left_edge + 50.0, top_edge + 3.5)
     for gap in 0..4 {
-      y = 51.5 + 4.2 * F64(gap)
-      expect pages.stroke_at(page, vec2(77.75, y)) == "#555555"
-      expect pages.stroke_at(page, vec2(77.45, y)) is none
-      expect pages.stroke_at(page, vec2(78.2, y)) == undug_tint
+      y = first_gap + 4.2 * F64(gap)
+      expect pages.stroke_at(page, vec2(face - 0.25, y)) == "#555555"
+      expect pages.stroke_at(page, vec2(face - 0.55, y)) is none
+      expect pages.stroke_at(page, vec2(face + 0.2, y)) == undug_tint
     }
   })
 }

@@ -119,10 +119,13 @@ pub fn Mark.spot(self) -> Spot {
   vec2(corners.sum(corner => corner.x), corners.sum(corner => corner.y)) / F64(corners.size)
 }
 
+// The plot and the legend are to the right of this.
+pub const legend_left = 290.0
+
 pub type Region = strip | plot | legend
 
 pub fn Mark.region(self) -> Region {
-  if @spot().x < 290.0 { :strip } else if @spot().y < 170.0 { :plot } else { :legend }
+  if @spot().x < legend_left { :strip } else if @spot().y < 170.0 { :plot } else { :legend }
 }
 
 pub fn symbols_in(page: [Mark], region: Region) -> List<Mark> {

@@ -1,5 +1,6 @@
 // Values that several modules' tests start from.
 import ./lengths { Millimeters }
+import ./lining { Span }
 import ./model { Site }
 import ./orientation { Bearing, Dip, Orientation, Pole }
 import ./readings { Reading }
@@ -56,4 +57,15 @@ pub fn random_readings(kind: Kind, seed: Int, face: Millimeters = 140_000) -> Li
   if kind.has_discs { rows = model.with_limits(rows, site, 0, model.round_limits) }
   if kind.has_faults { rows = model.with_faults(rows) }
   readings.parse(model.table_of(rows), Tunnel { ..north_tunnel(), face }).readings
+}
+
+pub fn as_fault(reading: Reading) -> Reading { Reading { ..reading, is_fault: true } }
+
+pub fn seen_only_where_measured(reading: Reading) -> Reading {
+  Reading { ..reading, seen: Span { from: reading.chainage, to: reading.chainage } }
+}
+
+// Returns an upright fracture, measured at the crown, that meets the right wall at `chainage`.
+pub fn meeting_right_wall(chainage: Millimeters, direction: F64) -> Reading {
+  fracture(chainage + lengths.nearest(5000.0 * direction.to_radians().tan()), 0, direction, 90.0)
 }
