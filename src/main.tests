@@ -1,25 +1,18 @@
 // These tests run the real main on a simulated machine.
 import vectors { vec2 }
-import server/scenarios {
-  CommandResult, check_concurrent, read_file, run_command, start_command, write_file,
-}
+import server/scenarios { CommandResult, read_file, run_command, start_command, write_file }
 import ./drawings { left_edge, top_edge }
 import ./geometry { Spot }
 import ./model { Row, Site, random_rows }
-import ./pages { Look, Mark, symbols_in }
+import ./pages { Mark, symbols_in }
+import ./runs {
+  Listed, Strip, basic, check_trace, expect_listing, expect_weight, is_at, run_survey, saved_sheets,
+  saved_titles, sites, survey_file, wide_tunnel,
+}
 import ./symbols { undug_tint }
 
-const survey_file = """
-  id,chainage,place,dip,dip_direction
-  a,110,L1.5,86,40
-  b,125.5,crown,88,220
-  c,139,R2,90,40
-  d,138,crown,45,0
-  """
-
-const basic = "in.csv --out sheets --heading 0 --width 10 --height 8 --face 140"
-
-fn with_tool(scene: fn()) {
+// Starts a machine on which in.csv holds `survey_file`.
+pub fn with_tool(scene: fn()) {
   scenarios.run(main, autostart: false, files: [("in.csv", survey_file)], scene)
 }
 
@@ -55,15 +48,6 @@ test "the list predicts nothing for a fracture that lies in the face" with scena
   })
 }
 
-// Returns the title of each sheet that's in the folder.
-fn saved_titles() -> List<Text> {
-  [1, 2, 3, 4].filter_map(number => {
-    drawing = try read_file("sheets/sheet-00{number}.svg")
-    expect drawing.ends_with("</svg>\n")
-    Text((try drawing.cut_text("<title>").1).cut('<').0)
-  })
-}
-
 test "the sheets run from the first reading to 20 m beyond the face" with scenarios {
   with_tool(() => {
     _ = run_command(basic)
@@ -72,65 +56,11 @@ test "the sheets run from the first reading to 20 m beyond the face" with scenar
   })
 }
 
-test "a new run replaces all the old sheets, and leaves other files alone" with scenarios {
-  with_tool(() => {
-    _ = run_command(basic)
-    write_file("sheets/sheet-001-edited.svg", "mine")
-    _ = run_command("{basic} --title New --scale 200 --from 120 --ahead 5.5")
-    expect saved_titles() == ["New, chainage 120 to 145.5 m"]
-    expect read_file("sheets/sheet-001-edited.svg") == "mine"
-  })
-}
-
-test "a mistake in the readings leaves the old sheets" with scenarios {
-  with_tool(() => {
-    _ = run_command(basic)
-    expect run_command("{basic} --face 130").exit_code == 1
-    expect saved_titles().size == 3
-  })
-}
-
 test "with no readings there's an empty sheet" with scenarios {
   with_tool(() => {
     write_file("in.csv", survey_file.lines()[0])
     expect run_command("{basic} --ahead 0").stdout == "Ungrouped: 0 fractures\n"
     expect saved_titles() == ["Tunnel geology, chainage 125 to 140 m"]
-  })
-}
-
-test "two runs at once act as if one ran after the other" with scenarios {
-  with_tool(() => check_concurrent(basic, "{basic} --scale 200"))
-}
-
-test "whatever fails, old sheets are never mixed with new ones" with scenarios {
-  with_tool(() => {
-    _ = run_command("{basic} --title Old")
-    simulate(() => { _ = run_command("{basic} --title New --scale 200") })
-    titles = saved_titles()
-    expect ["Old", "New"].any(run => titles.all(title => title.starts_with(run)))
-  })
-}
-
-test "whatever fails, a run that reports success has saved all its sheets, and no others"
-    with scenarios {
-  with_tool(() => {
-    _ = run_command("{basic} --title Old")
-    var exit_code = 1
-    simulate(() => {
-      exit_code = run_command("{basic} --title New --scale 200").exit_code
-    })
-
-    if exit_code == 0 {
-      expect saved_titles() == ["New, chainage 100 to 150 m", "New, chainage 150 to 160 m"]
-    }
-  })
-}
-
-test "a folder that can't be made" with scenarios {
-  with_tool(() => {
-    outcome = run_command("{basic} --out in.csv")
-    expect outcome.exit_code == 3 and outcome.stderr.contains("the sheets are incomplete")
-    expect read_file("in.csv") == survey_file
   })
 }
 
@@ -248,56 +178,6 @@ test "a reader that goes away ends the tool with 141" with scenarios {
   })
 }
 
-// A row of the printed list. `group` is its heading, as in "Family 1, mean 040/89".
-data Listed { group: Text, is_fault: Bool, lengths: List<Text>, forecast: Text }
-
-// All that a run makes: the list as it's printed and by id, and the marks on each sheet.
-data Outcome { listing: Text, listed: Map<Text, Listed>, sheets: List<List<Mark>> }
-
-// Runs the command on a file with these contents, and reads back what it made.
-fn run_on(contents: Str, options: Str) -> Outcome {
-  write_file("in.csv", contents)
-  ran = run_command("in.csv --out sheets {options}")
-  expect ran.exit_code == 0
-  Outcome { listing: ran.stdout, listed: read_listing(ran.stdout), sheets: saved_sheets() }
-}
-
-fn run_survey(site: Site, rows: [Row], more_options: Str = "") -> Outcome {
-  outcome = run_on(model.table_of(rows), "{site.options()} {more_options}")
-  expect outcome.listed.keys().sorted() == rows.map(row => row.id).sorted()
-  outcome
-}
-
-fn read_listing(listing: Str) -> Map<Text, Listed> {
-  var listed = Map<Text, Listed>()
-  lengths_at = if listing.contains("dir/dip  fault") { 4 } else { 3 }
-  forecast_at = if listing.contains("inferred") { lengths_at + 2 } else { lengths_at }
-  for block in listing.split_text("\n\n") {
-    for at, line in block.lines() {
-      if at < 2 { continue }
-      cells = line.words().list()
-      expect not listed.has(cells[0])
-      listed[cells[0]] = Listed {
-        group: block.cut(':').0,
-        is_fault: cells[3] == "yes",
-        lengths: cells[lengths_at..forecast_at].map(cell => Text(cell)),
-        forecast: cells[forecast_at..].join(" "),
-      }
-    }
-  }
-
-  listed
-}
-
-fn saved_sheets() -> List<List<Mark>> {
-  var sheets = List<List<Mark>>()
-  while read_file("sheets/sheet-{(sheets.size + 1).zero_pad(3)}.svg") is some(drawing) {
-    sheets.push(pages.marks(drawing))
-  }
-
-  sheets
-}
-
 // Runs the command on orientations such as "091/57 095/59", whose ids count up from 1. Returns each
 // heading in the list, with the ids below it.
 fn groups_of(orientations: Str, options: Str = "") -> List<Text> {
@@ -391,20 +271,6 @@ test "a set between two others is kept just if it's larger than they are" with s
   })
 }
 
-// Returns how each group looks in a sheet's legend, having checked its size against the list.
-fn Outcome.legend(self, page: [Mark]) -> Map<Text, Look> {
-  texts = page.filter(mark => mark.tag.name == "text" and mark.region() == :legend)
-  var looks = Map<Text, Look>()
-  for symbol in symbols_in(page, :legend) {
-    [name, count] = texts.filter(text => text.spot().y.is_near(symbol.spot().y, 2.0)) else continue
-    members = @listed.values().count(listed => listed.group == name.words)
-    expect count.words == members.with_noun("fracture", "fractures")
-    looks[name.words] = symbol.look()
-  }
-
-  looks
-}
-
 test "a fracture's trace, labels and symbol show the family that the list puts it in"
     with scenarios {
   site = each(sites)
@@ -462,39 +328,6 @@ test "the plot has a symbol at the pole of each fracture on the sheet, and a dot
   })
 }
 
-// A level semicircle, a rising horseshoe, and a falling flat arch whose chainage passes zero.
-const sites: List<Site> = [
-  Site {},
-  Site { heading: 117.5, gradient: 12.0, width: 8.0, height: 9.0, wall: 1.0, face: 1238.25 },
-  Site {
-    heading: 290.0,
-    gradient: -25.0,
-    width: 12.0,
-    height: 6.5,
-    wall: 4.5,
-    face: 9.0,
-    ahead: 6.0,
-  },
-]
-
-// A strip as a reader measures it, by the header's scale, from the middle of its left edge.
-data Strip { caption: pages.Caption, crown: Spot }
-
-fn Strip.of(page: [Mark], site: Site) -> Strip {
-  corners = pages.outline(page)
-  strip = Strip { caption: pages.caption(page), crown: corners[0].mix(corners[3], 0.5) }
-  expect is_at(corners[2], strip.place(strip.caption.to, site.foot()))
-  strip
-}
-
-// Returns where a point of the lining belongs on the paper.
-fn Strip.place(self, chainage: F64, offset: F64) -> Spot {
-  @crown + vec2(chainage - @caption.from, offset) * (1000.0 / @caption.scale)
-}
-
-// The lining is rounded to a millimeter, and the paper to a hundredth of one.
-fn is_at(spot: Spot, expected: Spot) -> Bool { (spot - expected).length() < 0.02 }
-
 test "the sheets show each plane where it cuts the tunnel that the options describe"
     with scenarios {
   (site, scale) = (each(sites), each("", "--scale 50", "--scale 250"))
@@ -534,32 +367,6 @@ test "--persistence is the size of each fracture that has none of its own" with 
       expect (read_file("sheets/sheet-001.svg") == expected) == is_same
     }
   })
-}
-
-fn check_trace(paths: [Mark], strip: Strip, site: Site, row: Row) {
-  meters_per_mm = strip.caption.scale / 1000.0
-  rounding = 0.01 * meters_per_mm
-  for path in paths {
-    for spot in path.lines().flat_map(line => line) {
-      point = vec2(strip.caption.from, 0.0) + (spot - strip.crown) * meters_per_mm
-      expect site.distance(row, point.x, point.y).abs() < 0.002 + rounding
-      expect site.past_rim(row, point.x, point.y) < 0.002 + rounding
-      past_face = point.x - site.face
-      expect if path.is_dashed() { past_face > -rounding } else { past_face < rounding }
-      if path.is_dotted() {
-        expect row.past_seen(point.x) > -rounding
-      } else if not path.is_dashed() {
-        expect path.dash_pattern().is_empty() and row.past_seen(point.x) < rounding
-      }
-    }
-  }
-
-  // No part of it is missing.
-  for point in site.trace(row, if row.persistence is none { 24 } else { 240 }) {
-    if site.past_rim(row, point.x, point.y) > -0.002 { continue }
-    if not (strip.caption.from + 0.01 < point.x < strip.caption.to - 0.01) { continue }
-    expect paths.any(path => path.distance_to(strip.place(point.x, point.y)) < 0.1)
-  }
 }
 
 test "the list says how far each plane reaches beyond the face" with scenarios {
@@ -620,40 +427,6 @@ test "the rulers, the scale bar and the face are to the traces' scale" with scen
 
 fn has_line(page: [Mark], from: Spot, to: Spot) -> Bool {
   page.any(mark => mark.lines() is [[start, end]] and is_at(start, from) and is_at(end, to))
-}
-
-// Checks the whole list, and that the sheets hold the faults and the lengths that it gives. The
-// tunnel heads 100 degrees, and is 10 m wide and 8 m high, unless the options say otherwise.
-fn expect_listing(contents: Str, options: Str, listing: Str) {
-  outcome = run_on(contents, "--heading 100 --width 10 --height 8 {options}")
-  expect outcome.listing == listing
-  for id, listed in outcome.listed {
-    expect_weight(outcome.paths_of(id), listed.is_fault)
-    if not listed.lengths.is_empty() { outcome.expect_lengths(id) }
-  }
-}
-
-fn Outcome.paths_of(self, id: Str) -> List<Mark> {
-  @sheets.flat_map(page => page.filter(mark => mark.id() == id))
-}
-
-fn expect_weight(paths: [Mark], is_fault: Bool) {
-  for path in paths {
-    expected = if is_fault { 1.2 } else if path.is_dashed() { 0.3 } else { 0.5 }
-    expect path.number("stroke-width") == expected
-  }
-}
-
-// Checks that the sheets hold as much solid and dotted trace of a fracture as the list says.
-fn Outcome.expect_lengths(self, id: Str) {
-  [seen, inferred] = @listed[id].lengths else panic("the list has both lengths")
-  (paths, meters_per_mm) = (@paths_of(id), pages.caption(@sheets[0]).scale / 1000.0)
-  solid = paths.filter(path => path.dash_pattern().is_empty())
-  dotted = paths.filter(path => path.is_dotted())
-  for (listed, lines) in [(seen, solid), (inferred, dotted)] {
-    meters = lines.sum(line => line.length()) * meters_per_mm
-    expect listed.to_float() is some(rounded) and (rounded - meters).abs() < 0.052
-  }
 }
 
 test "the list gives the length of all of a disc's parts" with scenarios {
@@ -946,9 +719,6 @@ test "a fault column that marks nothing changes no sheet" with scenarios {
     expect run_command(basic).exit_code == 0 and read_file("sheets/sheet-002.svg") == plain
   })
 }
-
-// This tunnel is drawn at 1:200.
-const wide_tunnel = "--heading 0 --width 12 --height 9"
 
 test "a short trace's label isn't put above another fracture's symbol" with scenarios {
   contents = """
