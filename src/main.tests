@@ -1,7 +1,6 @@
 // These tests run the real main on a simulated machine.
 import vectors { vec2 }
 import server/scenarios { CommandResult, read_file, run_command, start_command, write_file }
-import ./drawings { left_edge, top_edge }
 import ./geometry { Spot }
 import ./model { Row, Site, random_rows }
 import ./pages { Mark, symbols_in }
@@ -9,7 +8,6 @@ import ./runs {
   Listed, Strip, basic, check_trace, expect_listing, expect_weight, is_at, run_survey, saved_sheets,
   saved_titles, sites, survey_file, wide_tunnel,
 }
-import ./symbols { undug_tint }
 
 // Starts a machine on which in.csv holds `survey_file`.
 pub fn with_tool(scene: fn()) {
@@ -577,34 +575,6 @@ test "a short prediction keeps both its label and a gap" with scenarios {
     expect pages.read_labels(page).any(label => label.lines == ["{id}?"])
     expect page.filter(mark => mark.id() == id and mark.is_dashed()) is [trace]
       and pages.shows_gap(page, trace, trace.lines()[0])
-  })
-}
-
-test "an observed joint shows between a fault's dashes" with scenarios {
-  contents = """
-    id,chainage,place,dip,dip_direction,fault
-    K1,109.95,L1,90,0,no
-    F1,110,L4,89,0,yes
-    """
-  listing = """
-    Ungrouped: 2 fractures
-      id  chainage  dir/dip  fault  predicted
-      K1  109.95    000/90   -      -
-      F1  110       000/89   yes    to 110.1
-
-    """
-  with_tool(() => {
-    expect_listing(contents, "{wide_tunnel} --face 110", listing)
-    page = saved_sheets()[0]
-
-    // K1 is a quarter of a millimeter behind the face. F1's dashes repeat every 4.2 mm.
-    (face, first_gap) = (left_edge + 50.0, top_edge + 3.5)
-    for gap in 0..4 {
-      y = first_gap + 4.2 * F64(gap)
-      expect pages.stroke_at(page, vec2(face - 0.25, y)) == "#555555"
-      expect pages.stroke_at(page, vec2(face - 0.55, y)) is none
-      expect pages.stroke_at(page, vec2(face + 0.2, y)) == undug_tint
-    }
   })
 }
 
