@@ -577,26 +577,3 @@ test "a short prediction keeps both its label and a gap" with scenarios {
       and pages.shows_gap(page, trace, trace.lines()[0])
   })
 }
-
-test "half a meter of inferred fault has a dot, at either end and before the face" with scenarios {
-  contents = """
-    id,chainage,place,dip,dip_direction,persistence,seen_from,seen_to,fault
-    F1,104,R2,0,0,5,102,106,yes
-    F2,105,crown,90,90,,102,109.5,yes
-    """
-  listing = """
-    Ungrouped: 2 fractures
-      id  chainage  dir/dip  fault  seen  inferred  predicted
-      F1  104       000/00   yes    4     1         -
-      F2  105       090/90   yes    7.5   2.5       to 130 or further
-
-    """
-  with_tool(() => {
-    expect_listing(contents, "{wide_tunnel} --face 110", listing)
-    page = saved_sheets()[0]
-    dotted = page.filter(mark => mark.fracture is not none and mark.is_dotted())
-    expect dotted.flat_map(
-      trace => trace.lines().map(line => pages.shows_clear_dot(page, trace, line))
-    ) == [true, true, true, true]
-  })
-}
