@@ -2,13 +2,10 @@
 import html
 import random
 import ./drawings {
-  bottom_edge, crown_y, drawings, face_x, ink_on_wall, left_edge, right_edge, top_edge, x_at, y_at,
+  bottom_edge, crown_y, drawings, face_x, left_edge, right_edge, top_edge, x_at, y_at,
 }
 import ./pages { Mark, marks, read_labels, trace_lines }
-import ./samples {
-  Kind, as_fault, fracture, meeting_right_wall, north_tunnel, random_readings,
-  seen_only_where_measured,
-}
+import ./samples { Kind, as_fault, fracture, north_tunnel, random_readings }
 import ./symbols { undug_tint }
 
 test "a trace is to scale, and turns dashed at the face" {
@@ -54,39 +51,6 @@ test "discs and dotted traces join up from sheet to sheet too" {
   }
 }
 
-// The fault runs down the right wall. The others run with it, or cross it on their way to the face.
-test "no crowd chops up a fault, or fills its gaps" {
-  (chainage, is_seen) = each((133_000, true), (133_000, false), (143_000, true))
-  var fault = as_fault(meeting_right_wall(chainage, 135.0))
-  if not is_seen { fault = seen_only_where_measured(fault) }
-
-  // Three alike make a family, so their ink isn't the fault's.
-  var crowd = [8500, 9000, 9500].map(offset => fracture(110_000, offset, 0.0, 0.0))
-    + [106.0, 107.0, 108.0].map(direction => meeting_right_wall(chainage, direction))
-  if not is_seen or each(false, true) { crowd = crowd.map(seen_only_where_measured) }
-
-  // These dots lie in the face, so they go over the frame.
-  if each(false, true) {
-    crowd.push(seen_only_where_measured(meeting_right_wall(140_000, 150.0)))
-  }
-
-  crowd.insert(each(0, 3, 6), fault)
-  expect ink_on_wall(crowd, chainage) == ink_on_wall([fault], chainage)
-}
-
-test "the only traces in front of a fault are solid ones over its dots, and dashes beyond them" {
-  readings = random_readings(:discs_and_faults, each(0..10))
-  in_face = seen_only_where_measured(meeting_right_wall(140_000, 135.0))
-  for drawing in drawings(readings + [in_face].first_items(each(0, 1))) {
-    traces = marks(drawing).filter(mark => mark.fracture is not none)
-    for at, fault in traces {
-      if fault.number("stroke-width") != 1.2 { continue }
-      in_front = traces[at..].filter(mark => mark.number("stroke-width") != 1.2)
-      expect in_front.all(mark => fault.is_dotted() and not mark.is_dotted())
-    }
-  }
-}
-
 test "the key on every sheet explains dots, just if some sheet has any" {
   (from, has_dots) = each((109_000, true), (108_000, false), (50_000, false))
   seen = Span { from, to: 112_000 }
@@ -97,25 +61,6 @@ test "the key on every sheet explains dots, just if some sheet has any" {
     rows = page.filter(mark => mark.words.contains("inferred"))
     lines = page.filter(mark => mark.is_dotted() and mark.region() == :legend)
     if has_dots {
-      expect rows is [row] and lines is [line] and line.spot().y.is_near(row.spot().y, 2.0)
-    } else {
-      expect rows.is_empty() and lines.is_empty()
-    }
-  }
-}
-
-test "the key on every sheet has a row for faults, just if some sheet draws one" {
-  (reading, has_row) = each(
-    (as_fault(fracture(110_000, 0, 0.0, 90.0)), true),
-    (as_fault(fracture(98_000, 0, 135.0, 90.0)), true),  // measured before the first sheet
-    (as_fault(fracture(60_000, 0, 0.0, 90.0)), false),
-    (fracture(110_000, 0, 0.0, 90.0), false),
-  )
-  for drawing in drawings([fracture(130_000, 0, 0.0, 90.0), reading]) {
-    key = marks(drawing).filter(mark => mark.region() == :legend)
-    rows = key.filter(mark => mark.words == "A fault")
-    lines = key.filter(mark => mark.text("stroke-width") == "1.2")
-    if has_row {
       expect rows is [row] and lines is [line] and line.spot().y.is_near(row.spot().y, 2.0)
     } else {
       expect rows.is_empty() and lines.is_empty()

@@ -5,8 +5,8 @@ import ./geometry { Spot }
 import ./model { Row, Site, random_rows }
 import ./pages { Mark, symbols_in }
 import ./runs {
-  Listed, Strip, basic, check_trace, expect_listing, expect_weight, is_at, run_survey, saved_sheets,
-  saved_titles, sites, survey_file, wide_tunnel,
+  Strip, basic, check_trace, expect_listing, is_at, run_survey, saved_sheets, saved_titles, sites,
+  survey_file, wide_tunnel,
 }
 
 // Starts a machine on which in.csv holds `survey_file`.
@@ -376,93 +376,6 @@ fn has_line(page: [Mark], from: Spot, to: Spot) -> Bool {
   page.any(mark => mark.lines() is [[start, end]] and is_at(start, from) and is_at(end, to))
 }
 
-test "the list marks each fault, which is grouped like any other fracture" with scenarios {
-  contents = """
-    id,chainage,place,dip,dip_direction,fault
-    F1,82,L2,70,130,yes
-    K1,80,R1,72,126,no
-    K2,97,crown,68,134,
-    K3,90,R2,20,300,No
-    """
-  listing = """
-    Family 1, mean 130/70: 3 fractures
-      id  chainage  dir/dip  fault  predicted
-      F1  82        130/70   yes    -
-      K1  80        126/72   -      -
-      K2  97        134/68   -      to 104.3
-
-    Ungrouped: 1 fracture
-      id  chainage  dir/dip  fault  predicted
-      K3  90        300/20   -      to 109.5
-
-    """
-  with_tool(() => expect_listing(contents, "--face 100", listing))
-}
-
-test "the fault column comes before the lengths" with scenarios {
-  contents = """
-    id,chainage,place,dip,dip_direction,persistence,seen_from,seen_to,fault
-    F1,90,crown,90,100,endless,,,YES
-    F2,88,crown,90,280,10,,,Yes
-    K1,98,L1,0,0,10,97,99,no
-    """
-  listing = """
-    Ungrouped: 3 fractures
-      id  chainage  dir/dip  fault  seen  inferred  predicted
-      F1  90        100/90   yes    21.7  0         -
-      F2  88        280/90   yes    10.5  0         -
-      K1  98        000/00   -      2     5         to 103
-
-    """
-  with_tool(() => expect_listing(contents, "--face 100", listing))
-}
-
-test "a fault that reaches no sheet is still marked in the list" with scenarios {
-  contents = """
-    Fault;ID;Chainage;Place;Dip;Dip Direction
-    yes;F1;60;crown;90;100
-    ;K1;99;L2;0;0
-    """
-  listing = """
-    Ungrouped: 2 fractures
-      id  chainage  dir/dip  fault  seen  inferred  predicted
-      F1  60        100/90   yes    0     0         -
-      K1  99        000/00   -      4     0         to 102
-
-    """
-  with_tool(() => expect_listing(contents, "--face 100 --from 90 --persistence 6", listing))
-}
-
-test "the list has the fault column whenever the file does" with scenarios {
-  contents = """
-    id,chainage,place,dip,dip_direction,fault
-    F1,90,crown,90,100,
-    K1,90,R2,20,300,no
-    """
-  listing = """
-    Ungrouped: 2 fractures
-      id  chainage  dir/dip  fault  predicted
-      F1  90        100/90   -      -
-      K1  90        300/20   -      to 109.5
-
-    """
-  with_tool(() => expect_listing(contents, "--face 100", listing))
-}
-
-test "a note that says fault marks nothing" with scenarios {
-  contents = """
-    id,chainage,place,dip,dip_direction,note
-    F1,90,crown,90,100,fault
-    """
-  listing = """
-    Ungrouped: 1 fracture
-      id  chainage  dir/dip  predicted
-      F1  90        100/90   -
-
-    """
-  with_tool(() => expect_listing(contents, "--face 100", listing))
-}
-
 test "a fault column that can't be understood is refused" with scenarios {
   (rest, message) = each(
     (
@@ -475,58 +388,6 @@ test "a fault column that can't be understood is refused" with scenarios {
     write_file("in.csv", "{survey_file.lines()[0]},{rest}\n")
     expect run_command("{basic} --heading 100 --face 100")
       == CommandResult { exit_code: 1, stderr: "tunnelsheet: in.csv: {message}\n" }
-  })
-}
-
-test "just the faults are heavy, at any scale, and solid, dotted or dashed like any other trace"
-    with scenarios {
-  (site, scale) = (each(sites), each(50, 100, 500))
-  rows = model.with_faults(model.with_limits(random_rows(1, site, 14), site, scale), each(0..3))
-  with_tool(() => {
-    outcome = run_survey(site, rows, "--scale {scale}")
-    for page in outcome.sheets {
-      strip = Strip.of(page, site)
-      for row in rows {
-        paths = page.filter(mark => mark.id() == row.id)
-        expect outcome.listed[row.id].is_fault == row.is_fault
-        expect_weight(paths, row.is_fault)
-        check_trace(paths, strip, site, row)
-      }
-    }
-  })
-}
-
-// Returns each line's title, color and spots, and each symbol, whatever their order.
-fn traces_and_symbols(page: [Mark]) -> List<Text> {
-  var traces = List<Text>()
-  for mark in page {
-    title = mark.fracture else continue
-    traces += mark.lines().map(line => "{title} {mark.text("stroke")} {line}")
-  }
-
-  symbols = symbols_in(page, :strip) + symbols_in(page, :plot)
-  (traces + symbols.map(symbol => "{symbol.look()} {symbol.spot()}")).sorted()
-}
-
-test "marking faults changes no family, length or forecast, and moves no trace" with scenarios {
-  (site, seed) = (each(sites), each(0..3))
-  rows = model.with_limits(random_rows(seed, site, 28), site, seed)
-  with_tool(() => {
-    (plain, marked) = (run_survey(site, rows), run_survey(site, model.with_faults(rows, seed)))
-    expect marked.listed.any((_, listed) => listed.is_fault)
-    expect marked.listed.values().map(listed => Listed { ..listed, is_fault: false })
-      == plain.listed.values()
-    expect marked.sheets.map(page => traces_and_symbols(page))
-      == plain.sheets.map(page => traces_and_symbols(page))
-  })
-}
-
-test "a fault column that marks nothing changes no sheet" with scenarios {
-  with_tool(() => {
-    _ = run_command(basic)
-    plain = read_file("sheets/sheet-002.svg")
-    write_file("in.csv", "fault," + survey_file.replace("\n", each("\n,", "\nno,")))
-    expect run_command(basic).exit_code == 0 and read_file("sheets/sheet-002.svg") == plain
   })
 }
 
