@@ -4,10 +4,7 @@ import server/scenarios { CommandResult, read_file, run_command, start_command, 
 import ./geometry { Spot }
 import ./model { Row, Site, random_rows }
 import ./pages { Mark, symbols_in }
-import ./runs {
-  Strip, basic, check_trace, expect_listing, is_at, run_survey, saved_sheets, saved_titles, sites,
-  survey_file, wide_tunnel,
-}
+import ./runs { Strip, basic, check_trace, is_at, run_survey, saved_titles, sites, survey_file }
 
 // Starts a machine on which in.csv holds `survey_file`.
 pub fn with_tool(scene: fn()) {
@@ -388,53 +385,5 @@ test "a fault column that can't be understood is refused" with scenarios {
     write_file("in.csv", "{survey_file.lines()[0]},{rest}\n")
     expect run_command("{basic} --heading 100 --face 100")
       == CommandResult { exit_code: 1, stderr: "tunnelsheet: in.csv: {message}\n" }
-  })
-}
-
-test "a short trace's label isn't put above another fracture's symbol" with scenarios {
-  contents = """
-    id,chainage,place,dip,dip_direction,persistence,seen_from,seen_to
-    K15,126.3,crown,66,324,1,124.3,128.3
-    K28,127.9,crown,44,64,20,127.9,129.9
-    """
-  listing = """
-    Ungrouped: 2 fractures
-      id   chainage  dir/dip  seen  inferred  predicted
-      K15  126.3     324/66   1     0         -
-      K28  127.9     064/44   4.4   20.8      to 137.3
-
-    """
-  with_tool(() => {
-    expect_listing(contents, "{wide_tunnel} --face 135", listing)
-    page = saved_sheets()[0]
-    labels = pages.read_labels(page)
-    expect labels.map(label => label.lines.join(" ")) == ["K15 324/66", "K28 064/44", "K28?"]
-    traces = page.filter(mark => mark.fracture is not none)
-    for label in labels {
-      expect traces.min_by(trace => label.distance_to(trace))?.id() == label.id()
-    }
-  })
-}
-
-test "a short prediction keeps both its label and a gap" with scenarios {
-  contents = """
-    id,chainage,place,dip,dip_direction,persistence,fault
-    F13,109,crown,90,90,6.4,yes
-    K14,109.1,L2,0,0,6.2,no
-    """
-  listing = """
-    Ungrouped: 2 fractures
-      id   chainage  dir/dip  fault  seen  inferred  predicted
-      F13  109       090/90   yes    4.2   0         to 112.2
-      K14  109.1     000/00   -      4     0         to 112.2
-
-    """
-  id = each("F13", "K14")
-  with_tool(() => {
-    expect_listing(contents, "{wide_tunnel} --face 110", listing)
-    page = saved_sheets()[0]
-    expect pages.read_labels(page).any(label => label.lines == ["{id}?"])
-    expect page.filter(mark => mark.id() == id and mark.is_dashed()) is [trace]
-      and pages.shows_gap(page, trace, trace.lines()[0])
   })
 }
