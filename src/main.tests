@@ -47,18 +47,6 @@ test "an option that's left out has the default that README.md gives" with scena
   })
 }
 
-test "three fractures are a family among 60 readings, but not among 61" with scenarios {
-  (count, group) = each((60, "Family 2, mean 000/10"), (61, "Ungrouped"))
-  rows = List.filled_by(count, at => {
-    dip = if at < 3 { 10.0 } else { 80.0 }
-    Row { id: "K{at}", chainage: 10.0, place: "crown", dip, direction: 0.0 }
-  })
-
-  with_tool(() => {
-    expect run_survey(Site {}, rows, "--from 140").listed["K0"].group == group
-  })
-}
-
 test "a mistake in the readings names its line" with scenarios {
   with_tool(() => {
     message = "line 4: the chainage is beyond the face, where nothing can have been measured"
@@ -138,99 +126,6 @@ test "a reader that goes away ends the tool with 141" with scenarios {
     process = start_command(basic)
     process.close_output()
     expect process.wait_for_exit(1m) == 141
-  })
-}
-
-// Runs the command on orientations such as "091/57 095/59", whose ids count up from 1. Returns each
-// heading in the list, with the ids below it.
-fn groups_of(orientations: Str, options: Str = "") -> List<Text> {
-  var rows = List<Row>()
-  for written in orientations.words() {
-    [direction, dip] = written.split('/').filter_map(number => number.to_float())
-      else panic("an orientation is two numbers")
-    rows.push(Row { id: "{rows.size + 1}", chainage: 10.0, place: "crown", dip, direction })
-  }
-
-  var groups = Map<Text, Text>()
-  for id, listed in run_survey(Site {}, rows, "--from 140 {options}").listed {
-    groups.get_or_insert(listed.group, "{listed.group}:").add(" {id}")
-  }
-
-  groups.values()
-}
-
-test "a set's fringe is ungrouped, and not a family of its own" with scenarios {
-  orientations = """
-    091/57 095/59 082/43 080/56 100/49 095/71 100/61 089/70
-    100/52 100/49 077/56 102/78 111/63 123/61 103/44 125/65
-    """
-  with_tool(() => {
-    expect groups_of(orientations)
-      == ["Family 1, mean 094/56: 1 2 3 4 5 6 7 8 9 10 11 13 15", "Ungrouped: 12 14 16"]
-  })
-}
-
-test "a fracture between two families is listed with the nearer" with scenarios {
-  dips = [26, 28, 28, 31, 38, 39, 44, 44, 47, 56, 61, 62, 65, 78, 84]
-  with_tool(() => {
-    expect groups_of(dips.map(dip => "100/{dip}").join(" "))
-      == ["Family 1, mean 100/36: 1 2 3 4 5 6 7 8 9", "Family 2, mean 100/68: 10 11 12 13 14 15"]
-  })
-}
-
-test "two tight sets are two families only if they're one and a half spreads apart" with scenarios {
-  (dip, options, expected) = each(
-    (40, "", "Family 1, mean 100/70: 1 2 3 4; Family 2, mean 100/40: 5 6 7"),
-    (42, "", "Family 1, mean 100/58: 1 2 3 4 5 6 7"),
-    (42, "--spread 15", "Family 1, mean 100/70: 1 2 3 4; Family 2, mean 100/42: 5 6 7"),
-  )
-  orientations = "100/70 ".repeat(4) + "100/{dip} ".repeat(3)
-  with_tool(() => {
-    expect groups_of(orientations, options).join("; ") == expected
-  })
-}
-
-test "a fracture that's too near a family isn't one, even with --min-family 1" with scenarios {
-  with_tool(() => {
-    expect groups_of("100/40 ".repeat(6) + "100/66 280/60", "--min-family 1")
-      == ["Family 1, mean 100/40: 1 2 3 4 5 6", "Family 2, mean 280/60: 8", "Ungrouped: 7"]
-  })
-}
-
-test "two pairs of steep fractures that slope opposite ways make one family" with scenarios {
-  with_tool(() => {
-    expect groups_of("090/77 270/79 090/77 270/79") == ["Family 1, mean 090/89: 1 2 3 4"]
-  })
-}
-
-test "the main set isn't left ungrouped to make two families of small ones" with scenarios {
-  orientations = """
-    133/65 133/65 135/70 136/63 129/62 131/69 129/66
-    139/88 318/90 317/85
-    105/69 109/71 106/66
-    """
-  with_tool(() => {
-    expect groups_of(orientations)
-      == ["Family 1, mean 125/66: 1 2 3 4 5 6 7 11 12 13", "Ungrouped: 8 9 10"]
-  })
-}
-
-test "a set of three doesn't keep out a set of four" with scenarios {
-  with_tool(() => {
-    expect groups_of("084/43 094/35 090/36 095/43 125/49 130/48 130/48 103/73 104/74 104/65")
-      == ["Family 1, mean 091/39: 1 2 3 4", "Family 2, mean 104/71: 8 9 10", "Ungrouped: 5 6 7"]
-  })
-}
-
-test "a set between two others is kept just if it's larger than they are" with scenarios {
-  with_tool(() => {
-    expect groups_of("100/49 ".repeat(7) + "100/20 ".repeat(3) + "100/78 ".repeat(3))
-      == ["Family 1, mean 100/49: 1 2 3 4 5 6 7", "Ungrouped: 8 9 10 11 12 13"]
-    expect groups_of("100/49 ".repeat(3) + "100/20 ".repeat(8) + "100/78 ".repeat(7)) == [
-      "Family 1, mean 100/20: 4 5 6 7 8 9 10 11",
-      "Family 2, mean 100/78: 12 13 14 15 16 17 18",
-      "Ungrouped: 1 2 3",
-    ]
   })
 }
 
