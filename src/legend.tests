@@ -1,4 +1,7 @@
-import ./pages { Mark }
+import ./drawings { drawings }
+import ./lining { Span }
+import ./pages { Mark, marks }
+import ./readings { Reading }
 import ./samples { fracture, north_tunnel }
 
 fn drawn() -> List<Mark> {
@@ -32,4 +35,21 @@ test "the cross section is upright, and in proportion" {
   (left_foot, crown, right_foot) = (lining[0], lining[lining.size / 2], lining[lining.size - 1])
   meter = (right_foot.x - left_foot.x) / 10.0
   expect (crown - left_foot - vec2(5.0, -8.0) * meter).length() < 0.02
+}
+
+test "the key on every sheet explains dots, just if some sheet has any" {
+  (from, has_dots) = each((109_000, true), (108_000, false), (50_000, false))
+  seen = Span { from, to: 112_000 }
+  along = Reading { ..fracture(110_000, 0, 90.0, 90.0), persistence: :disc(4000), seen }
+  sheets = drawings([along]).map(drawing => marks(drawing))
+  expect sheets[0].any(mark => mark.is_dotted() and mark.fracture is not none) == has_dots
+  for page in sheets {
+    rows = page.filter(mark => mark.words.contains("inferred"))
+    lines = page.filter(mark => mark.is_dotted() and mark.region() == :legend)
+    if has_dots {
+      expect rows is [row] and lines is [line] and line.spot().y.is_near(row.spot().y, 2.0)
+    } else {
+      expect rows.is_empty() and lines.is_empty()
+    }
+  }
 }

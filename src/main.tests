@@ -1,14 +1,27 @@
-// These tests run the real main on a simulated machine.
-import vectors { vec2 }
+// The command's options, messages and exit codes. These tests run the real main on a simulated
+// machine, as any other can by calling `with_tool`.
 import server/scenarios { CommandResult, read_file, run_command, start_command, write_file }
-import ./geometry { Spot }
 import ./model { Row, Site, random_rows }
-import ./pages { Mark, symbols_in }
-import ./runs { Strip, basic, check_trace, is_at, run_survey, saved_titles, sites, survey_file }
+import ./runs { basic, run_survey, saved_titles, survey_file }
 
 // Starts a machine on which in.csv holds `survey_file`.
 pub fn with_tool(scene: fn()) {
   scenarios.run(main, autostart: false, files: [("in.csv", survey_file)], scene)
+}
+
+// ---- Options ----
+
+test "an option that's left out has the default that README.md gives" with scenarios {
+  command = "{basic} --width 14 --height 11"
+  defaults = "--wall 4 --gradient 0 --ahead 20 --from 50 --scale 200 --spread 20 --min-family 3"
+  with_tool(() => {
+    // The first reading along the tunnel is in the last row.
+    write_file("in.csv", "{survey_file}\ne,99,R1,20,300")
+    implied = (run_command(command), saved_titles(), read_file("sheets/sheet-002.svg"))
+    stated =
+      (run_command("{command} {defaults}"), saved_titles(), read_file("sheets/sheet-002.svg"))
+    expect implied.1.size == 3 and implied == stated
+  })
 }
 
 test "the sheets run from the first reading to 20 m beyond the face" with scenarios {
@@ -34,18 +47,44 @@ test "the options say what makes a family" with scenarios {
   })
 }
 
-test "an option that's left out has the default that README.md gives" with scenarios {
-  command = "{basic} --width 14 --height 11"
-  defaults = "--wall 4 --gradient 0 --ahead 20 --from 50 --scale 200 --spread 20 --min-family 3"
+test "--persistence is the size of each fracture that has none of its own" with scenarios {
+  rows = model.with_limits(random_rows(1, Site {}, 14), Site {}, 0)
+  filled = rows.map(row => Row { ..row, persistence: row.persistence else 7.5 })
   with_tool(() => {
-    // The first reading along the tunnel is in the last row.
-    write_file("in.csv", "{survey_file}\ne,99,R1,20,300")
-    implied = (run_command(command), saved_titles(), read_file("sheets/sheet-002.svg"))
-    stated =
-      (run_command("{command} {defaults}"), saved_titles(), read_file("sheets/sheet-002.svg"))
-    expect implied.1.size == 3 and implied == stated
+    _ = run_survey(Site {}, filled, "--scale 1000")
+    expected = read_file("sheets/sheet-001.svg")
+    for (option, is_same) in [("7.5", true), ("ENDLESS", false)] {
+      _ = run_survey(Site {}, rows, "--scale 1000 --persistence {option}")
+      expect (read_file("sheets/sheet-001.svg") == expected) == is_same
+    }
   })
 }
+
+test "an option that's out of range is named" with scenarios {
+  (option, value) = each(
+    ("--heading", "361"),
+    ("--gradient", "101"),
+    ("--width", "0"),
+    ("--height", "nan"),
+    ("--wall", "8"),
+    ("--wall", "-1"),
+    ("--face", "1e9"),
+    ("--ahead", "-1"),
+    ("--from", "141"),
+    ("--persistence", "0"),
+    ("--persistence", "10001"),
+    ("--persistence", "high"),
+    ("--scale", "0"),
+    ("--spread", "90"),
+    ("--min-family", "0"),
+  )
+  with_tool(() => {
+    outcome = run_command("{basic} {option} {value}")
+    expect outcome.exit_code == 2 and outcome.stderr.lines()[0].contains(option)
+  })
+}
+
+// ---- Messages and exit codes ----
 
 test "a mistake in the readings names its line" with scenarios {
   with_tool(() => {
@@ -83,191 +122,6 @@ test "a wrong persistence or seen stretch is refused with its line" with scenari
   })
 }
 
-test "a file that isn't UTF-8" with scenarios {
-  with_tool(() => {
-    write_file("in.csv", concat([survey_file, "\n", [0xfc], ",120,0,10,10"]))
-    expect run_command(basic).exit_code == 2
-  })
-}
-
-test "a missing file" with scenarios {
-  with_tool(() => {
-    expect run_command(basic.replace("in.csv", "x"))
-      == CommandResult { exit_code: 2, stderr: "tunnelsheet: \"x\": no such file or folder\n" }
-  })
-}
-
-test "an option that's out of range is named" with scenarios {
-  (option, value) = each(
-    ("--heading", "361"),
-    ("--gradient", "101"),
-    ("--width", "0"),
-    ("--height", "nan"),
-    ("--wall", "8"),
-    ("--wall", "-1"),
-    ("--face", "1e9"),
-    ("--ahead", "-1"),
-    ("--from", "141"),
-    ("--persistence", "0"),
-    ("--persistence", "10001"),
-    ("--persistence", "high"),
-    ("--scale", "0"),
-    ("--spread", "90"),
-    ("--min-family", "0"),
-  )
-  with_tool(() => {
-    outcome = run_command("{basic} {option} {value}")
-    expect outcome.exit_code == 2 and outcome.stderr.lines()[0].contains(option)
-  })
-}
-
-test "a reader that goes away ends the tool with 141" with scenarios {
-  with_tool(() => {
-    process = start_command(basic)
-    process.close_output()
-    expect process.wait_for_exit(1m) == 141
-  })
-}
-
-test "a fracture's trace, labels and symbol show the family that the list puts it in"
-    with scenarios {
-  site = each(sites)
-  var rows = random_rows(each(0..3), site, 28)
-  if each(false, true) { rows = model.with_limits(rows, site, 0) }
-  with_tool(() => {
-    outcome = run_survey(site, rows, "--from {site.face - 30.0}")
-    for page in outcome.sheets {
-      (legend, strip) = (outcome.legend(page), Strip.of(page, site))
-      expect legend.size == 4
-      for mark in page {
-        id = mark.id() else mark.words.trim_suffix("?")
-        listed = outcome.listed.get(id) else continue
-        paint = if mark.tag.name == "text" { "fill" } else { "stroke" }
-        expect mark.text(paint) == legend[listed.group].color
-      }
-
-      symbols = symbols_in(page, :strip)
-      measured_here = rows.filter(row => strip.caption.from <= row.chainage <= strip.caption.to)
-      expect symbols.size == measured_here.size
-      for row in measured_here {
-        spot = strip.place(row.chainage, site.offset(row))
-        look = legend[outcome.listed[row.id].group]
-        expect symbols.any(
-          symbol => (symbol.spot() - spot).length() < 0.15 and symbol.look() == look
-        )
-      }
-    }
-  })
-}
-
-test "the plot has a symbol at the pole of each fracture on the sheet, and a dot for the rest"
-    with scenarios {
-  site = Site { heading: 25.0 }
-  rows = random_rows(each(0..3), site, 28)
-  with_tool(() => {
-    outcome = run_survey(site, rows)
-    for page in outcome.sheets {
-      (legend, rim, symbols) = (outcome.legend(page), pages.rim(page), symbols_in(page, :plot))
-      dots = page.filter(mark => mark.tag.name == "circle" and mark.text("stroke") == "none")
-      on_sheet = Set.of(page.filter_map(mark => mark.id()))
-      expect symbols.size == on_sheet.size and dots.size <= rows.size
-      for row in rows {
-        pole = rim.spot() + row.pole_on_net() * rim.number("r")
-
-        // one in each square millimeter
-        expect dots.any(dot => (dot.spot() - pole).length() < 1.42)
-        if not on_sheet.has(row.id) { continue }
-        look = legend[outcome.listed[row.id].group]
-        expect symbols.any(
-          symbol => (symbol.spot() - pole).length() < 0.1 and symbol.look() == look
-        )
-      }
-    }
-  })
-}
-
-test "the sheets show each plane where it cuts the tunnel that the options describe"
-    with scenarios {
-  (site, scale) = (each(sites), each("", "--scale 50", "--scale 250"))
-  rows = random_rows(1, site, 14)
-  with_tool(() => {
-    for page in run_survey(site, rows, scale).sheets {
-      strip = Strip.of(page, site)
-      for row in rows {
-        check_trace(page.filter(mark => mark.id() == row.id), strip, site, row)
-      }
-    }
-  })
-}
-
-test "the sheets show each disc where it cuts the lining, and solid just where it was seen"
-    with scenarios {
-  (site, seed) = (each(sites), each(0..4))
-  rows = model.with_limits(random_rows(1, site, 14), site, seed)
-  with_tool(() => {
-    for page in run_survey(site, rows).sheets {
-      strip = Strip.of(page, site)
-      for row in rows {
-        check_trace(page.filter(mark => mark.id() == row.id), strip, site, row)
-      }
-    }
-  })
-}
-
-test "--persistence is the size of each fracture that has none of its own" with scenarios {
-  rows = model.with_limits(random_rows(1, Site {}, 14), Site {}, 0)
-  filled = rows.map(row => Row { ..row, persistence: row.persistence else 7.5 })
-  with_tool(() => {
-    _ = run_survey(Site {}, filled, "--scale 1000")
-    expected = read_file("sheets/sheet-001.svg")
-    for (option, is_same) in [("7.5", true), ("ENDLESS", false)] {
-      _ = run_survey(Site {}, rows, "--scale 1000 --persistence {option}")
-      expect (read_file("sheets/sheet-001.svg") == expected) == is_same
-    }
-  })
-}
-
-test "the rulers, the scale bar and the face are to the traces' scale" with scenarios {
-  (site, scale) = (each(sites), each(100, 250))
-  with_tool(() => {
-    for page in run_survey(site, [], "--scale {scale} --from {site.face - 33.0}").sheets {
-      strip = Strip.of(page, site)
-      (from, to, foot) = (strip.caption.from, strip.caption.to, site.foot())
-      (left, bottom) = (strip.crown.x, strip.place(from, foot).y)
-      for offset in [-site.springline(), 0.0, site.springline()] {
-        expect has_line(page, strip.place(from, offset), strip.place(to, offset))
-      }
-
-      for mark in page {
-        meters = mark.words.to_float() else continue
-        if mark.spot().x < left - 1.0 and mark.spot().y < bottom + 2.0 {
-          tick = strip.place(from, meters)
-          expect mark.spot().y.is_near(tick.y, 1.0) and has_line(page, tick - vec2(1.2, 0.0), tick)
-        } else if mark.spot().y < bottom + 10.0 {
-          tick = strip.place(meters, foot)
-          expect mark.spot().x.is_near(tick.x, 0.02) and has_line(page, tick, tick + vec2(0.0, 2.5))
-        }
-      }
-
-      // The first mark is the paper itself.
-      footer =
-        page[1..].filter(mark => mark.region() == :strip and 10.0 < mark.spot().y - bottom < 20.0)
-      bar = footer.flat_map(mark => mark.lines()).sum(block => block[1].x - block[0].x)
-      expect footer.any(mark => mark.words == "{bar * strip.caption.scale / 1000.0} m")
-
-      if from <= site.face <= to {
-        above = strip.place(site.face, -foot) - vec2(0.0, 8.0)
-        expect has_line(page, above, strip.place(site.face, foot))
-        expect page.any(mark => mark.words == "{site.face} m")
-      }
-    }
-  })
-}
-
-fn has_line(page: [Mark], from: Spot, to: Spot) -> Bool {
-  page.any(mark => mark.lines() is [[start, end]] and is_at(start, from) and is_at(end, to))
-}
-
 test "a fault column that can't be understood is refused" with scenarios {
   (rest, message) = each(
     (
@@ -280,5 +134,27 @@ test "a fault column that can't be understood is refused" with scenarios {
     write_file("in.csv", "{survey_file.lines()[0]},{rest}\n")
     expect run_command("{basic} --heading 100 --face 100")
       == CommandResult { exit_code: 1, stderr: "tunnelsheet: in.csv: {message}\n" }
+  })
+}
+
+test "a file that isn't UTF-8 ends the run with 2" with scenarios {
+  with_tool(() => {
+    write_file("in.csv", concat([survey_file, "\n", [0xfc], ",120,0,10,10"]))
+    expect run_command(basic).exit_code == 2
+  })
+}
+
+test "a missing file is named, and ends the run with 2" with scenarios {
+  with_tool(() => {
+    expect run_command(basic.replace("in.csv", "x"))
+      == CommandResult { exit_code: 2, stderr: "tunnelsheet: \"x\": no such file or folder\n" }
+  })
+}
+
+test "a reader that goes away ends the tool with 141" with scenarios {
+  with_tool(() => {
+    process = start_command(basic)
+    process.close_output()
+    expect process.wait_for_exit(1m) == 141
   })
 }

@@ -1,5 +1,12 @@
+import server/scenarios
+import ./atlas { Atlas }
+import ./lining { Span }
+import ./main { with_tool }
+import ./model { Site, random_rows }
 import ./orientation { Bearing, Dip }
-import ./pages { Mark }
+import ./pages { Mark, marks, symbols_in }
+import ./readings { Reading }
+import ./runs { run_survey }
 import ./samples { fracture, north_tunnel, pole_of }
 import ./tunnel { Tunnel }
 
@@ -83,4 +90,39 @@ test "the net names its projection and its compass points, and has a ring every 
 test "the arrow points the way of the digging" {
   [head] = plotted().filter(mark => mark.lines() is [[_, _, _]]) else panic("there's one triangle")
   expect bearing_of(head.spot()).is_near(117.0, 0.03)
+}
+
+test "the plot has a symbol at the pole of each fracture on the sheet, and a dot for the rest"
+    with scenarios {
+  site = Site { heading: 25.0 }
+  rows = random_rows(each(0..3), site, 28)
+  with_tool(() => {
+    outcome = run_survey(site, rows)
+    for page in outcome.sheets {
+      (legend, rim, symbols) = (outcome.legend(page), pages.rim(page), symbols_in(page, :plot))
+      dots = page.filter(mark => mark.tag.name == "circle" and mark.text("stroke") == "none")
+      on_sheet = Set.of(page.filter_map(mark => mark.id()))
+      expect symbols.size == on_sheet.size and dots.size <= rows.size
+      for row in rows {
+        pole = rim.spot() + row.pole_on_net() * rim.number("r")
+
+        // one in each square millimeter
+        expect dots.any(dot => (dot.spot() - pole).length() < 1.42)
+        if not on_sheet.has(row.id) { continue }
+        look = legend[outcome.listed[row.id].group]
+        expect symbols.any(
+          symbol => (symbol.spot() - pole).length() < 0.1 and symbol.look() == look
+        )
+      }
+    }
+  })
+}
+
+// The part on the left ends at 113.47 m, and the part on the right begins a meter further on.
+test "a sheet that falls between two parts of a trace doesn't mark its pole" {
+  reading = Reading { ..fracture(110_000, -10_000, 335.0, 80.0), persistence: :disc(22_000) }
+  survey = Survey(north_tunnel(), [reading], 20.0, none)
+  atlas = Atlas(survey, Span { from: 113_000, to: 114_500 }, 2)
+  expect atlas.sheets.map(sheet => pages.symbols_in(marks(atlas.draw(sheet, "")), :plot).size)
+    == [1, 0, 1]
 }
