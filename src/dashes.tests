@@ -1,5 +1,4 @@
-// A prediction never looks like an observation. That labels leave it a gap is tested in
-// labels.tests.
+// A prediction never looks like an observation. labels.tests checks that labels leave it a gap.
 import random
 import vectors { vec2 }
 import server/scenarios

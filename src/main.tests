@@ -84,6 +84,13 @@ test "an option that's out of range is named" with scenarios {
   })
 }
 
+test "a tunnel that's too low for a semicircle needs --wall" with scenarios {
+  with_tool(() => {
+    outcome = run_command("{basic} --height 4")
+    expect outcome.exit_code == 2 and outcome.stdout == "" and outcome.stderr.contains("--wall")
+  })
+}
+
 // ---- Messages and exit codes ----
 
 test "a mistake in the readings names its line" with scenarios {
@@ -100,6 +107,14 @@ test "a table that can't be understood is refused with the reason" with scenario
     ("id,chainage", "the header has no column named place"),
     ("{header},ID", "the header has more than one column named id"),
     ("{header}\na,1", "line 2: the row has a different number of cells than the header"),
+    (
+      "{header}\nK1,130,L2,50,40\n\nK2,131,R8.5,50,40\n",
+      "line 4: the place isn't on the walls or the roof",
+    ),
+    (
+      "{header}\nK1,130,L2,50,40\nK2,131,R2,50,40\nK1,132,crown,60,45\n",
+      "line 4: an earlier reading has the same id",
+    ),
   )
   with_tool(() => {
     write_file("in.csv", contents)

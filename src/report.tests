@@ -23,6 +23,11 @@ test "the list has each family, and then the ungrouped" with scenarios {
   })
 }
 
+test "a file with only a header gives an empty list" with scenarios {
+  contents = "id,chainage,place,dip,dip_direction\n"
+  with_tool(() => expect_listing(contents, "--heading 0 --face 140", "Ungrouped: 0 fractures\n"))
+}
+
 // ---- Forecasts ----
 
 test "the list says how far each plane reaches beyond the face" with scenarios {
@@ -42,6 +47,33 @@ test "the list says how far each plane reaches beyond the face" with scenarios {
       }
     }
   })
+}
+
+test "the list forecasts a level bed, and a reading at the face, in a rising horseshoe"
+    with scenarios {
+  contents = """
+    id,chainage,place,dip,dip_direction
+    K1,1236,L2,50,130
+    K2,1237.5,crown,55,120
+    K3,1231,R4,47,126
+    B1,1230,R3,0,0
+    K4,1238.25,R0.5,70,20
+    """
+  listing = """
+    Family 1, mean 125/51: 3 fractures
+      id  chainage  dir/dip  predicted
+      K1  1236      130/50   -
+      K2  1237.5    120/55   to 1242.5
+      K3  1231      126/47   -
+
+    Ungrouped: 2 fractures
+      id  chainage  dir/dip  predicted
+      B1  1230      000/00   to 1255
+      K4  1238.25   020/70   to 1258.25 or further
+
+    """
+  options = "--heading 117.5 --gradient 12 --width 8 --height 9 --wall 1 --face 1238.25"
+  with_tool(() => expect_listing(contents, options, listing))
 }
 
 test "the list says when a prediction runs off the last sheet" with scenarios {
@@ -180,6 +212,44 @@ test "when the face moves on past what was seen, dashes turn into dots" with sce
 
     """
   with_tool(() => expect_listing(followed_file, "--face 110", listing))
+}
+
+test "the list measures a falling flat arch whose chainage passes zero, from a file with tabs"
+    with scenarios {
+  contents = """
+    id,chainage,place,dip,dip_direction,persistence,seen_from,seen_to,fault
+    F1,-3,-4.5,75,215,,-6,0,yes
+    K1,0.5,7,40,280,9,-1.1,1,
+    K2,-8.25,0,85,110,5,,,
+    """
+  listing = """
+    Ungrouped: 3 fractures
+      id  chainage  dir/dip  fault  seen  inferred  predicted
+      F1  -3        215/75   yes    10.8  10.5      to 8 or further
+      K1  0.5       280/40   -      2.4   3.9       to 4.6
+      K2  -8.25     110/85   -      5     0         -
+
+    """
+  options =
+    "--heading 290 --gradient -25 --width 12 --height 6.5 --wall 4.5 --face 2 --ahead 6 --from -20"
+  with_tool(() => expect_listing(contents.replace(",", "\t"), options, listing))
+}
+
+test "with --ahead 0 the list has lengths, at any scale, but predicts nothing" with scenarios {
+  contents = """
+    id,chainage,place,dip,dip_direction,persistence,seen_from,seen_to
+    K1,130,L2,0,0,,128,135
+    K2,139,crown,46,0,,,
+    """
+  listing = """
+    Ungrouped: 2 fractures
+      id  chainage  dir/dip  seen  inferred  predicted
+      K1  130       000/00   14    66        -
+      K2  139       000/46   6.9   0         -
+
+    """
+  options = "--heading 0 --width 10 --height 8 --face 140 --scale 200 --ahead 0"
+  with_tool(() => expect_listing(contents, options, listing))
 }
 
 test "sizes and seen stretches change no family, and the sheets hold the listed lengths"

@@ -76,6 +76,14 @@ test "three sets that are near each other make a family, though no two are enoug
   expect listing_of(grouped(planes + planes, quorum: 5)) == [[0, 1, 2, 3, 4, 5], []]
 }
 
+test "a small set that bridges two larger ones joins them, if they all fit in one family"
+    with scenarios {
+  with_tool(() => {
+    expect groups_of("100/40 ".repeat(8) + "100/75 ".repeat(6) + "100/58 ".repeat(3))
+      == ["Family 1, mean 100/55: 1 2 3 4 5 6 7 8 9 10 11 12 13 14 15 16 17"]
+  })
+}
+
 test "a set that straddles the vertical is taken together with its neighbor" {
   expect means_of(grouped([(90, 90), (270, 88), (90, 67), (90, 67)])) == ["090/79"]
 }
