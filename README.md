@@ -65,7 +65,7 @@ A sheet shows the lining from above, with the digging going to the right, the le
 - A solid trace was seen, and a dotted one is inferred to run on through rock that's been dug.
 - A dashed trace, on a tinted ground, is predicted beyond the face.
 - A heavy line is a fault.
-- A label is on its trace, or beside one that's too short for it. It never hides where the trace dies out or turns dotted, or every gap in a prediction. One that's beside a trace is nearer to that fracture than to any other.
+- A label is on its trace, but never hides where the trace dies out or turns dotted, or every gap in a prediction. If it would have to, it goes beside the trace, nearer to that fracture than to any other.
 - The circular plot shows the fractures' poles on an equal-area net of the lower hemisphere.
 
 ## Families
@@ -133,7 +133,7 @@ A symbol, another solid trace, or another fault's dots that run together with it
 A survey of 100,000 readings over 57 km took about 20 seconds, and made 2,281 sheets. With sizes and seen stretches it took 15 to 30 seconds, or 35 with every fracture marked as a fault.
 
 ## What's proved
-`stet prove` checks that the statements below hold for every input. Each proof covers one stage of a run. Most of the handing over between stages is only tested, and so are the trigonometry, the printed list and **everything about how a sheet looks**. The proofs don't rule out a crash.
+`stet prove` checks the proofs. A proof holds for every input, but each covers only one stage of a run. Most of the handing over between stages is only tested, and so are the trigonometry, the printed list and **everything about how a sheet looks**. The proofs don't rule out a crash.
 
 - **Readings.** Each row that's found below the header gives one reading, or the file is refused. No two readings share an id, and none is beyond the face. Each seen stretch includes its reading, and either ends by the face or has no end. Finding the rows and reading their cells are only tested.
 - **Families.** Each fracture is in exactly one family, or is ungrouped. It's in the family whose mean is nearest to it, if that's within `--spread`. No two means are nearer than one and a half times `--spread`. Families are numbered from the largest, and each has at least `--min-family` members, or at least 3 without that option. Finding the families that are there, working out their means, and the default minimum of 5% are only tested.
